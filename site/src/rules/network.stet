@@ -1,0 +1,57 @@
+// The streets as the rules see them: which junctions each one joins, and which way it may be
+// driven. It's all in whole numbers, and lengths are in centimeters.
+
+pub type Length = Int where 1 <= it <= 1_000_000
+
+pub data Street { from: Size, to: Size, length: Length }
+
+// A street that flows forward may only be driven from its `from` to its `to`.
+pub type Flow = both | forward | backward
+
+// One direction of one street, whether or not it's allowed.
+pub data Lane { street: Size, is_forward: Bool }
+
+pub type Network { pub readonly junction_count: Size, pub readonly streets: List<Street> }
+  claim @junction_count > 0
+  claim every street in @streets {
+    street.from < @junction_count and street.to < @junction_count
+  }
+
+// Returns none if there are no junctions, or if a street leads to one that isn't there.
+pub fn Network.new(junction_count: Size, take streets: List<Street>) -> Network? {
+  if junction_count == 0 { return none }
+  if streets.any(street => max(street.from, street.to) >= junction_count) { return none }
+  Network { junction_count, streets }
+}
+
+pub fn Network.start_of(self, lane: Lane) -> Size {
+  street = @streets[lane.street]
+  if lane.is_forward { street.from } else { street.to }
+}
+
+pub fn Network.end_of(self, lane: Lane) -> Size {
+  street = @streets[lane.street]
+  if lane.is_forward { street.to } else { street.from }
+}
+
+pub fn Network.length_of(self, lane: Lane) -> Length { @streets[lane.street].length }
+
+pub fn Network.all_two_way(self) -> List<Flow> { List.filled(@streets.size, Flow.both) }
+
+pub fn Lane.reversed(self) -> Lane { Lane { street: @street, is_forward: not @is_forward } }
+
+// The flow that allows this lane alone.
+pub fn Lane.flow(self) -> Flow {
+  if @is_forward { :forward } else { :backward }
+}
+
+// Whether a car may enter the lane. `flows` has a flow for each street.
+pub fn Lane.is_open(self, flows: [Flow]) -> Bool {
+  claim result == (@street < flows.size and (flows[@street] == :both or flows[@street] == @flow()))
+
+  match flows.get(@street) else return false {
+    :both => true
+    :forward => @is_forward
+    :backward => not @is_forward
+  }
+}

@@ -1,0 +1,86 @@
+// Finding a district that cars couldn't leave. A district is any set of junctions, and is written
+// as a Bool for each junction in the town.
+import ./network { Flow, Network, Street }
+
+// Whether a car may leave the district by this street.
+pub fn leads_out(street: Street, flow: Flow, district: [Bool]) -> Bool {
+  (flow != :backward and district[street.from] and not district[street.to])
+    or (flow != :forward and district[street.to] and not district[street.from])
+}
+
+// No street leads out of the district.
+pub spec fn is_sealed(network: Network, flows: [Flow], district: [Bool]) -> Bool {
+  flows.size == network.streets.size
+    and district.size == network.junction_count
+    and every i in 0..flows.size { not leads_out(network.streets[i], flows[i], district) }
+}
+
+// A trap is a sealed district that's neither empty nor the whole town. The rest of the town then
+// has no way in, so this covers doors that can't be reached as well as doors that can't be left.
+pub spec fn is_trap(network: Network, flows: [Flow], district: [Bool]) -> Bool {
+  is_sealed(network, flows, district) and district.has(true) and district.has(false)
+}
+
+pub spec fn has_no_trap(network: Network, flows: [Flow]) -> Bool {
+  every district: List<Bool> { not is_trap(network, flows, district) }
+}
+
+// Returns a trap if there's one.
+pub fn find_trap(network: Network, flows: [Flow]) -> List<Bool>? {
+  require flows.size == network.streets.size
+  claim if result is some(district) { is_trap(network, flows, district) }
+  claim if result is none { has_no_trap(network, flows) }
+
+  reached_from_first = seal(network, flows, is_inside: true)
+  if reached_from_first.has(false) { return reached_from_first }
+
+  cut_off_from_first = seal(network, flows, is_inside: false)
+  if cut_off_from_first.has(true) { return cut_off_from_first }
+
+  none
+}
+
+// Puts the first junction alone on one side of a border, inside or outside, and moves others over
+// to its side until no street leads out. It only moves those that it has to.
+fn seal(network: Network, flows: [Flow], is_inside: Bool = true) -> List<Bool> {
+  require flows.size == network.streets.size
+  claim is_sealed(network, flows, result) and result[0] == is_inside
+  claim moved_only_if_forced(network, flows, result, is_inside)
+
+  var district = List.filled(network.junction_count, not is_inside)
+  district[0] = is_inside
+  loop {
+    invariant district.size == network.junction_count and district[0] == is_inside
+    invariant moved_only_if_forced(network, flows, district, is_inside)
+
+    var has_moved = false
+    for i, street in network.streets {
+      invariant district.size == network.junction_count and district[0] == is_inside
+      invariant moved_only_if_forced(network, flows, district, is_inside)
+      invariant has_moved
+        or every k in 0..i { not leads_out(network.streets[k], flows[k], district) }
+
+      if leads_out(street, flows[i], district) {
+        district[street.from] = is_inside
+        district[street.to] = is_inside
+        has_moved = true
+      }
+    }
+
+    if not has_moved { return district }
+  }
+}
+
+// Whatever is on the first junction's side here is on its side in any sealed district.
+spec fn moved_only_if_forced(
+  network: Network,
+  flows: [Flow],
+  district: [Bool],
+  side: Bool,
+) -> Bool {
+  every other: List<Bool> {
+    if is_sealed(network, flows, other) and other[0] == side {
+      every j in 0..district.size { district[j] != side or other[j] == side }
+    }
+  }
+}
