@@ -2,17 +2,20 @@
 // as a Bool for each junction in the town.
 import ./network { Flow, Network, Street }
 
-// Whether a car may leave the district by this street.
-pub fn leads_out(street: Street, flow: Flow, district: [Bool]) -> Bool {
-  (flow != :backward and district[street.from] and not district[street.to])
-    or (flow != :forward and district[street.to] and not district[street.from])
+// A car that starts along this street from inside the district is still inside at the other end.
+spec fn keeps_in(street: Street, flow: Flow, district: [Bool]) -> Bool {
+  match flow {
+    :both => district[street.from] == district[street.to]
+    :forward => if district[street.from] { district[street.to] }
+    :backward => if district[street.to] { district[street.from] }
+  }
 }
 
 // No street leads out of the district.
 pub spec fn is_sealed(network: Network, flows: [Flow], district: [Bool]) -> Bool {
   flows.size == network.streets.size
     and district.size == network.junction_count
-    and every i in 0..flows.size { not leads_out(network.streets[i], flows[i], district) }
+    and every i in 0..flows.size { keeps_in(network.streets[i], flows[i], district) }
 }
 
 // A trap is a sealed district that's neither empty nor the whole town. The rest of the town then
@@ -57,8 +60,7 @@ fn seal(network: Network, flows: [Flow], is_inside: Bool = true) -> List<Bool> {
     for i, street in network.streets {
       invariant district.size == network.junction_count and district[0] == is_inside
       invariant moved_only_if_forced(network, flows, district, is_inside)
-      invariant has_moved
-        or every k in 0..i { not leads_out(network.streets[k], flows[k], district) }
+      invariant has_moved or every k in 0..i { keeps_in(network.streets[k], flows[k], district) }
 
       if leads_out(street, flows[i], district) {
         district[street.from] = is_inside
@@ -69,6 +71,11 @@ fn seal(network: Network, flows: [Flow], is_inside: Bool = true) -> List<Bool> {
 
     if not has_moved { return district }
   }
+}
+
+fn leads_out(street: Street, flow: Flow, district: [Bool]) -> Bool {
+  (flow != :backward and district[street.from] and not district[street.to])
+    or (flow != :forward and district[street.to] and not district[street.from])
 }
 
 // Whatever is on the first junction's side here is on its side in any sealed district.

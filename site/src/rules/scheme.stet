@@ -1,0 +1,76 @@
+// The town's one-way scheme. Other modules can only get one from the functions here, so whatever
+// they ask for, no district is ever trapped.
+import ./links { is_only_link }
+import ./network { Flow, Lane, Network }
+import ./traps { find_trap, has_no_trap, is_trap }
+
+pub type Scheme { pub readonly network: Network, pub readonly flows: List<Flow> }
+  claim @flows.size == @network.streets.size
+  claim has_no_trap(@network, @flows)
+
+// No car could leave this district.
+pub data Trapped { district: List<Bool> }
+
+// The scheme that has just these flows.
+pub fn Scheme.new(network: Network, flows: [Flow]) -> Scheme {
+  require flows.size == network.streets.size
+  claim succeeds == has_no_trap(network, flows)
+  claim if succeeds { result.network == network and result.flows == flows }
+  claim if fails Trapped { district } { is_trap(network, flows, district) }
+
+  if find_trap(network, flows) is some(district) { fail Trapped { district } }
+  Scheme { network, flows }
+}
+
+// Makes every two-way street one-way, unless it's the only link to a district. Streets are taken in
+// order of `rank`, and each goes the way that `prefers_forward` asks if that traps nobody. The
+// claims hold whatever those two say.
+pub fn Scheme.complete(edit self, rank: [Int], prefers_forward: pure fn([Flow], Size) -> Bool) {
+  require rank.size == @flows.size
+  claim @network == old @network
+  claim every i, flow in old @flows { flow == :both or @flows[i] == flow }
+  claim every i, flow in @flows { flow != :both or is_only_link(@network, i) }
+
+  order = List.filled_by(@flows.size, street => street).sorted_by(street => rank[street])
+  for done, street in order {
+    invariant @network == old @network
+    invariant every i, flow in old @flows { flow == :both or @flows[i] == flow }
+    invariant every i in order[..done] { @flows[i] != :both or is_only_link(@network, i) }
+
+    if @flows[street] == :both {
+      @orient(Lane { street, is_forward: prefers_forward(@flows, street) })
+    }
+  }
+}
+
+// Tries the preferred direction, and then the other. If both would trap, the street stays two-way.
+fn Scheme.orient(edit self, preferred: Lane) {
+  spec street = preferred.street
+  require preferred.street < @flows.size and @flows[preferred.street] == :both
+  claim @network == old @network
+  claim every i, flow in old @flows { i == street or @flows[i] == flow }
+  claim @flows[street] != :both or is_only_link(@network, street)
+
+  first_trap = @try_one_way(preferred) else return
+  second_trap = @try_one_way(preferred.reversed()) else return
+  proof if preferred.is_forward {
+    links.traps_both_ways(@network, @flows, street, first_trap, second_trap)
+  } else {
+    links.traps_both_ways(@network, @flows, street, second_trap, first_trap)
+  }
+}
+
+// Leaves only this lane of its street open, or else returns the district that would be trapped.
+fn Scheme.try_one_way(edit self, lane: Lane) -> List<Bool>? {
+  require lane.street < @flows.size
+  spec wanted = links.with_flow(old @flows, lane.street, lane.flow())
+  claim @network == old @network
+  claim if result is none { @flows == wanted }
+  claim if result is some(district) { @flows == old @flows and is_trap(@network, wanted, district) }
+
+  var flows = @flows
+  flows[lane.street] = lane.flow()
+  trap = find_trap(@network, flows)
+  if trap is none { @flows = flows }
+  trap
+}
