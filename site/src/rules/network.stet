@@ -3,6 +3,8 @@
 
 pub type Length = Int where 1 <= it <= 1_000_000
 
+pub type JunctionCount = Int where 1 <= it <= 1_000_000
+
 pub data Street { from: Size, to: Size, length: Length }
 
 // A street that flows forward may only be driven from its `from` to its `to`.
@@ -11,15 +13,13 @@ pub type Flow = both | forward | backward
 // One direction of one street, whether or not it's allowed.
 pub data Lane { street: Size, is_forward: Bool }
 
-pub type Network { pub readonly junction_count: Size, pub readonly streets: List<Street> }
-  claim @junction_count > 0
+pub type Network { pub readonly junction_count: JunctionCount, pub readonly streets: List<Street> }
   claim every street in @streets {
     street.from < @junction_count and street.to < @junction_count
   }
 
-// Returns none if there are no junctions, or if a street leads to one that isn't there.
-pub fn Network.new(junction_count: Size, take streets: List<Street>) -> Network? {
-  if junction_count == 0 { return none }
+// Returns none if a street leads to a junction that isn't there.
+pub fn Network.new(junction_count: JunctionCount, take streets: List<Street>) -> Network? {
   if streets.any(street => max(street.from, street.to) >= junction_count) { return none }
   Network { junction_count, streets }
 }
