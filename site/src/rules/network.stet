@@ -25,16 +25,27 @@ pub fn Network.new(junction_count: JunctionCount, take streets: List<Street>) ->
 }
 
 pub fn Network.start_of(self, lane: Lane) -> Size {
+  require lane.street < @streets.size
+  claim never panics
+
   street = @streets[lane.street]
   if lane.is_forward { street.from } else { street.to }
 }
 
 pub fn Network.end_of(self, lane: Lane) -> Size {
+  require lane.street < @streets.size
+  claim never panics
+
   street = @streets[lane.street]
   if lane.is_forward { street.to } else { street.from }
 }
 
-pub fn Network.length_of(self, lane: Lane) -> Length { @streets[lane.street].length }
+pub fn Network.length_of(self, lane: Lane) -> Length {
+  require lane.street < @streets.size
+  claim never panics
+
+  @streets[lane.street].length
+}
 
 pub fn Network.all_two_way(self) -> List<Flow> { List.filled(@streets.size, Flow.both) }
 
