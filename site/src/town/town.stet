@@ -1,0 +1,29 @@
+// Everything about a town that never changes. A seed decides it all.
+import random
+import ../rules/network { Network }
+import ./land { Land }
+import ./layout
+import ./shapes { Capsule, Path }
+
+// From the middle of a street to its curb, in meters.
+pub const half_width: F32 = 4
+
+// The shape of one of the network's streets.
+pub data Road { path: Path, is_bridge: Bool }
+
+pub data Town { seed: Int, network: Network, roads: List<Road>, water: List<Capsule> }
+
+pub fn Town.new(seed: Int) -> Town {
+  var rng = random.new(seed)
+  land = Land { seed: seed * 3 }
+  sketch = layout.draw_streets(edit rng)
+  roads = sketch.lines.map(line => Road {
+    path: land.path(6, share => sketch.place_on(line, share)),
+    is_bridge: line.is_bridge,
+  })
+
+  network = sketch.network(street => (roads[street].path.length() * 100).to_int_clamped())
+  Town { seed, network, roads, water: land.water() }
+}
+
+pub fn Town.paving(self) -> List<Capsule> { @roads.flat_map(road => road.path.pieces(half_width)) }
