@@ -57,6 +57,9 @@ fn add_bank(edit sketch: Sketch, edit rng: Rng, side: F32) -> List<Arc> {
     for i in 0..=count {
       jitter = if 0 < i < count { F32(rng.float()) * 0.4 - 0.2 } else { 0 }
       (share, from) = arcs[ring - 1].stop_near(edit sketch, (F32(i) + jitter) / F32(count))
+
+      // Two streets from one junction would leave a sliver between them.
+      if sketch.lines.last()?.from == from { continue }
       (_, to) = arcs[ring].stop_near(edit sketch, mix(share, F32(i) / F32(count), 0.4))
       sketch.lines.push(Line { from, to })
     }

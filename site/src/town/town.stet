@@ -1,5 +1,6 @@
 // Everything about a town that never changes. A seed decides it all.
 import random
+import shading { Vec2 }
 import ../rules/network { Network }
 import ./land { Land }
 import ./layout
@@ -27,3 +28,14 @@ pub fn Town.new(seed: Int) -> Town {
 }
 
 pub fn Town.paving(self) -> List<Capsule> { @roads.flat_map(road => road.path.pieces(half_width)) }
+
+// Each street has a lamp or two, on alternate sides.
+pub fn Town.lamps(self) -> List<Vec2> {
+  @roads.flat_map(road => {
+    count = (road.path.length() / 34).to_int_clamped(1, 9)
+    List.filled_by(count, i => {
+      side = if i % 2 == 0 { half_width } else { -half_width }
+      road.path.pose((F32(i) + 0.5) / F32(count)).beside(side)
+    })
+  })
+}

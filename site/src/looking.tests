@@ -1,0 +1,27 @@
+// Helpers for the tests that open the page and look at its picture.
+import shading { Vec2, vec2 }
+import test_tabs { BrowserTab, TestColor, css, open_blank_tab, wait }
+import ./viewport { Viewport }
+
+// A meter is 0.8 pixels in this window.
+const window = Viewport { size: vec2(960, 600) }
+
+// The page draws only when a test looks, since a GPU in software is slow.
+pub fn open_town() -> BrowserTab {
+  tab = open_blank_tab()
+  tab.add_gpu()
+  tab.resize(960, 600)
+  tab.set_frame_rate(10)
+  tab.visit("/")
+  wait(300ms)
+  tab.set_gpu_drawing(false)
+  tab
+}
+
+pub fn brightness(color: TestColor) -> Int { color.r + color.g + color.b }
+
+// The color that's drawn at a place in the world.
+pub fn color_at(tab: BrowserTab, at: Vec2) -> TestColor {
+  pixel = window.to_window(at)
+  tab.color_at(css("canvas"), F64(pixel.x), F64(pixel.y))
+}

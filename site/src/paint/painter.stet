@@ -1,0 +1,28 @@
+// Draws a town. A Painter holds all that lives on the GPU, so it's made again if that's lost.
+import browser
+import graphics { Frame, Texture }
+import shading { Camera2d, Rgb, black, exp, transparent }
+import ../town/town { Town }
+import ./ground
+import ./sight { Sight }
+
+pub type Painter { survey: Texture }
+
+pub fn Painter.new(town: Town) -> Painter { Painter { survey: ground.survey(town) } }
+
+pub fn Painter.draw(self, canvas: HTMLCanvasElement, camera: Camera2d, time: F32) {
+  var frame = Frame.new(canvas)
+  sight = Sight { camera, pixel: camera.size.y / F32(frame.height), time }
+  scene = frame.render_to_texture(frame.width, frame.height, transparent, (edit pass) => {
+    pass.camera = camera
+    pass.fill(pixel => ground.color_at(pixel.position_2d(), @survey, sight))
+  })
+
+  frame.render_to_screen(black, (edit pass) => pass.fill(pixel => {
+    vignette = 1.2 - (pixel.uv - 0.5).length_squared() * 1.1
+    (pixel.sample(scene, pixel.uv).rgb() * vignette).map(develop)
+  }))
+}
+
+// Lets bright lights fade gently to white, as they do on film.
+fn develop(light: F32) -> F32 { 1 - exp(-light * 1.25) }
