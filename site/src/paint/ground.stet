@@ -13,6 +13,8 @@ import ./sight { Sight, bounds, lamplight, map_uv, moonlight, toward_moon }
 // The survey measures distances up to this many meters.
 const reach: F32 = 30
 
+const field_size = vec2(70, 120)
+
 pub fn survey(town: Town) -> Texture {
   graphics.create_texture_by_drawing(
     1440,
@@ -55,7 +57,7 @@ pub fn Nearest.lamp_glow(self) -> Rgb { lamplight * (smoothstep(17, -3, @lamp).p
 pub fn color_at(at: Vec2, survey: Texture, sight: Sight) -> Rgb {
   near = nearest(survey, at)
   light = moonlight + near.lamp_glow()
-  yard = rgb(0.04, 0.052, 0.045) * (0.6 + noise(at * 0.2) * 0.7)
+  yard = rgb(0.03, 0.04, 0.044) * (0.75 + noise(at * 0.08) * 0.5)
   var color = yard.mix(fields(at, sight), smoothstep(20, 29, near.street)) * light
 
   // The banks are stone in the town, and mud outside it.
@@ -71,13 +73,13 @@ pub fn color_at(at: Vec2, survey: Texture, sight: Sight) -> Rgb {
 
 // A patchwork with hedges, in which each field is plowed its own way.
 fn fields(at: Vec2, sight: Sight) -> Rgb {
-  slanted = at.rotate(direction(0.5)) / vec2(74, 46) + noise(at / 170) * 0.9
-  place = vec2(slanted.x + scatter(vec2(0, floor(slanted.y))), slanted.y)
+  slanted = at.rotate(direction(0.5)) / field_size + noise(at / 210) * 1.1
+  place = vec2(slanted.x * (0.7 + scatter(vec2(0, floor(slanted.y))) * 1.3), slanted.y)
   crop = scatter(place.map(floor))
   furrows = sin(at.dot(direction(floor(crop * 7) * 1.57 - 0.5)) * 1.9) * sight.detail(3.3)
-  soil = rgb(0.028, 0.055, 0.04).mix(rgb(0.075, 0.075, 0.045), crop) * (1 + furrows * 0.16)
+  soil = rgb(0.02, 0.042, 0.046).mix(rgb(0.048, 0.062, 0.058), crop) * (1 + furrows * 0.16)
   from_middle = (place.map(fract) - 0.5).abs()
-  to_hedge = min((0.5 - from_middle.x) * 74, (0.5 - from_middle.y) * 46)
+  to_hedge = min((0.5 - from_middle.x) * field_size.x, (0.5 - from_middle.y) * field_size.y)
   soil.mix(rgb(0.012, 0.028, 0.022), smoothstep(2.6, 0.6, to_hedge + noise(at * 0.4) * 1.4))
 }
 

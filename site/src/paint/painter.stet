@@ -1,14 +1,23 @@
 // Draws a town. A Painter holds all that lives on the GPU, so it's made again if that's lost.
 import browser
+import gpu
 import graphics { Frame, Texture }
 import shading { Camera2d, Rgb, black, exp, transparent }
 import ../town/town { Town }
+import ../town/scenery { Fixture }
 import ./ground
+import ./roofs { Roof }
 import ./sight { Sight }
 
-pub type Painter { survey: Texture }
+pub type Painter { survey: Texture, fixtures: gpu.Buffer<Fixture>, roofs: gpu.Buffer<Roof> }
 
-pub fn Painter.new(town: Town) -> Painter { Painter { survey: ground.survey(town) } }
+pub fn Painter.new(town: Town) -> Painter {
+  Painter {
+    survey: ground.survey(town),
+    fixtures: gpu.Buffer.of(town.fixtures),
+    roofs: gpu.Buffer.of(town.houses.map(house => Roof { plot: house.plot })),
+  }
+}
 
 pub fn Painter.draw(self, canvas: HTMLCanvasElement, camera: Camera2d, time: F32) {
   var frame = Frame.new(canvas)
@@ -16,6 +25,7 @@ pub fn Painter.draw(self, canvas: HTMLCanvasElement, camera: Camera2d, time: F32
   scene = frame.render_to_texture(frame.width, frame.height, transparent, (edit pass) => {
     pass.camera = camera
     pass.fill(pixel => ground.color_at(pixel.position_2d(), @survey, sight))
+    roofs.draw(edit pass, @roofs, @fixtures, @survey, sight)
   })
 
   frame.render_to_screen(black, (edit pass) => pass.fill(pixel => {

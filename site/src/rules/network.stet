@@ -66,3 +66,6 @@ pub fn Lane.is_open(self, flows: [Flow]) -> Bool {
     :backward => not @is_forward
   }
 }
+
+// A door, which is `along` from its street's `from`.
+pub data Address { street: Size, along: Size }

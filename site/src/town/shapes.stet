@@ -42,3 +42,33 @@ pub fn Path.pose(self, share: F32) -> Pose {
 
 // The point that's this far to the right of the heading.
 pub fn Pose.beside(self, meters: F32) -> Vec2 { @at + @heading.perpendicular() * meters }
+
+// A rectangle of ground. `half.x` is measured along `axis`, which is a unit vector.
+pub data Plot { center: Vec2, axis: Vec2, half: Vec2 }
+
+pub fn Plot.square(center: Vec2, radius: F32) -> Plot {
+  Plot { center, axis: vec2(1, 0), half: vec2(radius, radius) }
+}
+
+// A place in the plot's own frame, from its center, and the reverse.
+pub fn Plot.to_local(self, at: Vec2) -> Vec2 { (at - @center).rotate(vec2(@axis.x, -@axis.y)) }
+pub fn Plot.to_world(self, local: Vec2) -> Vec2 { @center + local.rotate(@axis) }
+
+// The distance from the outline, which is negative inside.
+pub fn Plot.distance_to(self, at: Vec2) -> F32 {
+  outside = @to_local(at).abs() - @half
+  outside.max(Vec2.zero()).length() + min(max(outside.x, outside.y), 0)
+}
+
+pub fn Plot.quad(self, margin: F32) -> Quad {
+  Quad {
+    center: @center,
+    across: @axis * (@half.x + margin),
+    down: @axis.perpendicular() * (@half.y + margin),
+  }
+}
+
+// The corners, the middles of the sides and the center.
+pub fn Plot.key_points(self) -> List<Vec2> {
+  List.filled_by(9, i => @to_world(vec2(F32(i % 3 - 1), F32(i / 3 - 1)) * @half))
+}

@@ -2,9 +2,12 @@
 import random
 import shading { Vec2 }
 import ../rules/network { Network }
+import ./houses { House }
 import ./land { Land }
 import ./layout
+import ./scenery { Fixture }
 import ./shapes { Capsule, Path }
+import ./site { Site }
 
 // From the middle of a street to its curb, in meters.
 pub const half_width: F32 = 4
@@ -12,7 +15,14 @@ pub const half_width: F32 = 4
 // The shape of one of the network's streets.
 pub data Road { path: Path, is_bridge: Bool }
 
-pub data Town { seed: Int, network: Network, roads: List<Road>, water: List<Capsule> }
+pub data Town {
+  seed: Int,
+  network: Network,
+  roads: List<Road>,
+  water: List<Capsule>,
+  houses: List<House>,
+  fixtures: List<Fixture>,
+}
 
 pub fn Town.new(seed: Int) -> Town {
   var rng = random.new(seed)
@@ -24,10 +34,19 @@ pub fn Town.new(seed: Int) -> Town {
   })
 
   network = sketch.network(street => (roads[street].path.length() * 100).to_int_clamped())
-  Town { seed, network, roads, water: land.water() }
+  water = land.water()
+  var site = Site(paving_of(roads) + water)
+  monuments = scenery.monuments(edit site, land)
+  homes = houses.build(edit site, edit rng, roads)
+  fixtures = scenery.trees(edit site, edit rng, land) + monuments
+  Town { seed, network, roads, water, houses: homes, fixtures }
 }
 
-pub fn Town.paving(self) -> List<Capsule> { @roads.flat_map(road => road.path.pieces(half_width)) }
+fn paving_of(roads: [Road]) -> List<Capsule> {
+  roads.flat_map(road => road.path.pieces(half_width))
+}
+
+pub fn Town.paving(self) -> List<Capsule> { paving_of(@roads) }
 
 // Each street has a lamp or two, on alternate sides.
 pub fn Town.lamps(self) -> List<Vec2> {

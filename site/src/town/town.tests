@@ -25,3 +25,15 @@ test "streets meet only at junctions" {
     }
   }
 }
+
+test "each house stands beside its own door, and off the streets and the water" {
+  town = Town(each(1..=4))
+  strips = town.paving() + town.water
+  expect town.houses.size > 800
+  for house in town.houses {
+    length = town.network.streets[house.door.street].length
+    door = town.roads[house.door.street].path.pose(F32(house.door.along) / F32(length)).at
+    expect house.door.along < length and house.plot.distance_to(door) < half_width + 2
+    expect strips.all(strip => strip.distance_to(house.plot.center) > 3)
+  }
+}
