@@ -69,3 +69,13 @@ pub fn Lane.is_open(self, flows: [Flow]) -> Bool {
 
 // A door, which is `along` from its street's `from`.
 pub data Address { street: Size, along: Size }
+
+// How far a door is from the start of one of its street's lanes.
+pub fn Network.along(self, lane: Lane, door: Address) -> Int {
+  if lane.is_forward { door.along } else { @length_of(lane) - door.along }
+}
+
+// Both lanes of every street.
+pub fn Network.lanes(self) -> List<Lane> {
+  List.filled_by(@streets.size * 2, i => Lane { street: i / 2, is_forward: i % 2 == 0 })
+}

@@ -1,0 +1,70 @@
+// The shortest legal ways around the town under one scheme. Distances are in centimeters.
+import graph
+import ../rules/network { Address, Lane, Network }
+import ../rules/scheme { Scheme }
+
+// `exits` has each junction's open lanes, and `distances` has a row for each junction.
+pub type Routes { pub readonly scheme: Scheme, exits: List<List<Lane>>, distances: List<List<Int>> }
+
+pub fn Routes.new(take scheme: Scheme) -> Routes {
+  network = scheme.network
+  lanes = network.lanes().filter(lane => lane.is_open(scheme.flows))
+  map = graph_of(network, lanes)
+  costs = lanes.map(lane => u32(network.length_of(lane)))
+  distances = List.filled_by(network.junction_count, from => {
+    paths = map.shortest_paths([from], costs)
+    List.filled_by(network.junction_count, to => paths.cost(to) else panic("a scheme has no traps"))
+  })
+
+  var exits = List.filled(network.junction_count, List<Lane>())
+  for lane in lanes { exits[network.start_of(lane)].push(lane) }
+  Routes { scheme, exits, distances }
+}
+
+pub fn graph_of(network: Network, lanes: [Lane]) -> graph.Network {
+  edges = lanes.map(lane => (Int(network.start_of(lane)), Int(network.end_of(lane))))
+  graph.Network.from_edges(network.junction_count, edges) else panic("lanes join junctions")
+}
+
+// The lane to take at a junction for a door.
+pub fn Routes.next_turn(self, junction: Size, door: Address) -> Lane {
+  @exits[junction].min_by(lane => @distance_from(lane, 0, door)) else panic("a scheme has no traps")
+}
+
+// The distance to a door for a car that's this far along a lane, which needn't be open.
+pub fn Routes.distance_from(self, lane: Lane, along: Int, door: Address) -> Int {
+  network = @scheme.network
+  if lane.street == door.street and network.along(lane, door) >= along {
+    return network.along(lane, door) - along
+  }
+
+  row = @distances[network.end_of(lane)]
+  (one, other) = @lanes_past(door)
+  network.length_of(lane)
+    - along
+    + min(
+      row[network.start_of(one)] + network.along(one, door),
+      row[network.start_of(other)] + network.along(other, door),
+    )
+}
+
+// The open lanes of a door's street. They're the same lane if it's one-way.
+fn Routes.lanes_past(self, door: Address) -> (Lane, Lane) {
+  flow = @scheme.flows[door.street]
+  (
+    Lane { street: door.street, is_forward: flow != :backward },
+    Lane { street: door.street, is_forward: flow == :forward },
+  )
+}
+
+// The lane in which to set off from one door for another, and the distance by it.
+pub fn Routes.set_off(self, from: Address, to: Address) -> (Lane, Int) {
+  (one, other) = @lanes_past(from)
+  by_one = @distance_from(one, @scheme.network.along(one, from), to)
+  by_other = @distance_from(other, @scheme.network.along(other, from), to)
+  if by_one <= by_other { (one, by_one) } else { (other, by_other) }
+}
+
+pub fn Routes.round_trip(self, home: Address, errand: Address) -> Int {
+  @set_off(home, errand).1 + @set_off(errand, home).1
+}
