@@ -1,12 +1,13 @@
 // Everything about a town that never changes. A seed decides it all.
 import random
 import shading { Vec2 }
-import ../rules/network { Network }
+import ../rules/network { Address, Lane, Network }
+import ./errands { Errand }
 import ./houses { House }
 import ./land { Land }
 import ./layout
 import ./scenery { Fixture }
-import ./shapes { Capsule, Path }
+import ./shapes { Capsule, Path, Pose }
 import ./site { Site }
 
 // From the middle of a street to its curb, in meters.
@@ -21,6 +22,7 @@ pub data Town {
   roads: List<Road>,
   water: List<Capsule>,
   houses: List<House>,
+  errands: List<Errand>,
   fixtures: List<Fixture>,
 }
 
@@ -39,7 +41,8 @@ pub fn Town.new(seed: Int) -> Town {
   monuments = scenery.monuments(edit site, land)
   homes = houses.build(edit site, edit rng, roads)
   fixtures = scenery.trees(edit site, edit rng, land) + monuments
-  Town { seed, network, roads, water, houses: homes, fixtures }
+  shops = errands.choose(edit rng, land, homes)
+  Town { seed, network, roads, water, houses: homes, errands: shops, fixtures }
 }
 
 fn paving_of(roads: [Road]) -> List<Capsule> {
@@ -58,3 +61,12 @@ pub fn Town.lamps(self) -> List<Vec2> {
     })
   })
 }
+
+// `share` is 0 at the lane's start, and 1 at its end.
+pub fn Town.pose(self, lane: Lane, share: F32) -> Pose {
+  if lane.is_forward { return @roads[lane.street].path.pose(share) }
+  pose = @roads[lane.street].path.pose(1 - share)
+  Pose { ..pose, heading: pose.heading * -1 }
+}
+
+pub fn Town.door_of(self, errand: Errand) -> Address { @houses[errand.house].door }

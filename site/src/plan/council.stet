@@ -1,0 +1,87 @@
+// The council hears wishes, and turns them into a plan for the whole town or refuses them.
+import extra/undo { History }
+import ../rules/network { Lane }
+import ../rules/scheme { Scheme }
+import ../town/town { Town }
+import ../traffic/routes { Routes }
+import ./planner { Planner }
+
+pub type Author = you | neighbor
+
+pub data Wish { lane: Lane, author: Author }
+
+// A house's detour is how many more meters its owner drives than when the town was two-way, to an
+// errand and back, on average over all the errands.
+pub data Plan { wishes: List<Wish>, routes: Routes, detours: List<Int> }
+
+pub fn Plan.average_detour(self) -> Int { @detours.sum() / @detours.size }
+
+pub type Council {
+  pub readonly plan: Plan,
+  pub readonly two_way: Routes,
+  planner: Planner,
+  usual_distances: List<Int>,
+  history: History<Plan> = History.new(max_steps: 100),
+}
+
+pub fn Council.new(town: Town) -> Council {
+  two_way = Routes(Scheme(town.network, town.network.all_two_way()) catch _ {
+    panic("a town is all one piece")
+  })
+
+  Council {
+    plan: Plan { wishes: [], routes: two_way, detours: List.filled(town.houses.size, 0) },
+    two_way,
+    planner: Planner(town),
+    usual_distances: errand_distances(town, two_way),
+  }
+}
+
+// Grants all of a stroke, or else fails with the district that it would trap. It replaces any
+// earlier wish for the same streets, and whatever the neighbors wished for.
+pub fn Council.grant(edit self, town: Town, lanes: [Lane], author: Author) {
+  claim if fails { identical(self, old self) }
+
+  kept = @plan.wishes.filter(
+    wish => wish.author == :you and not lanes.any(lane => lane.street == wish.lane.street)
+  )
+  @adopt(@plan_for(town, kept + lanes.map(lane => Wish { lane, author })))
+}
+
+// Leaves a street to the planner again.
+pub fn Council.withdraw(edit self, town: Town, street: Size) {
+  kept = @plan.wishes.filter(wish => wish.lane.street != street)
+  @adopt(@plan_for(town, kept) catch _ { panic("fewer wishes can't trap anyone") })
+}
+
+pub fn Council.withdraw_all(edit self, town: Town) {
+  @adopt(@plan_for(town, []) catch _ { panic("a town is all one piece") })
+}
+
+pub fn Council.can_undo(self) -> Bool { @history.can_undo() }
+pub fn Council.undo(edit self) { @history.undo(edit @plan) }
+
+fn Council.adopt(edit self, take plan: Plan) { @history.record(replace(edit @plan, plan)) }
+
+// The town stays two-way until somebody wishes otherwise.
+fn Council.plan_for(self, town: Town, wishes: [Wish]) -> Plan {
+  var flows = town.network.all_two_way()
+  for wish in wishes { flows[wish.lane.street] = wish.lane.flow() }
+  var scheme = Scheme(town.network, flows)
+  if not wishes.is_empty() { @planner.complete(edit scheme, @plan.routes.scheme.flows) }
+
+  routes = Routes(scheme)
+  distances = errand_distances(town, routes)
+  detours = List.filled_by(
+    distances.size,
+    i => (distances[i] - @usual_distances[i]) / town.errands.size / 100,
+  )
+  Plan { wishes, routes, detours }
+}
+
+// For each house, the centimeters that it takes to run every errand once.
+fn errand_distances(town: Town, routes: Routes) -> List<Int> {
+  town.houses.map(
+    house => town.errands.sum(errand => routes.round_trip(house.door, town.door_of(errand)))
+  )
+}

@@ -1,0 +1,73 @@
+import ../rules/network { Flow }
+import ../rules/samples { is_connected }
+import ../rules/scheme { Trapped }
+
+fn forward(street: Size) -> Lane { Lane { street, is_forward: true } }
+fn flows_of(council: Council) -> List<Flow> { council.plan.routes.scheme.flows }
+
+fn isle_bridge(town: Town) -> Size {
+  town.roads.find_last_where(road => road.is_bridge) else panic("the isle has a bridge")
+}
+
+test "one stroke makes the town one-way, apart from its sole links, and undoing it goes back" {
+  town = Town(1)
+  var council = Council(town)
+  expect council.plan.average_detour() == 0 and not council.can_undo()
+
+  council.grant(town, [forward(3).reversed()], :you)
+  expect flows_of(council)[3] == :backward and flows_of(council)[isle_bridge(town)] == :both
+  expect flows_of(council).count(flow => flow == :both) < 20
+  expect council.plan.detours.all(detour => detour >= 0)
+    and 200 < council.plan.average_detour() < 900
+
+  council.undo()
+  expect flows_of(council) == town.network.all_two_way() and council.plan.wishes.is_empty()
+}
+
+test "a stroke over the isle's bridge is refused whole" {
+  town = Town(1)
+  var council = Council(town)
+  expect council.grant(town, [forward(3), forward(isle_bridge(town))], :you) fails Trapped { .. }
+  expect council.plan.wishes.is_empty() and not council.can_undo()
+}
+
+test "your wishes last until you change them, and a neighbor's only until the next stroke" {
+  town = Town(1)
+  var council = Council(town)
+  council.grant(town, [forward(3), forward(40)], :you)
+  council.grant(town, [forward(90)], :neighbor)
+  council.grant(town, [forward(3).reversed()], :you)
+  expect council.plan.wishes.map(wish => wish.lane) == [forward(40), forward(3).reversed()]
+
+  council.withdraw(town, 40)
+  expect council.plan.wishes.map(wish => wish.lane) == [forward(3).reversed()]
+  council.withdraw(town, 3)
+  expect flows_of(council) == town.network.all_two_way()
+}
+
+test "through a long run of strokes, each wish is kept and everywhere can be reached" {
+  town = Town(2)
+  var council = Council(town), refusals = 0
+  for turn in 0..24 {
+    lane = Lane { street: turn * 7 % town.roads.size, is_forward: turn % 3 == 0 }
+    council.grant(town, [lane, forward((lane.street + 1) % town.roads.size)], :you) catch _ {
+      refusals += 1
+    }
+
+    expect council.plan.wishes.all(wish => flows_of(council)[wish.lane.street] == wish.lane.flow())
+    expect is_connected(town.network, flows_of(council))
+  }
+
+  expect 0 < refusals < 20
+}
+
+test "a detour is the extra length of an average errand, in meters" {
+  town = Town(1)
+  var council = Council(town)
+  council.grant(town, [forward(3)], :you)
+  home = town.houses[500].door
+  doors = town.errands.map(errand => town.houses[errand.house].door)
+  now = doors.sum(door => council.plan.routes.round_trip(home, door))
+  before = doors.sum(door => council.two_way.round_trip(home, door))
+  expect doors.size == 16 and council.plan.detours[500] == (now - before) / 1600 > 0
+}
