@@ -1,0 +1,96 @@
+// The drivers, who go from home to an errand and back for ever. They decide, and the fleet moves.
+import random { Rng }
+import ../rules/fleet { Car, Fleet, Move }
+import ../rules/network { Address }
+import ../town/town { Town }
+import ./pace { Occupancy }
+import ./routes { Routes }
+
+pub const ticks_a_second = 60
+pub const car_count = 420
+
+// The town's clock runs this many times as fast as the viewer's.
+const time_lapse = 3.24
+
+// `rest` is the ticks until a parked car sets off.
+pub data Driver {
+  home: Address,
+  goal: Address,
+  speed: Size = 0,
+  rest: Size = 0,
+  is_meeting: Bool = false,
+}
+
+pub type Traffic {
+  pub readonly fleet: Fleet,
+  pub readonly drivers: List<Driver>,
+  pub readonly trips: Int = 0,
+  rng: Rng,
+}
+
+// Each car starts outside its own house.
+pub fn Traffic.new(town: Town, routes: Routes) -> Traffic {
+  var rng = random.new(town.seed), cars = List<Car>(), drivers = List<Driver>()
+  for house in rng.sample(town.houses, car_count) {
+    goal = pick_errand(town, edit rng)
+    (lane, _) = routes.set_off(house.door, goal)
+    cars.push(Car { lane, along: town.network.along(lane, house.door) })
+    drivers.push(Driver { home: house.door, goal })
+  }
+
+  Traffic { fleet: Fleet(cars), drivers, rng }
+}
+
+fn pick_errand(town: Town, edit rng: Rng) -> Address {
+  town.door_of(town.errands[rng.below(town.errands.size)])
+}
+
+pub fn Traffic.tick(edit self, town: Town, routes: Routes) {
+  var occupancy = Occupancy(town.network), moves = List<Move>()
+  for i, car in @fleet.cars {
+    if @drivers[i].rest == 0 { occupancy.add(car) }
+  }
+
+  for i, car in @fleet.cars {
+    edit driver = @drivers[i]
+    move = driver.decide(car, routes, occupancy)
+    if driver.rest == 0
+        and routes.distance_from(car.lane, car.along, driver.goal) <= move.distance {
+      driver.arrive(town, edit @rng)
+      @trips += 1
+    }
+
+    moves.push(move)
+  }
+
+  @fleet.drive(routes.scheme, moves)
+}
+
+// The turn is chosen afresh at each tick, so a driver follows a new scheme from the next junction.
+fn Driver.decide(edit self, car: Car, routes: Routes, occupancy: Occupancy) -> Move {
+  if @rest > 0 {
+    @rest -= 1
+    return Move { distance: 0, turn: car.lane }
+  }
+
+  network = routes.scheme.network
+  turn = routes.next_turn(network.end_of(car.lane), @goal)
+  @is_meeting = occupancy.is_meeting(network, car)
+  @speed = pace.next_speed(@speed, occupancy.limit(network, car, turn), @is_meeting)
+  Move { distance: @speed, turn }
+}
+
+fn Driver.arrive(edit self, town: Town, edit rng: Rng) {
+  goal = if @goal == @home { pick_errand(town, edit rng) } else { @home }
+  self = Driver { home: @home, goal, rest: ticks_a_second + rng.below(2 * ticks_a_second) }
+}
+
+// The average speed of the cars that aren't parked, in kilometers an hour by the town's clock.
+pub fn Traffic.average_speed(self) -> F64 {
+  moving = @drivers.count(driver => driver.rest == 0)
+  centimeters_a_tick = F64(@drivers.sum(driver => Int(driver.speed))) / F64(max(moving, 1))
+  centimeters_a_tick * F64(ticks_a_second) * 0.036 / time_lapse
+}
+
+// How many cars are squeezing past another.
+pub fn Traffic.creeping(self) -> Int { @drivers.count(driver => driver.is_meeting) }

@@ -1,0 +1,45 @@
+import ../plan/council { Council }
+import ../rules/network { Lane }
+
+fn run_for(edit traffic: Traffic, town: Town, council: Council, seconds: Int) {
+  for _ in 0..seconds * ticks_a_second { traffic.tick(town, council.plan.routes) }
+}
+
+test "two-way lanes creep, and one-way ones flow" {
+  set_time_limit(120s)
+  town = Town(1)
+  var council = Council(town), traffic = Traffic(town, council.two_way)
+  run_for(edit traffic, town, council, 20)
+  (two_way_speed, two_way_creeping) = (traffic.average_speed(), traffic.creeping())
+  expect two_way_creeping > car_count / 3
+
+  council.grant(town, [Lane { street: 3, is_forward: true }], :you)
+  run_for(edit traffic, town, council, 30)
+  expect traffic.average_speed() > two_way_speed * 1.8 and traffic.creeping() < two_way_creeping / 3
+}
+
+test "while streets are reversed under them, all the cars keep moving, and each gets there and back" {
+  set_time_limit(120s)
+  town = Town(2)
+  var council = Council(town), traffic = Traffic(town, council.two_way)
+  var arrivals = List.filled(car_count, 0)
+  for tick in 0..360 * ticks_a_second {
+    if tick % 300 == 0 and tick < 3000 {
+      council.grant(town, [Lane { street: 3, is_forward: tick % 600 == 0 }], :you)
+    }
+
+    before = copy traffic
+    traffic.tick(town, council.plan.routes)
+    for i, driver in before.drivers {
+      (was, now) = (before.fleet.cars[i], traffic.fleet.cars[i])
+      expect driver.rest > 0 or now != was
+      if driver.rest == 0 and traffic.drivers[i].rest > 0 {
+        arrivals[i] += 1
+        expect now.lane.street == driver.goal.street
+        expect (town.network.along(now.lane, driver.goal) - now.along).abs() <= pace.cruise
+      }
+    }
+  }
+
+  expect arrivals.all(count => count >= 2) and traffic.trips == arrivals.sum() > 1500
+}
