@@ -3,10 +3,15 @@ import browser
 import gpu
 import graphics
 import shading { vec2 }
+import ./game { Game }
 import ./paint/painter { Painter }
-import ./town/town { Town }
+import ./traffic/traffic { ticks_a_second }
 import ./viewport { Viewport }
 
+const tick_seconds = 1.0 / F64(ticks_a_second)
+const longest_frame = 0.21
+
+var game = Game(1)
 var screen: HTMLCanvasElement? = none
 var has_gpu: Bool? = none
 
@@ -26,13 +31,23 @@ task find_gpu {
 task play {
   run while @has_gpu == true and @screen is some(canvas)
 
-  painter = Painter(Town(1))
+  var painter = Painter(@game)
+  var last_frame = await Window.next_frame(), unspent = tick_seconds / 4.0
   loop {
     now = await Window.next_frame()
+
+    // Ticks are all the same length. A hidden tab gets no frames, so the gap is limited.
+    unspent = min(unspent + (now - last_frame) / 1000.0, longest_frame)
+    last_frame = now
+    while unspent >= tick_seconds {
+      @game.tick()
+      unspent -= tick_seconds
+    }
+
     graphics.resize_to_display(canvas)
     (width, height) = Window.size()
     viewport = Viewport { size: vec2(F32(max(width, 1)), F32(max(height, 1))) }
-    painter.draw(canvas, viewport.camera(), F32(now / 1000.0))
+    painter.draw(canvas, viewport.camera(), @game)
   }
 }
 

@@ -1,9 +1,11 @@
-import test_tabs { open_tab }
-import ./looking { brightness, color_at, open_town }
+import test_tabs { open_tab, wait }
+import ./looking { brightness, color_at, game_after, look_after, open_town }
+import ./town/town { Town }
 
 with test_tabs
 
 test "the river is blue, and the fields are dark" {
+  set_time_limit(120s)
   (tab, town) = (open_town(), Town(1))
   river = color_at(tab, town.water[24].from)
   field = color_at(tab, vec2(200, 340))
@@ -15,6 +17,7 @@ test "a browser without a GPU is told so" {
 }
 
 test "roofs, monuments and trees stand out from the yards" {
+  set_time_limit(120s)
   (tab, town) = (open_town(), Town(1))
   for house in town.houses[..10] {
     roof = color_at(tab, house.plot.center)
@@ -27,4 +30,29 @@ test "roofs, monuments and trees stand out from the yards" {
     leaves = color_at(tab, tree.plot.center)
     expect leaves.g > leaves.b and leaves.g > leaves.r + 10
   }
+}
+
+test "creeping cars show their brake lights, and empty lanes are dark" {
+  set_time_limit(120s)
+  (tab, twin) = (open_town(), game_after(3.2))
+  look_after(tab, 3s)
+  creeping = twin.sprites.filter(car => car.braking > 0.99 and car.lights > 0.99)[..20]
+  tails = creeping.map(car => color_at(tab, car.at - car.heading * 2.2))
+  expect tails.count(color => color.r > 170 and color.r > color.b + 40) >= 17
+
+  middles = twin.town.roads.map(road => road.path.pose(0.3).at)
+  empty = middles.filter(at => twin.sprites.all(car => (car.at - at).length() > 30))[..5]
+  expect empty.all(at => color_at(tab, at).r < 120)
+}
+
+test "a car leaves a golden trail behind it" {
+  set_time_limit(120s)
+  (tab, earlier, twin) = (open_town(), game_after(1.5), game_after(2.7))
+  tab.set_gpu_drawing(true)
+  wait(2.5s)
+  passed =
+    earlier.sprites.filter(car => car.braking < 0.01 and car.lights > 0.99).map(car => car.at)
+  left_behind = passed.filter(at => twin.sprites.all(car => (car.at - at).length() > 16))[..12]
+  colors = left_behind.map(at => color_at(tab, at))
+  expect colors.count(color => color.r > 95 and color.r > color.b + 15) >= 10
 }

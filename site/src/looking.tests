@@ -1,6 +1,7 @@
 // Helpers for the tests that open the page and look at its picture.
 import shading { Vec2, vec2 }
 import test_tabs { BrowserTab, TestColor, css, open_blank_tab, wait }
+import ./game { Game }
 import ./viewport { Viewport }
 
 // A meter is 0.8 pixels in this window.
@@ -24,4 +25,19 @@ pub fn brightness(color: TestColor) -> Int { color.r + color.g + color.b }
 pub fn color_at(tab: BrowserTab, at: Vec2) -> TestColor {
   pixel = window.to_window(at)
   tab.color_at(css("canvas"), F64(pixel.x), F64(pixel.y))
+}
+
+// Lets time pass unseen, and then draws two frames.
+pub fn look_after(tab: BrowserTab, time: Duration) {
+  wait(time - 200ms)
+  tab.set_gpu_drawing(true)
+  wait(200ms)
+  tab.set_gpu_drawing(false)
+}
+
+// The game that the page should have after this long, if nobody touches it.
+pub fn game_after(seconds: F64) -> Game {
+  var game = Game(1)
+  while F64(game.time()) < seconds { game.tick() }
+  game
 }

@@ -2,37 +2,47 @@
 import browser
 import gpu
 import graphics { Frame, Texture }
-import shading { Camera2d, Rgb, black, exp, transparent }
-import ../town/town { Town }
+import shading { Camera2d, transparent }
+import ../game { Game }
 import ../town/scenery { Fixture }
+import ./cars
+import ./film
 import ./ground
 import ./roofs { Roof }
 import ./sight { Sight }
+import ./trails { Trails }
 
-pub type Painter { survey: Texture, fixtures: gpu.Buffer<Fixture>, roofs: gpu.Buffer<Roof> }
+pub type Painter {
+  survey: Texture,
+  fixtures: gpu.Buffer<Fixture>,
+  roofs: gpu.Buffer<Roof>,
+  trails: Trails,
+}
 
-pub fn Painter.new(town: Town) -> Painter {
+pub fn Painter.new(game: Game) -> Painter {
+  town = game.town
   Painter {
     survey: ground.survey(town),
     fixtures: gpu.Buffer.of(town.fixtures),
     roofs: gpu.Buffer.of(town.houses.map(house => Roof { plot: house.plot })),
+    trails: Trails(game.sprites, game.time()),
   }
 }
 
-pub fn Painter.draw(self, canvas: HTMLCanvasElement, camera: Camera2d, time: F32) {
+pub fn Painter.draw(edit self, canvas: HTMLCanvasElement, camera: Camera2d, game: Game) {
+  @trails.expose(game.sprites, game.time())
   var frame = Frame.new(canvas)
-  sight = Sight { camera, pixel: camera.size.y / F32(frame.height), time }
+  sight = Sight { camera, pixel: camera.size.y / F32(frame.height), time: game.time() }
   scene = frame.render_to_texture(frame.width, frame.height, transparent, (edit pass) => {
     pass.camera = camera
-    pass.fill(pixel => ground.color_at(pixel.position_2d(), @survey, sight))
+    pass.fill(pixel => {
+      at = pixel.position_2d()
+      ground.color_at(at, @survey, sight) + trails.glow_at(@trails.exposure, at)
+    })
+
+    cars.draw(edit pass, gpu.Buffer.of(game.sprites), sight)
     roofs.draw(edit pass, @roofs, @fixtures, @survey, sight)
   })
 
-  frame.render_to_screen(black, (edit pass) => pass.fill(pixel => {
-    vignette = 1.2 - (pixel.uv - 0.5).length_squared() * 1.1
-    (pixel.sample(scene, pixel.uv).rgb() * vignette).map(develop)
-  }))
+  film.develop(frame, scene)
 }
-
-// Lets bright lights fade gently to white, as they do on film.
-fn develop(light: F32) -> F32 { 1 - exp(-light * 1.25) }
