@@ -70,3 +70,17 @@ pub fn Town.pose(self, lane: Lane, share: F32) -> Pose {
 }
 
 pub fn Town.door_of(self, errand: Errand) -> Address { @houses[errand.house].door }
+
+// The nearest street that's within reach of a place, and the direction in which it runs there.
+pub fn Town.street_near(self, at: Vec2, reach: F32) -> (Size, Vec2)? {
+  var found: (Size, Vec2)? = none, nearest = reach
+  for street, road in @roads {
+    for piece in road.path.pieces(0) {
+      if piece.distance_to(at) >= nearest { continue }
+      nearest = piece.distance_to(at)
+      found = (street, (piece.to - piece.from).normalize_or_zero())
+    }
+  }
+
+  found
+}
