@@ -2,16 +2,13 @@
 import browser
 import gpu
 import graphics
-import shading { vec2 }
-import ./game { Game }
 import ./paint/painter { Painter }
+import ./state
 import ./traffic/traffic { ticks_a_second }
-import ./viewport { Viewport }
 
 const tick_seconds = 1.0 / F64(ticks_a_second)
 const longest_frame = 0.21
 
-var game = Game(1)
 var screen: HTMLCanvasElement? = none
 var has_gpu: Bool? = none
 
@@ -31,7 +28,7 @@ task find_gpu {
 task play {
   run while @has_gpu == true and @screen is some(canvas)
 
-  var painter = Painter(@game)
+  var painter = Painter(state.game)
   var last_frame = await Window.next_frame(), unspent = tick_seconds / 4.0
   loop {
     now = await Window.next_frame()
@@ -40,14 +37,13 @@ task play {
     unspent = min(unspent + (now - last_frame) / 1000.0, longest_frame)
     last_frame = now
     while unspent >= tick_seconds {
-      @game.tick()
+      state.tick()
       unspent -= tick_seconds
     }
 
     graphics.resize_to_display(canvas)
-    (width, height) = Window.size()
-    viewport = Viewport { size: vec2(F32(max(width, 1)), F32(max(height, 1))) }
-    painter.draw(canvas, viewport.camera(), @game)
+    state.fit_window()
+    painter.draw(canvas, state.viewport.camera(), state.game, state.overlay())
   }
 }
 
@@ -57,6 +53,10 @@ view Page() {
       role="img"
       aria-label="An old town at night, seen from above."
       on.mount={@screen = element}
+      on.pointerdown={state.press(event)}
+      on.pointermove={state.move(event)}
+      on.pointerup={state.lift(event)}
+      on.pointercancel={state.cancel()}
     ></canvas>
     if @has_gpu == false { <p>"This page needs WebGPU."</p> }
   </main>

@@ -1,5 +1,9 @@
+import shading { vec2 }
 import test_tabs { open_tab, wait }
-import ./looking { brightness, color_at, game_after, look_after, open_town }
+import ./looking {
+  brightness, color_at, curb_color, flick, game_after, look_after, open_town, tap, west_lane,
+}
+import ./rules/network { Lane }
 import ./town/town { Town }
 
 with test_tabs
@@ -55,4 +59,41 @@ test "a car leaves a golden trail behind it" {
   left_behind = passed.filter(at => twin.sprites.all(car => (car.at - at).length() > 16))[..12]
   colors = left_behind.map(at => color_at(tab, at))
   expect colors.count(color => color.r > 95 and color.r > color.b + 15) >= 10
+}
+
+test "a stroked street turns green until it's tapped, and sole links turn yellow" {
+  set_time_limit(120s)
+  (tab, town) = (open_town(), Town(1))
+  isle_bridge = town.roads.find_last_where(road => road.is_bridge) else panic("there's an isle")
+  flick(tab, town, west_lane)
+  look_after(tab, 3s)
+  (wished, link) = (curb_color(tab, town, west_lane.street), curb_color(tab, town, isle_bridge))
+  expect wished.g > 180 and wished.g > wished.r + 50 and wished.g > wished.b + 15
+  expect link.g > 140 and link.r > 140 and link.b < link.g - 30
+
+  tap(tab, town.pose(west_lane, 0.5).at)
+  look_after(tab, 3s)
+  expect curb_color(tab, town, west_lane.street).g < 130
+    and curb_color(tab, town, isle_bridge).g < 130
+}
+
+test "each of the other streets gets an arrow that points the way it flows" {
+  set_time_limit(120s)
+  (tab, town) = (open_town(), Town(1))
+  var twin = game_after(0.0)
+  twin.propose([west_lane], :you)
+  flick(tab, town, west_lane)
+  look_after(tab, 3s)
+
+  // An arrow is wide at its tail and narrow at its tip.
+  var agreeing = 0
+  for street in 20..40 {
+    lane = Lane { street, is_forward: twin.council.plan.routes.scheme.flows[street] != :backward }
+    pose = town.pose(lane, 0.5)
+    barb = color_at(tab, pose.beside(1.9) - pose.heading * 1.9)
+    beside_tip = color_at(tab, pose.beside(-1.9) + pose.heading * 1.9)
+    if color_at(tab, pose.at).b > 190 and barb.b > beside_tip.b { agreeing += 1 }
+  }
+
+  expect agreeing >= 17
 }

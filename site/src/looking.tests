@@ -2,6 +2,8 @@
 import shading { Vec2, vec2 }
 import test_tabs { BrowserTab, TestColor, css, open_blank_tab, wait }
 import ./game { Game }
+import ./rules/network { Lane }
+import ./town/town { Town }
 import ./viewport { Viewport }
 
 // A meter is 0.8 pixels in this window.
@@ -41,3 +43,29 @@ pub fn game_after(seconds: F64) -> Game {
   while F64(game.time()) < seconds { game.tick() }
   game
 }
+
+pub fn point_to(tab: BrowserTab, at: Vec2) {
+  pixel = window.to_window(at)
+  tab.point_at(css("canvas"), F64(pixel.x), F64(pixel.y))
+}
+
+pub fn tap(tab: BrowserTab, at: Vec2) {
+  point_to(tab, at)
+  tab.pointer_down()
+  tab.pointer_up()
+}
+
+pub fn flick(tab: BrowserTab, town: Town, lane: Lane) {
+  point_to(tab, town.pose(lane, 0.2).at)
+  tab.pointer_down()
+  point_to(tab, town.pose(lane, 0.8).at)
+  tab.pointer_up()
+}
+
+// The color of the line that a marked street has along its curb.
+pub fn curb_color(tab: BrowserTab, town: Town, street: Size) -> TestColor {
+  color_at(tab, town.roads[street].path.pose(0.35).beside(4.7))
+}
+
+// A street in the west of the first town, which isn't the only link to anywhere.
+pub const west_lane = Lane { street: 9, is_forward: true }

@@ -8,6 +8,7 @@ import ../town/scenery { Fixture }
 import ./cars
 import ./film
 import ./ground
+import ./marks { Marks }
 import ./roofs { Roof }
 import ./sight { Sight }
 import ./trails { Trails }
@@ -29,7 +30,7 @@ pub fn Painter.new(game: Game) -> Painter {
   }
 }
 
-pub fn Painter.draw(edit self, canvas: HTMLCanvasElement, camera: Camera2d, game: Game) {
+pub fn Painter.draw(edit self, canvas: HTMLCanvasElement, camera: Camera2d, game: Game, overlay: Marks) {
   @trails.expose(game.sprites, game.time())
   var frame = Frame.new(canvas)
   sight = Sight { camera, pixel: camera.size.y / F32(frame.height), time: game.time() }
@@ -42,6 +43,7 @@ pub fn Painter.draw(edit self, canvas: HTMLCanvasElement, camera: Camera2d, game
 
     cars.draw(edit pass, gpu.Buffer.of(game.sprites), sight)
     roofs.draw(edit pass, @roofs, @fixtures, @survey, sight)
+    overlay.draw(edit pass, sight)
   })
 
   film.develop(frame, scene)

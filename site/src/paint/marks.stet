@@ -1,0 +1,52 @@
+// Arrows and glowing lines, which are drawn over the town to say what the scheme is.
+import gpu
+import graphics { RenderPass }
+import shading { Quad, Rgb, Rgba, Vec2, abs, black, smoothstep, vec2 }
+import ../town/shapes { Capsule, Plot, Pose }
+import ./sight { Sight }
+
+// `size` is in meters, from the middle to the tip.
+pub data Arrow { pose: Pose, size: F32, color: Rgb }
+
+pub data Line { shape: Capsule, color: Rgb }
+
+pub data Marks { arrows: List<Arrow> = [], lines: List<Line> = [] }
+
+pub fn Marks.add_line(edit self, points: [Vec2], radius: F32, color: Rgb) {
+  for i in 1..points.size {
+    @lines.push(Line { shape: Capsule { from: points[i - 1], to: points[i], radius }, color })
+  }
+}
+
+const glow_reach: F32 = 3.5
+
+pub fn Marks.draw(self, edit pass: RenderPass, sight: Sight) {
+  // Keeping the brighter color, in place of adding, hides the overlap where two pieces join.
+  pass.draw_quads(
+    gpu.Buffer.of(@lines),
+    :max,
+    line => line.shape.quad(glow_reach),
+    (pixel, line) => line.light_at(pixel.position_2d(), sight).opaque(),
+  )
+  pass.draw_quads(
+    gpu.Buffer.of(@arrows),
+    :alpha,
+    arrow => Quad.square(arrow.pose.at, arrow.size * 1.5 + sight.pixel * 2),
+    (pixel, arrow) => arrow.color_at(pixel.position_2d(), sight),
+  )
+}
+
+fn Line.light_at(self, at: Vec2, sight: Sight) -> Rgb {
+  distance = @shape.distance_to(at)
+  @color * max(sight.coverage(distance), smoothstep(glow_reach, -1, distance).powi(2) * 0.3)
+}
+
+// An arrowhead with a notch in its tail, and a dark edge so that it shows against the trails.
+fn Arrow.color_at(self, at: Vec2, sight: Sight) -> Rgba {
+  local = Plot { center: @pose.at, axis: @pose.heading, half: Vec2.zero() }.to_local(at)
+  folded = vec2(local.x, abs(local.y))
+  past_side = (folded - vec2(@size, 0)).dot(vec2(0.39, 0.92))
+  past_tail = (folded - vec2(@size * -0.4, 0)).dot(vec2(-0.84, -0.54))
+  distance = max(past_side, past_tail)
+  black.mix(@color, sight.coverage(distance)).with_alpha(sight.coverage(distance - @size * 0.16))
+}

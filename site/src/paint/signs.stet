@@ -1,0 +1,84 @@
+// Which marks to draw for the scheme, and for the wishes behind it.
+import math { pi }
+import shading { Rgb, direction, fract, rgb, sin }
+import ../game { Game }
+import ../plan/council { Author }
+import ../rules/network { Flow, Lane }
+import ../stroke { Stroke }
+import ../town/shapes { Pose }
+import ../town/town { Town, half_width }
+import ./marks { Arrow, Marks }
+
+const planned = rgb(0.62, 0.74, 0.92)
+const sole_link = rgb(1.2, 1.05, 0.1)
+
+table ink(author: Author) -> Rgb {
+  :you      => rgb(0.06, 1.5, 0.62)
+  :neighbor => rgb(0.1, 0.9, 2.2)
+}
+
+pub fn add_scheme(edit marks: Marks, game: Game) {
+  plan = game.council.plan
+  for street, flow in plan.routes.scheme.flows {
+    if plan.wishes.any(wish => wish.lane.street == street) { continue }
+    if flow != :both {
+      add_one_way(edit marks, game, Lane { street, is_forward: flow == :forward })
+    } else if not plan.wishes.is_empty() {
+      add_sole_link(edit marks, game, street)
+    }
+  }
+
+  for wish in plan.wishes { add_wish(edit marks, game.town, wish.lane, ink(wish.author), game.time()) }
+}
+
+// As a change reaches a street, its curbs flash and its arrow appears or swings around.
+fn add_one_way(edit marks: Marks, game: Game, lane: Lane) {
+  pose = game.town.pose(lane, 0.5)
+  before = game.change.before.routes.scheme.flows[lane.street]
+  progress = if before == lane.flow() { 1 } else { game.progress_at(pose.at) }
+  (swing, growth) = if before == :both { (F32(0), progress) } else { ((1 - progress) * pi, F32(1)) }
+  flash = sin(progress * pi)
+  marks.arrows.push(Arrow {
+    pose: Pose { ..pose, heading: pose.heading.rotate(direction(swing)) },
+    size: 4.2 * growth + flash * 3,
+    color: planned * (1 + flash * 2),
+  })
+  if 0 < progress < 1 { add_curbs(edit marks, game.town, lane, planned * flash * 1.6) }
+}
+
+fn add_sole_link(edit marks: Marks, game: Game, street: Size) {
+  lane = Lane { street, is_forward: true }
+  middle = game.town.pose(lane, 0.5)
+  growth = if game.change.before.wishes.is_empty() { game.progress_at(middle.at) } else { 1 }
+  add_curbs(edit marks, game.town, lane, sole_link * (growth * 0.55))
+  for heading in [middle.heading, middle.heading * -1] {
+    pose = Pose { at: middle.at + heading * 4, heading }
+    marks.arrows.push(Arrow { pose, size: 4.2 * growth, color: sole_link })
+  }
+}
+
+// A stroked street has bright curbs, and arrows that march along it.
+pub fn add_wish(edit marks: Marks, town: Town, lane: Lane, color: Rgb, time: F32) {
+  add_curbs(edit marks, town, lane, color)
+  count = (town.roads[lane.street].path.length() / 19).to_int_clamped(1, 9)
+  for i in 0..count {
+    share = (F32(i) + fract(time * 0.5)) / F32(count)
+    size = 4.8 * min(sin(share * pi) * 3, 1)
+    marks.arrows.push(Arrow { pose: town.pose(lane, share), size, color })
+  }
+}
+
+// The lines stop short of the junctions, so that they don't cross other streets.
+fn add_curbs(edit marks: Marks, town: Town, lane: Lane, color: Rgb) {
+  margin = 5.5 / town.roads[lane.street].path.length()
+  for side in [half_width + 0.7, -half_width - 0.7] {
+    points = List.filled_by(7, i => town.pose(lane, margin + (1 - 2 * margin) * F32(i) / 6).beside(side))
+    marks.add_line(points, 0.55, color)
+  }
+}
+
+// The stroke that's being drawn, and the streets that it would ask for if it ended now.
+pub fn add_stroke(edit marks: Marks, game: Game, stroke: Stroke) {
+  marks.add_line(stroke.points, 1, rgb(1, 1.3, 1.1))
+  for lane in stroke.lanes(game.town) { add_wish(edit marks, game.town, lane, ink(:you), game.time()) }
+}
