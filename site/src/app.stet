@@ -3,6 +3,7 @@ import browser
 import gpu
 import graphics
 import ./paint/painter { Painter }
+import ./panel { Dashboard, Heading, Legend }
 import ./state
 import ./traffic/traffic { ticks_a_second }
 
@@ -48,7 +49,7 @@ task play {
 }
 
 view Page() {
-  <main>
+  <main class="dark">
     <canvas
       role="img"
       aria-label="An old town at night, seen from above."
@@ -58,6 +59,9 @@ view Page() {
       on.pointerup={state.lift(event)}
       on.pointercancel={state.cancel()}
     ></canvas>
-    if @has_gpu == false { <p>"This page needs WebGPU."</p> }
+    <Heading/>
+    <Dashboard/>
+    <Legend/>
+    if @has_gpu == false { <p class="no-gpu">"This page needs WebGPU."</p> }
   </main>
 }

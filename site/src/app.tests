@@ -1,5 +1,5 @@
 import shading { vec2 }
-import test_tabs { open_tab, wait }
+import test_tabs { css, open_tab, wait }
 import ./looking {
   brightness, color_at, curb_color, flick, game_after, look_after, open_town, tap, west_lane,
 }
@@ -96,4 +96,43 @@ test "each of the other streets gets an arrow that points the way it flows" {
   }
 
   expect agreeing >= 17
+}
+
+test "the houses with the longest detours turn red, and those with the shortest stay blue" {
+  set_time_limit(120s)
+  (tab, town) = (open_town(), Town(1))
+  var twin = game_after(0.0)
+  twin.propose([west_lane], :you)
+  flick(tab, town, west_lane)
+  look_after(tab, 3s)
+
+  detours = twin.council.plan.detours
+  ranked = List.filled_by(detours.size, house => house).sorted_by(house => detours[house])
+  for house in ranked[..5] {
+    roof = color_at(tab, town.houses[house].plot.center)
+    expect roof.b > roof.r + 40
+  }
+
+  for house in ranked[ranked.size - 5..] {
+    roof = color_at(tab, town.houses[house].plot.center)
+    expect roof.r > roof.b + 40
+  }
+}
+
+test "the figures count trips, creeping cars, speed and the average detour" {
+  set_time_limit(120s)
+  tab = open_town()
+  wait(9.9s)
+  var twin = game_after(9.9)
+  [trips, creeping, speed, detour] = tab.texts(css(".figures dd")) else panic("there are four")
+  expect tab.texts(css(".figures dt"))
+    == ["Trips made", "Cars creeping", "Average speed", "Average detour"]
+  expect ((trips.to_int() else -99) - twin.traffic.trips).abs() <= 2 < twin.traffic.trips
+  expect ((creeping.to_int() else -99) - twin.traffic.creeping()).abs() <= 10
+  expect speed == "{twin.traffic.average_speed().to_fixed(0)} km/h" and detour == "0 m"
+
+  flick(tab, twin.town, west_lane)
+  twin.propose([west_lane], :you)
+  expect tab.texts(css(".figures dd"))[3]
+    == "{twin.council.plan.detours.sum() / twin.town.houses.size} m"
 }

@@ -9,14 +9,14 @@ import ./cars
 import ./film
 import ./ground
 import ./marks { Marks }
-import ./roofs { Roof }
+import ./roofs
 import ./sight { Sight }
+import ./tints
 import ./trails { Trails }
 
 pub type Painter {
   survey: Texture,
   fixtures: gpu.Buffer<Fixture>,
-  roofs: gpu.Buffer<Roof>,
   trails: Trails,
 }
 
@@ -25,7 +25,6 @@ pub fn Painter.new(game: Game) -> Painter {
   Painter {
     survey: ground.survey(town),
     fixtures: gpu.Buffer.of(town.fixtures),
-    roofs: gpu.Buffer.of(town.houses.map(house => Roof { plot: house.plot })),
     trails: Trails(game.sprites, game.time()),
   }
 }
@@ -42,7 +41,7 @@ pub fn Painter.draw(edit self, canvas: HTMLCanvasElement, camera: Camera2d, game
     })
 
     cars.draw(edit pass, gpu.Buffer.of(game.sprites), sight)
-    roofs.draw(edit pass, @roofs, @fixtures, @survey, sight)
+    roofs.draw(edit pass, gpu.Buffer.of(tints.roofs_of(game)), @fixtures, @survey, sight)
     overlay.draw(edit pass, sight)
   })
 

@@ -9,7 +9,7 @@ import ../town/shapes { Plot }
 import ./ground { nearest, scatter }
 import ./sight { Sight, lamplight, moonlight, toward_moon }
 
-pub data Roof { plot: Plot }
+pub data Roof { plot: Plot, tint: Rgb }
 
 pub fn draw(
   edit pass: RenderPass,
@@ -51,7 +51,7 @@ fn shadow(distance: F32) -> Rgba { black.with_alpha(smoothstep(1.6, -1, distance
 
 fn Roof.color_at(self, at: Vec2, survey: Texture, sight: Sight) -> Rgba {
   luck = scatter(@plot.center.map(floor))
-  tiles = rgb(0.07, 0.12, 0.2) * (0.75 + luck * 0.5)
+  tiles = @tint * (0.78 + luck * 0.44)
   lit = tiles * gable(@plot, at, sight) + (tiles + 0.12) * nearest(survey, at).lamp_glow() * 0.6
 
   // Each house has a chimney, and a window that's lit for part of the evening.

@@ -1,0 +1,54 @@
+// The words and figures around the picture.
+import ./paint/tints { longest_detour }
+import ./state
+
+data Figures { trips: Int = 0, speed: F64 = 0.0, creeping: Int = 0 }
+
+live is_two_way = state.game.council.plan.wishes.is_empty()
+
+pub view Heading() {
+  <header class="heading">
+    <h1>"An Old Town Goes One Way"</h1>
+    <p>
+      if @is_two_way {
+        "The lanes are too narrow to pass in. "
+        <strong>"Stroke along a street"</strong>
+        " to make it one-way, and the rest will follow."
+      } else {
+        "Stroke more streets to shorten the detours, or tap one of yours to let it go."
+      }
+    </p>
+  </header>
+}
+
+// The figures change at every tick, which is too often to read.
+pub view Dashboard() {
+  var figures = Figures {}
+
+  task refresh {
+    loop {
+      traffic = state.game.traffic
+      @figures = Figures { trips: traffic.trips, speed: traffic.average_speed(), creeping: traffic.creeping() }
+      await sleep(500ms)
+    }
+  }
+
+  <dl class="figures">
+    <div><dt>"Trips made"</dt><dd>{@figures.trips.with_commas()}</dd></div>
+    <div><dt>"Cars creeping"</dt><dd>{@figures.creeping}</dd></div>
+    <div><dt>"Average speed"</dt><dd>"{@figures.speed.to_fixed(0)} km/h"</dd></div>
+    <div><dt>"Average detour"</dt><dd>"{state.game.council.plan.average_detour().with_commas()} m"</dd></div>
+  </dl>
+}
+
+pub view Legend() {
+  <aside class="legend" aria-label="Legend">
+    <ul>
+      <li class="yours">"Your stroke"</li>
+      <li class="sole">"The only link, so kept two-way"</li>
+    </ul>
+    <p>"Detour to an errand and back"</p>
+    <div class="scale"></div>
+    <p class="ends"><span>"None"</span><span>"{longest_detour.with_commas()} m"</span></p>
+  </aside>
+}
