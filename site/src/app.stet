@@ -2,6 +2,7 @@
 import browser
 import gpu
 import graphics
+import widgets/toasts
 import ./paint/painter { Painter }
 import ./panel { Dashboard, Heading, Legend }
 import ./state
@@ -62,6 +63,7 @@ view Page() {
     <Heading/>
     <Dashboard/>
     <Legend/>
+    <toasts.ToastList/>
     if @has_gpu == false { <p class="no-gpu">"This page needs WebGPU."</p> }
   </main>
 }

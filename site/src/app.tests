@@ -136,3 +136,23 @@ test "the figures count trips, creeping cars, speed and the average detour" {
   expect tab.texts(css(".figures dd"))[3]
     == "{twin.council.plan.detours.sum() / twin.town.houses.size} m"
 }
+
+test "a stroke onto the isle is refused, and the isle lights up for a while" {
+  set_time_limit(120s)
+  (tab, town) = (open_town(), Town(1))
+  bridge = town.roads.find_last_where(road => road.is_bridge) else panic("there's an isle")
+  (islander, townsman) =
+    (town.houses[town.errands[0].house].plot.center, town.houses[0].plot.center)
+  usual = brightness(color_at(tab, townsman))
+  flick(tab, town, Lane { street: bridge, is_forward: true })
+  look_after(tab, 1s)
+  expect tab.has_text(css(".toast"), "houses with no way out.")
+  expect tab.texts(css(".figures dd"))[3] == "0 m"
+  expect brightness(color_at(tab, islander)) > 560
+    and brightness(color_at(tab, townsman)) < usual * 2 / 3
+  expect curb_color(tab, town, bridge).r > curb_color(tab, town, bridge).g + 60
+
+  look_after(tab, 4s)
+  expect brightness(color_at(tab, islander)) < 400
+    and brightness(color_at(tab, townsman)) > usual - 20
+}

@@ -2,12 +2,16 @@
 import shading { Vec2, smoothstep }
 import ./paint/cars { Sprite }
 import ./plan/council { Author, Council, Plan }
+import ./plan/refusal { Refusal }
 import ./rules/network { Lane }
+import ./rules/scheme { Trapped }
 import ./town/town { Town }
 import ./traffic/traffic { Traffic, ticks_a_second }
 
 // A new plan holds everywhere at once, but it's shown spreading at this many meters a second.
 const ripple_speed: F32 = 620
+
+const refusal_seconds: F32 = 3.5
 
 // The latest change of plan, with where and when it began.
 pub data Change { before: Plan, origin: Vec2, time: F32 }
@@ -18,6 +22,8 @@ pub type Game {
   pub readonly traffic: Traffic,
   pub readonly sprites: List<Sprite>,
   pub readonly change: Change,
+  pub readonly refusal: Refusal? = none,
+  refused_at: F32 = 0,
   ticks: Int = 0,
 }
 
@@ -34,6 +40,8 @@ pub fn Game.time(self) -> F32 { F32(@ticks) / F32(ticks_a_second) }
 
 pub fn Game.tick(edit self) {
   @ticks += 1
+  if @time() > @refused_at + refusal_seconds { @refusal = none }
+
   routes = @council.plan.routes
   @traffic.tick(@town, routes)
   for i, car in @traffic.fleet.cars {
@@ -41,12 +49,18 @@ pub fn Game.tick(edit self) {
   }
 }
 
-// Asks the council for these directions.
-pub fn Game.propose(edit self, lanes: [Lane], author: Author) {
-  last = lanes.last() else return
+// Asks the council for these directions, and returns its refusal if there's one.
+pub fn Game.propose(edit self, lanes: [Lane], author: Author) -> ignorable Refusal? {
+  last = try lanes.last()
   before = copy @council.plan
-  @council.grant(@town, lanes, author) catch _ { return }
+  @council.grant(@town, lanes, author) catch Trapped(trapped) {
+    (@refusal, @refused_at) = (Refusal(@town, lanes, trapped.district), @time())
+    return @refusal
+  }
+
+  @refusal = none
   @change = Change { before, origin: @town.pose(last, 0.5).at, time: @time() }
+  none
 }
 
 // Gives up the wish for a street. Returns false if there's none.
@@ -60,4 +74,10 @@ pub fn Game.withdraw(edit self, street: Size) -> Bool {
 // How far the latest change has got at a place, from 0 to 1.
 pub fn Game.progress_at(self, at: Vec2) -> F32 {
   smoothstep(0, 0.7, @time() - @change.time - (at - @change.origin).length() / ripple_speed)
+}
+
+// How brightly the latest refusal shows, from 0 to 1.
+pub fn Game.alarm(self) -> F32 {
+  age = @time() - @refused_at
+  smoothstep(0, 0.2, age) * smoothstep(refusal_seconds, refusal_seconds - 0.8, age)
 }

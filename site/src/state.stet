@@ -1,5 +1,6 @@
 // What the page knows, and what the pointer does to it.
 import shading { Vec2, vec2 }
+import widgets/toasts
 import ./game { Game }
 import ./paint/marks { Marks }
 import ./paint/signs
@@ -24,6 +25,7 @@ pub fn fit_window() {
 pub fn overlay() -> Marks {
   var marks = Marks {}
   signs.add_scheme(edit marks, @game)
+  signs.add_refusal(edit marks, @game)
   if @stroke is some(stroke) { signs.add_stroke(edit marks, @game, stroke) }
   marks
 }
@@ -39,7 +41,10 @@ pub fn move(event: PointerEvent) {
 
 pub fn lift(event: PointerEvent) {
   ended = @stroke.take() else return
-  if ended.points.size == 1 { tap(place_of(event)) } else { @game.propose(ended.lanes(@game.town), :you) }
+  if ended.points.size == 1 { return tap(place_of(event)) }
+
+  refusal = @game.propose(ended.lanes(@game.town), :you) else return
+  toasts.show(refusal.explanation(), kind: :error)
 }
 
 pub fn cancel() { @stroke = none }

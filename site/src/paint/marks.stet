@@ -1,8 +1,9 @@
 // Arrows and glowing lines, which are drawn over the town to say what the scheme is.
 import gpu
 import graphics { RenderPass }
-import shading { Quad, Rgb, Rgba, Vec2, abs, black, smoothstep, vec2 }
+import shading { Quad, Rgb, Rgba, Vec2, abs, black, gray, smoothstep, vec2 }
 import ../town/shapes { Capsule, Plot, Pose }
+import ./roofs { Roof }
 import ./sight { Sight }
 
 // `size` is in meters, from the middle to the tip.
@@ -10,7 +11,8 @@ pub data Arrow { pose: Pose, size: F32, color: Rgb }
 
 pub data Line { shape: Capsule, color: Rgb }
 
-pub data Marks { arrows: List<Arrow> = [], lines: List<Line> = [] }
+// The town is darkened by `dimming`, from 0 to 1, and then the `lit` roofs are drawn over it.
+pub data Marks { dimming: F32 = 0, lit: List<Roof> = [], lines: List<Line> = [], arrows: List<Arrow> = [] }
 
 pub fn Marks.add_line(edit self, points: [Vec2], radius: F32, color: Rgb) {
   for i in 1..points.size {
@@ -21,6 +23,10 @@ pub fn Marks.add_line(edit self, points: [Vec2], radius: F32, color: Rgb) {
 const glow_reach: F32 = 3.5
 
 pub fn Marks.draw(self, edit pass: RenderPass, sight: Sight) {
+  kept = gray(1 - @dimming).opaque()
+  if @dimming > 0 { pass.fill_with_alpha(:multiply, _ => kept) }
+  roofs.draw_lit(edit pass, gpu.Buffer.of(@lit), sight)
+
   // Keeping the brighter color, in place of adding, hides the overlap where two pieces join.
   pass.draw_quads(
     gpu.Buffer.of(@lines),

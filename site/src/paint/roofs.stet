@@ -44,6 +44,19 @@ pub fn draw(
   )
 }
 
+// Adds each roof's tint as light.
+pub fn draw_lit(edit pass: RenderPass, roofs: gpu.Buffer<Roof>, sight: Sight) {
+  pass.draw_quads(
+    roofs,
+    :add,
+    roof => roof.plot.quad(sight.pixel),
+    (pixel, roof) => {
+      at = pixel.position_2d()
+      (roof.tint * gable(roof.plot, at, sight)).with_alpha(sight.coverage(roof.plot.distance_to(at) + 0.5))
+    },
+  )
+}
+
 // The place on a roof whose shadow falls here.
 fn lifted(at: Vec2) -> Vec2 { at + toward_moon * 2.4 }
 

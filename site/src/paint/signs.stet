@@ -8,9 +8,12 @@ import ../stroke { Stroke }
 import ../town/shapes { Pose }
 import ../town/town { Town, half_width }
 import ./marks { Arrow, Marks }
+import ./roofs { Roof }
 
 const planned = rgb(0.62, 0.74, 0.92)
 const sole_link = rgb(1.2, 1.05, 0.1)
+const refused = rgb(2.6, 0.08, 0.06)
+const stranded = rgb(1.25, 1.05, 0.6)
 
 table ink(author: Author) -> Rgb {
   :you      => rgb(0.06, 1.5, 0.62)
@@ -20,7 +23,7 @@ table ink(author: Author) -> Rgb {
 pub fn add_scheme(edit marks: Marks, game: Game) {
   plan = game.council.plan
   for street, flow in plan.routes.scheme.flows {
-    if plan.wishes.any(wish => wish.lane.street == street) { continue }
+    if is_refused(game, street) or plan.wishes.any(wish => wish.lane.street == street) { continue }
     if flow != :both {
       add_one_way(edit marks, game, Lane { street, is_forward: flow == :forward })
     } else if not plan.wishes.is_empty() {
@@ -28,7 +31,15 @@ pub fn add_scheme(edit marks: Marks, game: Game) {
     }
   }
 
-  for wish in plan.wishes { add_wish(edit marks, game.town, wish.lane, ink(wish.author), game.time()) }
+  for wish in plan.wishes {
+    if is_refused(game, wish.lane.street) { continue }
+    add_wish(edit marks, game.town, wish.lane, ink(wish.author), game.time())
+  }
+}
+
+// While a refused stroke shows, its streets have no other marks.
+fn is_refused(game: Game, street: Size) -> Bool {
+  game.refusal is some(refusal) and refusal.lanes.any(lane => lane.street == street)
 }
 
 // As a change reaches a street, its curbs flash and its arrow appears or swings around.
@@ -81,4 +92,20 @@ fn add_curbs(edit marks: Marks, town: Town, lane: Lane, color: Rgb) {
 pub fn add_stroke(edit marks: Marks, game: Game, stroke: Stroke) {
   marks.add_line(stroke.points, 1, rgb(1, 1.3, 1.1))
   for lane in stroke.lanes(game.town) { add_wish(edit marks, game.town, lane, ink(:you), game.time()) }
+}
+
+// The district that a refused stroke would have trapped lights up, and the rest of the town dims.
+pub fn add_refusal(edit marks: Marks, game: Game) {
+  refusal = game.refusal else return
+  marks.dimming = max(marks.dimming, game.alarm() * 0.75)
+  tint = stranded * (game.alarm() * (0.85 + sin(game.time() * 7) * 0.15))
+  for house in game.town.houses {
+    if refusal.is_stranded[house.door.street] { marks.lit.push(Roof { plot: house.plot, tint }) }
+  }
+
+  for street, road in game.town.roads {
+    if refusal.is_stranded[street] { marks.add_line(road.path.points, 1.2, tint * 0.5) }
+  }
+
+  for lane in refusal.lanes { add_wish(edit marks, game.town, lane, refused * game.alarm(), game.time()) }
 }
