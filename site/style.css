@@ -3,6 +3,7 @@
 
 :root { --font-heading: "Iowan Old Style", Palatino, "Palatino Linotype", Georgia, serif; --font-size: 14px; }
 html, body { height: 100%; overflow: hidden; background: #0d1722; }
+main { position: fixed; inset: 0; }
 canvas { position: fixed; inset: 0; width: 100%; height: 100%; touch-action: none; cursor: crosshair; }
 
 /* Text lies over the picture, and lets strokes through. */
@@ -10,7 +11,9 @@ canvas { position: fixed; inset: 0; width: 100%; height: 100%; touch-action: non
   position: fixed;
   margin: 0;
   color: #b9c7d8;
-  text-shadow: 0 1px 3px #000, 0 0 12px #08101a;
+  background: #0b141ed0;
+  border-radius: 0.5rem;
+  box-shadow: 0 0 0.9rem 0.9rem #0b141ed0;
   pointer-events: none;
   user-select: none;
 }

@@ -2,11 +2,14 @@
 import browser
 import gpu
 import graphics
+import extra/gestures
+import extra/zoomable/buttons
 import widgets/toasts
 import ./paint/painter { Painter }
 import ./panel { Dashboard, Heading, Legend }
 import ./state
 import ./traffic/traffic { ticks_a_second }
+import ./viewport { closest_zoom }
 
 const tick_seconds = 1.0 / F64(ticks_a_second)
 const longest_frame = 0.21
@@ -58,11 +61,18 @@ view Page() {
       on.pointerdown={state.press(event)}
       on.pointermove={state.move(event)}
       on.pointerup={state.lift(event)}
-      on.pointercancel={state.cancel()}
+      on.pointercancel={state.cancel(event)}
+      on.wheel.prevent={state.move_map(gestures.wheel(event, always_zooms: true))}
+      on.contextmenu.prevent={}
     ></canvas>
     <Heading/>
     <Dashboard/>
     <Legend/>
+    <buttons.Buttons
+      can_zoom_in={state.viewport.zoom < closest_zoom}
+      can_zoom_out={state.viewport.zoom > 1}
+      on.zoom={state.zoom_by(value)}
+    />
     <toasts.ToastList/>
     if @has_gpu == false { <p class="no-gpu">"This page needs WebGPU."</p> }
   </main>

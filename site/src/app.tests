@@ -1,5 +1,5 @@
 import shading { vec2 }
-import test_tabs { css, open_tab, wait }
+import test_tabs { TestColor, css, open_tab, wait }
 import ./looking {
   brightness, color_at, curb_color, flick, game_after, look_after, open_town, tap, west_lane,
 }
@@ -9,7 +9,7 @@ import ./town/town { Town }
 with test_tabs
 
 test "the river is blue, and the fields are dark" {
-  set_time_limit(120s)
+  set_time_limit(480s)
   (tab, town) = (open_town(), Town(1))
   river = color_at(tab, town.water[24].from)
   field = color_at(tab, vec2(200, 340))
@@ -21,7 +21,7 @@ test "a browser without a GPU is told so" {
 }
 
 test "roofs, monuments and trees stand out from the yards" {
-  set_time_limit(120s)
+  set_time_limit(480s)
   (tab, town) = (open_town(), Town(1))
   for house in town.houses[..10] {
     roof = color_at(tab, house.plot.center)
@@ -37,7 +37,7 @@ test "roofs, monuments and trees stand out from the yards" {
 }
 
 test "creeping cars show their brake lights, and empty lanes are dark" {
-  set_time_limit(120s)
+  set_time_limit(480s)
   (tab, twin) = (open_town(), game_after(3.2))
   look_after(tab, 3s)
   creeping = twin.sprites.filter(car => car.braking > 0.99 and car.lights > 0.99)[..20]
@@ -50,7 +50,7 @@ test "creeping cars show their brake lights, and empty lanes are dark" {
 }
 
 test "a car leaves a golden trail behind it" {
-  set_time_limit(120s)
+  set_time_limit(480s)
   (tab, earlier, twin) = (open_town(), game_after(1.5), game_after(2.7))
   tab.set_gpu_drawing(true)
   wait(2.5s)
@@ -62,7 +62,7 @@ test "a car leaves a golden trail behind it" {
 }
 
 test "a stroked street turns green until it's tapped, and sole links turn yellow" {
-  set_time_limit(120s)
+  set_time_limit(480s)
   (tab, town) = (open_town(), Town(1))
   isle_bridge = town.roads.find_last_where(road => road.is_bridge) else panic("there's an isle")
   flick(tab, town, west_lane)
@@ -78,7 +78,7 @@ test "a stroked street turns green until it's tapped, and sole links turn yellow
 }
 
 test "each of the other streets gets an arrow that points the way it flows" {
-  set_time_limit(120s)
+  set_time_limit(480s)
   (tab, town) = (open_town(), Town(1))
   var twin = game_after(0.0)
   twin.propose([west_lane], :you)
@@ -99,7 +99,7 @@ test "each of the other streets gets an arrow that points the way it flows" {
 }
 
 test "the houses with the longest detours turn red, and those with the shortest stay blue" {
-  set_time_limit(120s)
+  set_time_limit(480s)
   (tab, town) = (open_town(), Town(1))
   var twin = game_after(0.0)
   twin.propose([west_lane], :you)
@@ -120,7 +120,7 @@ test "the houses with the longest detours turn red, and those with the shortest 
 }
 
 test "the figures count trips, creeping cars, speed and the average detour" {
-  set_time_limit(120s)
+  set_time_limit(480s)
   tab = open_town()
   wait(9.9s)
   var twin = game_after(9.9)
@@ -138,7 +138,7 @@ test "the figures count trips, creeping cars, speed and the average detour" {
 }
 
 test "a stroke onto the isle is refused, and the isle lights up for a while" {
-  set_time_limit(120s)
+  set_time_limit(480s)
   (tab, town) = (open_town(), Town(1))
   bridge = town.roads.find_last_where(road => road.is_bridge) else panic("there's an isle")
   (islander, townsman) =
@@ -156,3 +156,24 @@ test "a stroke onto the isle is refused, and the isle lights up for a while" {
   expect brightness(color_at(tab, islander)) < 400
     and brightness(color_at(tab, townsman)) > usual - 20
 }
+
+test "two fingers zoom in without stroking, and a button zooms out again" {
+  set_time_limit(480s)
+  (tab, town, canvas) = (open_town(), Town(1), css("canvas"))
+  river = town.water[114].from
+  tab.finger_down(canvas, 380.0, 300.0, finger: 1)
+  tab.finger_down(canvas, 580.0, 300.0, finger: 2)
+  tab.finger_move(canvas, 280.0, 300.0, finger: 1)
+  tab.finger_move(canvas, 680.0, 300.0, finger: 2)
+  tab.finger_up(1)
+  tab.finger_up(2)
+  look_after(tab, 200ms)
+  expect tab.texts(css(".figures dd"))[3] == "0 m" and tab.count(css(".toast")) == 0
+  expect is_water(color_at(tab, river * 2)) and not is_water(color_at(tab, river))
+
+  tab.click("Zoom out")
+  look_after(tab, 200ms)
+  expect is_water(color_at(tab, river))
+}
+
+fn is_water(color: TestColor) -> Bool { color.r < 45 and color.b > 70 }

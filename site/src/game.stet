@@ -55,7 +55,7 @@ pub fn Game.propose(edit self, lanes: [Lane], author: Author) -> ignorable Refus
   before = copy @council.plan
   @council.grant(@town, lanes, author) catch Trapped(trapped) {
     (@refusal, @refused_at) = (Refusal(@town, lanes, trapped.district), @time())
-    return @refusal
+    return copy @refusal
   }
 
   @refusal = none

@@ -1,4 +1,5 @@
 // What the page knows, and what the pointer does to it.
+import extra/gestures
 import shading { Vec2, vec2 }
 import widgets/toasts
 import ./game { Game }
@@ -13,13 +14,15 @@ const tap_reach: F32 = 7
 pub var game = Game(1)
 pub var viewport = Viewport {}
 
+var pointers = gestures.Pointers()
 var stroke: Stroke? = none
 
 pub fn tick() { @game.tick() }
 
 pub fn fit_window() {
   (width, height) = Window.size()
-  @viewport.size = vec2(F32(max(width, 1)), F32(max(height, 1)))
+  size = vec2(F32(max(width, 1)), F32(max(height, 1)))
+  if size != @viewport.size { @viewport.resize(size) }
 }
 
 pub fn overlay() -> Marks {
@@ -32,22 +35,35 @@ pub fn overlay() -> Marks {
 
 fn place_of(event: PointerEvent) -> Vec2 { @viewport.to_world(vec2(F32(event.x), F32(event.y))) }
 
-pub fn press(event: PointerEvent) { @stroke = Stroke(place_of(event)) }
+// One finger or the main button strokes. Two fingers, another button or Shift move the map.
+pub fn press(event: PointerEvent) {
+  @pointers.press(event)
+  is_stroking = @pointers.count() == 1 and event.button == 0 and not event.shift
+  @stroke = if is_stroking { Stroke(place_of(event)) } else { none }
+}
 
 pub fn move(event: PointerEvent) {
+  motion = @pointers.move(event) else return
   at = place_of(event)
-  if edit @stroke is some(stroke) { stroke.extend(@game.town, at) }
+  if edit @stroke is some(stroke) { stroke.extend(@game.town, at) } else { @viewport.follow(motion) }
 }
 
 pub fn lift(event: PointerEvent) {
+  is_tap = @pointers.lift(event)
   ended = @stroke.take() else return
-  if ended.points.size == 1 { return tap(place_of(event)) }
+  if is_tap { return tap(place_of(event)) }
 
   refusal = @game.propose(ended.lanes(@game.town), :you) else return
   toasts.show(refusal.explanation(), kind: :error)
 }
 
-pub fn cancel() { @stroke = none }
+pub fn cancel(event: PointerEvent) {
+  @pointers.cancel(event)
+  @stroke = none
+}
+
+pub fn move_map(motion: gestures.Motion) { @viewport.follow(motion) }
+pub fn zoom_by(factor: F64) { @viewport.zoom_by(factor) }
 
 fn tap(at: Vec2) {
   if @game.town.street_near(at, tap_reach) is some((street, _)) { _ = @game.withdraw(street) }

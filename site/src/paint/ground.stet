@@ -52,7 +52,7 @@ pub fn nearest(survey: Texture, at: Vec2) -> Nearest {
   Nearest { street: reach - found.r, water: reach - found.g, lamp: reach - found.b }
 }
 
-pub fn Nearest.lamp_glow(self) -> Rgb { lamplight * (smoothstep(17, -3, @lamp).powi(3) * 0.75) }
+pub fn Nearest.lamp_glow(self) -> Rgb { lamplight * (smoothstep(18, -2, @lamp).powi(3) * 0.9) }
 
 pub fn color_at(at: Vec2, survey: Texture, sight: Sight) -> Rgb {
   near = nearest(survey, at)
@@ -92,8 +92,9 @@ fn cobbles(at: Vec2, sight: Sight) -> Rgb {
 
 fn water(at: Vec2, near: Nearest, survey: Texture, sight: Sight) -> Rgb {
   drift = at * vec2(0.13, 0.42) - vec2(0, sight.time * 0.55)
-  waves = noise(drift) * 0.6 + noise(drift * 2.3 + vec2(sight.time * 0.4, 7)) * 0.4
-  depths = rgb(0.012, 0.045, 0.085).mix(rgb(0.006, 0.022, 0.06), smoothstep(0, -12, near.water))
+  ripples = (noise(drift * 5.7 - vec2(sight.time * 0.7, 0)) - 0.5) * sight.detail(0.8)
+  waves = noise(drift) * 0.6 + noise(drift * 2.3 + vec2(sight.time * 0.4, 7)) * 0.4 + ripples * 0.25
+  depths = rgb(0.009, 0.038, 0.078).mix(rgb(0.005, 0.022, 0.06), smoothstep(0, -12, near.water))
   glitter = smoothstep(0.62, 0.9, waves) * smoothstep(0.3, 0.8, noise(at / 90 + sight.time * 0.03))
 
   // The lamps are mirrored in the waves, and a bridge casts its shadow on them.

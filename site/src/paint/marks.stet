@@ -27,24 +27,27 @@ pub fn Marks.draw(self, edit pass: RenderPass, sight: Sight) {
   if @dimming > 0 { pass.fill_with_alpha(:multiply, _ => kept) }
   roofs.draw_lit(edit pass, gpu.Buffer.of(@lit), sight)
 
+  // Marks grow more slowly than the town as it's zoomed, so that they don't hide the cars.
+  scale = (sight.camera.size.y / 680).sqrt().clamp(0.4, 1)
+
   // Keeping the brighter color, in place of adding, hides the overlap where two pieces join.
   pass.draw_quads(
     gpu.Buffer.of(@lines),
     :max,
     line => line.shape.quad(glow_reach),
-    (pixel, line) => line.light_at(pixel.position_2d(), sight).opaque(),
+    (pixel, line) => line.light_at(pixel.position_2d(), scale, sight).opaque(),
   )
   pass.draw_quads(
     gpu.Buffer.of(@arrows),
     :alpha,
     arrow => Quad.square(arrow.pose.at, arrow.size * 1.5 + sight.pixel * 2),
-    (pixel, arrow) => arrow.color_at(pixel.position_2d(), sight),
+    (pixel, arrow) => Arrow { ..arrow, size: arrow.size * scale }.color_at(pixel.position_2d(), sight),
   )
 }
 
-fn Line.light_at(self, at: Vec2, sight: Sight) -> Rgb {
-  distance = @shape.distance_to(at)
-  @color * max(sight.coverage(distance), smoothstep(glow_reach, -1, distance).powi(2) * 0.3)
+fn Line.light_at(self, at: Vec2, scale: F32, sight: Sight) -> Rgb {
+  distance = @shape.distance_to(at) + @shape.radius * (1 - scale)
+  @color * max(sight.coverage(distance), smoothstep(glow_reach * scale, -1, distance).powi(2) * 0.3)
 }
 
 // An arrowhead with a notch in its tail, and a dark edge so that it shows against the trails.

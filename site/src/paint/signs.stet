@@ -63,8 +63,8 @@ fn add_sole_link(edit marks: Marks, game: Game, street: Size) {
   growth = if game.change.before.wishes.is_empty() { game.progress_at(middle.at) } else { 1 }
   add_curbs(edit marks, game.town, lane, sole_link * (growth * 0.55))
   for heading in [middle.heading, middle.heading * -1] {
-    pose = Pose { at: middle.at + heading * 4, heading }
-    marks.arrows.push(Arrow { pose, size: 4.2 * growth, color: sole_link })
+    pose = Pose { at: middle.at + heading * 4.6, heading }
+    marks.arrows.push(Arrow { pose, size: 3.7 * growth, color: sole_link })
   }
 }
 
