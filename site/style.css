@@ -37,6 +37,21 @@ canvas { position: fixed; inset: 0; width: 100%; height: 100%; touch-action: non
 .legend .scale { height: 0.55rem; margin: 0.2rem 0; border-radius: 1rem; background: linear-gradient(90deg, #485c73, #246b78, #37578b, #6f4688, #a43d68, #c7683b); }
 .legend .ends { display: flex; justify-content: space-between; }
 
+.household {
+  position: fixed;
+  right: 0.6rem;
+  bottom: 3.4rem;
+  width: 17rem;
+  padding: 0.8rem 1rem;
+  color: #dbe4ee;
+  background: #101c29f0;
+  border: 1px solid #2b3b4e;
+  border-radius: var(--radius);
+}
+.household h2 { margin: 0; font: italic 400 1.25rem var(--font-heading); color: #f7e7c6; }
+.household p { margin: 0.35rem 0 0; }
+.household button { position: absolute; top: 0.4rem; right: 0.4rem; }
+
 .no-gpu { position: fixed; inset: 45% 1rem auto; text-align: center; }
 
 @media (max-width: 700px) {

@@ -6,7 +6,7 @@ import extra/gestures
 import extra/zoomable/buttons
 import widgets/toasts
 import ./paint/painter { Painter }
-import ./panel { Dashboard, Heading, Legend }
+import ./panel { Dashboard, Heading, Household, Legend }
 import ./state
 import ./traffic/traffic { ticks_a_second }
 import ./viewport { closest_zoom }
@@ -68,6 +68,7 @@ view Page() {
     <Heading/>
     <Dashboard/>
     <Legend/>
+    <Household/>
     <buttons.Buttons
       can_zoom_in={state.viewport.zoom < closest_zoom}
       can_zoom_out={state.viewport.zoom > 1}

@@ -3,6 +3,7 @@ import test_tabs { TestColor, css, open_tab, wait }
 import ./looking {
   brightness, color_at, curb_color, flick, game_after, look_after, open_town, tap, west_lane,
 }
+import ./plan/grievance { Grievance }
 import ./rules/network { Lane }
 import ./town/town { Town }
 
@@ -177,3 +178,28 @@ test "two fingers zoom in without stroking, and a button zooms out again" {
 }
 
 fn is_water(color: TestColor) -> Bool { color.r < 45 and color.b > 70 }
+
+test "a tapped house tells of its detour, and shows its trip" {
+  set_time_limit(480s)
+  (tab, town) = (open_town(), Town(1))
+  var twin = game_after(0.0)
+  twin.propose([west_lane], :you)
+  grievance = Grievance(town, twin.council, 500)
+  tap(tab, town.houses[500].plot.center)
+  expect tab.has_text(css(".household"), "as it always was")
+
+  flick(tab, town, west_lane)
+  look_after(tab, 3s)
+  expect tab.texts(css(".household h2")) == ["16 Bell Alley"]
+  expect tab.texts(css(".household p")) == [
+    "“{grievance.complaint()}”",
+    "An average errand is {twin.council.plan.detours[500]} m longer.",
+  ]
+
+  expect brightness(color_at(tab, town.houses[500].plot.center)) > 700
+  on_the_way = grievance.now[2..12].map(leg => color_at(tab, town.pose(leg.lane, 0.25).beside(2.6)))
+  expect on_the_way.count(color => color.r > 220 and color.b < 170) >= 8
+
+  tab.click("Leave this house")
+  expect tab.count(css(".household")) == 0
+}

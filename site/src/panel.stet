@@ -1,6 +1,8 @@
 // The words and figures around the picture.
+import icons { Icon }
 import ./paint/tints { longest_detour }
 import ./state
+import ./town/names
 
 data Figures { trips: Int = 0, speed: F64 = 0.0, creeping: Int = 0 }
 
@@ -15,7 +17,7 @@ pub view Heading() {
         <strong>"Stroke along a street"</strong>
         " to make it one-way, and the rest will follow."
       } else {
-        "Stroke more streets to shorten the detours, or tap one of yours to let it go."
+        "Stroke more streets to shorten the detours. Tap a stroke to let it go, or a house to hear from its owner."
       }
     </p>
   </header>
@@ -51,4 +53,18 @@ pub view Legend() {
     <div class="scale"></div>
     <p class="ends"><span>"None"</span><span>"{longest_detour.with_commas()} m"</span></p>
   </aside>
+}
+
+pub view Household() {
+  grievance = state.visit else return
+  detour = state.game.council.plan.detours[grievance.house]
+
+  <section class="household" aria-live="polite">
+    <h2>{names.address_of(state.game.town, grievance.house)}</h2>
+    <button class="ghost icon small" aria-label="Leave this house" on.click={state.call_on(none)}>
+      <Icon name={icons.x}/>
+    </button>
+    <p>"“{grievance.complaint()}”"</p>
+    <p class="muted">"An average errand is {detour.with_commas()} m longer."</p>
+  </section>
 }

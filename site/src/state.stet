@@ -5,14 +5,19 @@ import widgets/toasts
 import ./game { Game }
 import ./paint/marks { Marks }
 import ./paint/signs
+import ./paint/tour
+import ./plan/grievance { Grievance }
 import ./stroke { Stroke }
 import ./viewport { Viewport }
 
-// How near to a street a tap has to be, in meters.
-const tap_reach: F32 = 7
+// How near to a street or a house a tap has to be, in meters.
+const tap_reach: F32 = 6.5
 
 pub var game = Game(1)
 pub var viewport = Viewport {}
+
+// What the household that's being visited has to say. It follows each change of plan.
+pub var visit: Grievance? = none
 
 var pointers = gestures.Pointers()
 var stroke: Stroke? = none
@@ -28,6 +33,7 @@ pub fn fit_window() {
 pub fn overlay() -> Marks {
   var marks = Marks {}
   signs.add_scheme(edit marks, @game)
+  if @visit is some(grievance) { tour.add(edit marks, @game, grievance) }
   signs.add_refusal(edit marks, @game)
   if @stroke is some(stroke) { signs.add_stroke(edit marks, @game, stroke) }
   marks
@@ -53,8 +59,11 @@ pub fn lift(event: PointerEvent) {
   ended = @stroke.take() else return
   if is_tap { return tap(place_of(event)) }
 
-  refusal = @game.propose(ended.lanes(@game.town), :you) else return
-  toasts.show(refusal.explanation(), kind: :error)
+  if @game.propose(ended.lanes(@game.town), :you) is some(refusal) {
+    toasts.show(refusal.explanation(), kind: :error)
+  }
+
+  revisit()
 }
 
 pub fn cancel(event: PointerEvent) {
@@ -65,6 +74,18 @@ pub fn cancel(event: PointerEvent) {
 pub fn move_map(motion: gestures.Motion) { @viewport.follow(motion) }
 pub fn zoom_by(factor: F64) { @viewport.zoom_by(factor) }
 
+// A tap on a stroked street lets that go, and one on a house visits it. Any other ends the visit.
 fn tap(at: Vec2) {
-  if @game.town.street_near(at, tap_reach) is some((street, _)) { _ = @game.withdraw(street) }
+  if @game.town.street_near(at, tap_reach) is some((street, _)) and @game.withdraw(street) {
+    return revisit()
+  }
+
+  house = @game.town.house_near(at, tap_reach)
+  call_on(if house == @visit?.house { none } else { house })
 }
+
+pub fn call_on(house: Size?) {
+  @visit = house.map(found => Grievance(@game.town, @game.council, found))
+}
+
+fn revisit() { call_on(@visit?.house) }

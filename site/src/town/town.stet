@@ -84,3 +84,9 @@ pub fn Town.street_near(self, at: Vec2, reach: F32) -> (Size, Vec2)? {
 
   found
 }
+
+pub fn Town.house_near(self, at: Vec2, reach: F32) -> Size? {
+  distances = @houses.map(house => house.plot.distance_to(at))
+  nearest = try distances.min()
+  if nearest < reach { distances.find(nearest) } else { none }
+}

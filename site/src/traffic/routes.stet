@@ -68,3 +68,19 @@ pub fn Routes.set_off(self, from: Address, to: Address) -> (Lane, Int) {
 pub fn Routes.round_trip(self, home: Address, errand: Address) -> Int {
   @set_off(home, errand).1 + @set_off(errand, home).1
 }
+
+// The part of a lane that a trip drives, in centimeters from the lane's start.
+pub data Leg { lane: Lane, from: Int, to: Int }
+
+// The shortest legal trip from one door to another.
+pub fn Routes.legs(self, from: Address, to: Address) -> List<Leg> {
+  network = @scheme.network
+  var lane = @set_off(from, to).0, legs = List<Leg>()
+  var along = network.along(lane, from)
+  while lane.street != to.street or network.along(lane, to) < along {
+    legs.push(Leg { lane, from: along, to: network.length_of(lane) })
+    (lane, along) = (@next_turn(network.end_of(lane), to), 0)
+  }
+
+  legs + [Leg { lane, from: along, to: network.along(lane, to) }]
+}

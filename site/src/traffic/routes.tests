@@ -26,3 +26,22 @@ test "a car that's going the wrong way is routed from the end of its street" {
   wrong_way = Lane { street: 0, is_forward: false }
   expect routes_with(loops).distance_from(wrong_way, 400, Address { street: 1, along: 50 }) == 1650
 }
+
+type Spot = Int where 0 <= it < 7000
+
+test "a trip's legs are legal, run end to end, and add up to its distance" (
+  start: Spot,
+  end: Spot,
+) {
+  (from, to) = (
+    Address { street: start / 1000, along: start % 1000 },
+    Address { street: end / 1000, along: end % 1000 },
+  )
+  routes = routes_with(each(loops, dumbbell().all_two_way()))
+  legs = routes.legs(from, to)
+  expect legs.all(leg => leg.lane.is_open(routes.scheme.flows) and leg.from <= leg.to)
+  expect legs.sum(leg => leg.to - leg.from) == routes.set_off(from, to).1
+  for i in 1..legs.size {
+    expect dumbbell().end_of(legs[i - 1].lane) == dumbbell().start_of(legs[i].lane)
+  }
+}

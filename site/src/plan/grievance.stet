@@ -1,0 +1,41 @@
+// What one household has to complain about: the errand that the plan has lengthened most.
+import ../rules/network { Address }
+import ../town/errands { Errand }
+import ../town/town { Town }
+import ../traffic/routes { Leg, Routes }
+import ./council { Council }
+
+// `now` and `before` both go from the house to the errand and back.
+pub data Grievance { house: Size, errand: Errand, now: List<Leg>, before: List<Leg> }
+
+pub fn Grievance.new(town: Town, council: Council, house: Size) -> Grievance {
+  (home, now, before) = (town.houses[house].door, council.plan.routes, council.two_way)
+  errand = town.errands.max_by(errand => {
+    door = town.door_of(errand)
+    (now.round_trip(home, door) - before.round_trip(home, door), before.round_trip(home, door))
+  }) else panic("a town has errands")
+
+  door = town.door_of(errand)
+  Grievance {
+    house,
+    errand,
+    now: there_and_back(now, home, door),
+    before: there_and_back(before, home, door),
+  }
+}
+
+fn there_and_back(routes: Routes, home: Address, door: Address) -> List<Leg> {
+  routes.legs(home, door) + routes.legs(door, home)
+}
+
+fn meters(legs: [Leg]) -> Int { legs.sum(leg => leg.to - leg.from) / 100 }
+
+pub fn Grievance.complaint(self) -> Text {
+  (now, before) = (meters(@now), meters(@before))
+  trip = "To the {@errand.name} and back is {now.with_commas()} m"
+  if now == before {
+    "{trip}, as it always was."
+  } else {
+    "{trip}. It used to be {before.with_commas()} m."
+  }
+}
