@@ -37,6 +37,10 @@ canvas { position: fixed; inset: 0; width: 100%; height: 100%; touch-action: non
 .legend .scale { height: 0.55rem; margin: 0.2rem 0; border-radius: 1rem; background: linear-gradient(90deg, #485c73, #246b78, #37578b, #6f4688, #a43d68, #c7683b); }
 .legend .ends { display: flex; justify-content: space-between; }
 
+.toolbar { position: fixed; right: 8.4rem; bottom: 0.5rem; display: flex; gap: 0.3rem; }
+.toolbar button { background: #152232e8; }
+.toasts { --toasts-inset: auto auto 3.6rem 50%; translate: -50% 0; }
+
 .household {
   position: fixed;
   right: 0.6rem;
@@ -60,5 +64,8 @@ canvas { position: fixed; inset: 0; width: 100%; height: 100%; touch-action: non
   .figures { top: 6rem; inset-inline: 1rem; grid-template-columns: repeat(4, auto); justify-content: space-between; gap: 0; text-align: left; }
   .figures dt { font-size: 0.7rem; }
   .figures dd { font-size: 1.05rem; }
+  .toolbar { right: auto; left: 0.5rem; }
+  .toolbar span { display: none; }
+  .household { left: 0.6rem; width: auto; }
   .legend { bottom: 4.4rem; left: 1rem; }
 }

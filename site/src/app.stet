@@ -3,13 +3,12 @@ import browser
 import gpu
 import graphics
 import extra/gestures
-import extra/zoomable/buttons
 import widgets/toasts
+import ./controls { Toolbar }
 import ./paint/painter { Painter }
 import ./panel { Dashboard, Heading, Household, Legend }
 import ./state
 import ./traffic/traffic { ticks_a_second }
-import ./viewport { closest_zoom }
 
 const tick_seconds = 1.0 / F64(ticks_a_second)
 const longest_frame = 0.21
@@ -32,6 +31,7 @@ task find_gpu {
 
 task play {
   run while @has_gpu == true and @screen is some(canvas)
+  restart on state.seed
 
   var painter = Painter(state.game)
   var last_frame = await Window.next_frame(), unspent = tick_seconds / 4.0
@@ -53,7 +53,7 @@ task play {
 }
 
 view Page() {
-  <main class="dark">
+  <main class="dark" on.keydown={controls.hear_key(event)}>
     <canvas
       role="img"
       aria-label="An old town at night, seen from above."
@@ -69,11 +69,7 @@ view Page() {
     <Dashboard/>
     <Legend/>
     <Household/>
-    <buttons.Buttons
-      can_zoom_in={state.viewport.zoom < closest_zoom}
-      can_zoom_out={state.viewport.zoom > 1}
-      on.zoom={state.zoom_by(value)}
-    />
+    <Toolbar/>
     <toasts.ToastList/>
     if @has_gpu == false { <p class="no-gpu">"This page needs WebGPU."</p> }
   </main>

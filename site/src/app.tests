@@ -1,7 +1,8 @@
 import shading { vec2 }
 import test_tabs { TestColor, css, open_tab, wait }
 import ./looking {
-  brightness, color_at, curb_color, flick, game_after, look_after, open_town, tap, west_lane,
+  average_detour, brightness, color_at, curb_color, flick, game_after, look_after, open_town, tap,
+  west_lane,
 }
 import ./plan/grievance { Grievance }
 import ./rules/network { Lane }
@@ -134,8 +135,7 @@ test "the figures count trips, creeping cars, speed and the average detour" {
 
   flick(tab, twin.town, west_lane)
   twin.propose([west_lane], :you)
-  expect tab.texts(css(".figures dd"))[3]
-    == "{twin.council.plan.detours.sum() / twin.town.houses.size} m"
+  expect average_detour(tab) == "{twin.council.plan.detours.sum() / twin.town.houses.size} m"
 }
 
 test "a stroke onto the isle is refused, and the isle lights up for a while" {
@@ -148,7 +148,7 @@ test "a stroke onto the isle is refused, and the isle lights up for a while" {
   flick(tab, town, Lane { street: bridge, is_forward: true })
   look_after(tab, 1s)
   expect tab.has_text(css(".toast"), "houses with no way out.")
-  expect tab.texts(css(".figures dd"))[3] == "0 m"
+  expect average_detour(tab) == "0 m"
   expect brightness(color_at(tab, islander)) > 560
     and brightness(color_at(tab, townsman)) < usual * 2 / 3
   expect curb_color(tab, town, bridge).r > curb_color(tab, town, bridge).g + 60
@@ -169,7 +169,7 @@ test "two fingers zoom in without stroking, and a button zooms out again" {
   tab.finger_up(1)
   tab.finger_up(2)
   look_after(tab, 200ms)
-  expect tab.texts(css(".figures dd"))[3] == "0 m" and tab.count(css(".toast")) == 0
+  expect average_detour(tab) == "0 m" and tab.count(css(".toast")) == 0
   expect is_water(color_at(tab, river * 2)) and not is_water(color_at(tab, river))
 
   tab.click("Zoom out")
@@ -202,4 +202,50 @@ test "a tapped house tells of its detour, and shows its trip" {
 
   tab.click("Leave this house")
   expect tab.count(css(".household")) == 0
+}
+
+test "a scheme can be cleared and brought back, by button or by key" {
+  set_time_limit(480s)
+  (tab, town) = (open_town(), Town(1))
+  expect tab.is_disabled("Undo") and tab.is_disabled("All two-way")
+  flick(tab, town, west_lane)
+  detour = average_detour(tab)
+  expect detour != "0 m" and tab.has_text(css(".heading"), "Stroke more streets")
+
+  tab.click("All two-way")
+  expect average_detour(tab) == "0 m" and tab.has_text(css(".heading"), "too narrow")
+  tab.click("Undo")
+  expect average_detour(tab) == detour
+  tab.press("t")
+  expect average_detour(tab) == "0 m"
+}
+
+test "a new town has its own river and no scheme" {
+  set_time_limit(480s)
+  (tab, town, next) = (open_town(), Town(1), Town(2))
+  newly_wet = next.water.first_where(reach => {
+    at = reach.from
+    at.length() < 350
+      and next.street_near(at, 12) is none
+      and town.water.all(was => was.distance_to(at) > 3)
+  }) else panic("the rivers differ")
+
+  expect not is_water(color_at(tab, newly_wet.from))
+  flick(tab, town, west_lane)
+  tab.set_gpu_drawing(true)
+  tab.click("New town")
+  wait(400ms)
+  expect is_water(color_at(tab, newly_wet.from))
+  expect average_detour(tab) == "0 m" and tab.is_disabled("Undo")
+}
+
+test "the scheme and the traffic outlast a lost GPU" {
+  set_time_limit(480s)
+  (tab, town) = (open_town(), Town(1))
+  flick(tab, town, west_lane)
+  tab.lose_gpu(missing_for: 1s)
+  tab.set_gpu_drawing(true)
+  wait(2.5s)
+  expect curb_color(tab, town, west_lane.street).g > 180
+    and is_water(color_at(tab, town.water[24].from))
 }

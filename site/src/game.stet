@@ -58,17 +58,33 @@ pub fn Game.propose(edit self, lanes: [Lane], author: Author) -> ignorable Refus
     return copy @refusal
   }
 
-  @refusal = none
-  @change = Change { before, origin: @town.pose(last, 0.5).at, time: @time() }
+  @begin_change(before, @town.pose(last, 0.5).at)
   none
 }
 
 // Gives up the wish for a street. Returns false if there's none.
 pub fn Game.withdraw(edit self, street: Size) -> Bool {
   wish = @council.plan.wishes.first_where(wish => wish.lane.street == street) else return false
-  @change = Change { before: @council.plan, origin: @town.pose(wish.lane, 0.5).at, time: @time() }
+  @begin_change(@council.plan, @town.pose(wish.lane, 0.5).at)
   @council.withdraw(@town, street)
   true
+}
+
+pub fn Game.withdraw_all(edit self) {
+  if @council.plan.wishes.is_empty() { return }
+  @begin_change(@council.plan, Vec2.zero())
+  @council.withdraw_all(@town)
+}
+
+pub fn Game.undo(edit self) {
+  if not @council.can_undo() { return }
+  @begin_change(@council.plan, @change.origin)
+  @council.undo()
+}
+
+fn Game.begin_change(edit self, take before: Plan, take origin: Vec2) {
+  @change = Change { before, origin, time: @time() }
+  @refusal = none
 }
 
 // How far the latest change has got at a place, from 0 to 1.

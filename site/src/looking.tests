@@ -69,3 +69,5 @@ pub fn curb_color(tab: BrowserTab, town: Town, street: Size) -> TestColor {
 
 // A street in the west of the first town, which isn't the only link to anywhere.
 pub const west_lane = Lane { street: 9, is_forward: true }
+
+pub fn average_detour(tab: BrowserTab) -> Text { tab.texts(css(".figures dd"))[3] }

@@ -14,6 +14,7 @@ import ./viewport { Viewport }
 const tap_reach: F32 = 6.5
 
 pub var game = Game(1)
+pub live seed = @game.town.seed
 pub var viewport = Viewport {}
 
 // What the household that's being visited has to say. It follows each change of plan.
@@ -89,3 +90,18 @@ pub fn call_on(house: Size?) {
 }
 
 fn revisit() { call_on(@visit?.house) }
+
+pub fn undo() {
+  @game.undo()
+  revisit()
+}
+
+pub fn make_two_way() {
+  @game.withdraw_all()
+  revisit()
+}
+
+pub fn found_town() {
+  @game = Game(@seed + 1)
+  (@visit, @stroke) = (none, none)
+}

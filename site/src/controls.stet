@@ -1,0 +1,52 @@
+// The buttons, and the keys that do the same things.
+import extra/gestures
+import extra/zoomable/buttons
+import icons { Icon }
+import widgets/shortcuts { Command }
+import ./state
+import ./viewport { closest_zoom }
+
+type Order = undo | two_way | new_town
+
+const commands = [
+  Command { id: Order.undo, label: "Undo", keys: "mod+z" },
+  Command { id: Order.two_way, label: "All two-way", keys: "t" },
+  Command { id: Order.new_town, label: "New town", keys: "n" },
+]
+
+var listener = shortcuts.Listener()
+
+fn obey(order: Order) {
+  match order {
+    :undo => state.undo()
+    :two_way => state.make_two_way()
+    :new_town => state.found_town()
+  }
+}
+
+pub fn hear_key(event: KeyEvent) {
+  window = state.viewport.size
+  if @listener.press(event, commands) is some(order) {
+    obey(order)
+  } else if gestures.key(event, F64(window.x), F64(window.y)) is some(motion) {
+    state.move_map(motion)
+  }
+}
+
+pub view Toolbar() {
+  council = state.game.council
+  zoom = state.viewport.zoom
+
+  <div class="toolbar" role="group" aria-label="Scheme">
+    <button aria-label="Undo" title="Undo (Ctrl+Z)" disabled={not council.can_undo()} on.click={obey(:undo)}>
+      <Icon name={icons.undo_2}/><span>"Undo"</span>
+    </button>
+    <button aria-label="All two-way" title="All two-way (T)" disabled={council.plan.wishes.is_empty()} on.click={obey(:two_way)}>
+      <Icon name={icons.arrow_left_right}/><span>"All two-way"</span>
+    </button>
+    <button aria-label="New town" title="New town (N)" on.click={obey(:new_town)}>
+      <Icon name={icons.castle}/><span>"New town"</span>
+    </button>
+  </div>
+  <buttons.Buttons can_zoom_in={zoom < closest_zoom} can_zoom_out={zoom > 1} on.zoom={state.zoom_by(value)}/>
+}
