@@ -33,12 +33,14 @@ canvas { position: fixed; inset: 0; width: 100%; height: 100%; touch-action: non
 .legend li { margin: 0; }
 .legend li::before { content: ""; display: inline-block; width: 1.3rem; height: 0.55rem; margin-right: 0.5rem; border-block: 2px solid var(--ink); }
 .legend .yours { --ink: #4af0c0; }
+.legend .theirs { --ink: #63d4f8; }
 .legend .sole { --ink: #d8cf55; }
 .legend .scale { height: 0.55rem; margin: 0.2rem 0; border-radius: 1rem; background: linear-gradient(90deg, #485c73, #246b78, #37578b, #6f4688, #a43d68, #c7683b); }
 .legend .ends { display: flex; justify-content: space-between; }
 
 .toolbar { position: fixed; right: 8.4rem; bottom: 0.5rem; display: flex; gap: 0.3rem; }
 .toolbar button { background: #152232e8; }
+.toolbar button[aria-pressed=true] { color: #8fe0fb; border-color: #3f8fae; }
 .toasts { --toasts-inset: auto auto 3.6rem 50%; translate: -50% 0; }
 
 .household {
@@ -54,6 +56,10 @@ canvas { position: fixed; inset: 0; width: 100%; height: 100%; touch-action: non
 }
 .household h2 { margin: 0; font: italic 400 1.25rem var(--font-heading); color: #f7e7c6; }
 .household p { margin: 0.35rem 0 0; }
+.ways { display: flex; gap: 1rem; font-size: 0.78rem; }
+.ways span::before { content: ""; display: inline-block; width: 1.2rem; margin-right: 0.4rem; vertical-align: middle; border-top: 3px solid; }
+.ways .now { color: #ffc860; }
+.ways .before { color: #9fc3ea; }
 .household button { position: absolute; top: 0.4rem; right: 0.4rem; }
 
 .no-gpu { position: fixed; inset: 45% 1rem auto; text-align: center; }

@@ -1,10 +1,13 @@
+import random
 import shading { vec2 }
 import test_tabs { TestColor, css, open_tab, wait }
 import ./looking {
   average_detour, brightness, color_at, curb_color, flick, game_after, look_after, open_town, tap,
   west_lane,
 }
+import ./plan/council { Council }
 import ./plan/grievance { Grievance }
+import ./plan/petition
 import ./rules/network { Lane }
 import ./town/town { Town }
 
@@ -191,7 +194,7 @@ test "a tapped house tells of its detour, and shows its trip" {
   flick(tab, town, west_lane)
   look_after(tab, 3s)
   expect tab.texts(css(".household h2")) == ["16 Bell Alley"]
-  expect tab.texts(css(".household p")) == [
+  expect tab.texts(css(".household p:not(.ways)")) == [
     "“{grievance.complaint()}”",
     "An average errand is {twin.council.plan.detours[500]} m longer.",
   ]
@@ -248,4 +251,25 @@ test "the scheme and the traffic outlast a lost GPU" {
   wait(2.5s)
   expect curb_color(tab, town, west_lane.street).g > 180
     and is_water(color_at(tab, town.water[24].from))
+}
+
+test "left alone, a neighbor makes a blue stroke, and your own stroke quiets them" {
+  set_time_limit(480s)
+  (tab, town) = (open_town(), Town(1))
+  var rng = random.new(1)
+  asked = petition.raise(town, Council(town), edit rng) else panic("somebody has a wish")
+  wait(19s)
+  expect average_detour(tab) == "0 m" and tab.attribute("Neighbors argue", "aria-pressed") == "true"
+  look_after(tab, 3s)
+  expect tab.has_text(css(".toast"), asked.plea) and average_detour(tab) != "0 m"
+  curb = curb_color(tab, town, asked.lanes[0].street)
+  expect curb.b > 200 and curb.b > curb.g and curb.g > curb.r + 30
+
+  flick(tab, town, west_lane)
+  detour = average_detour(tab)
+  wait(22s)
+  expect average_detour(tab) == detour and tab.count(css(".toast")) == 0
+  tab.click("Neighbors argue")
+  wait(200ms)
+  expect tab.has_text(css(".toast"), "wants the old way")
 }

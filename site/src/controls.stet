@@ -6,12 +6,13 @@ import widgets/shortcuts { Command }
 import ./state
 import ./viewport { closest_zoom }
 
-type Order = undo | two_way | new_town
+type Order = undo | two_way | new_town | neighbors
 
 const commands = [
   Command { id: Order.undo, label: "Undo", keys: "mod+z" },
   Command { id: Order.two_way, label: "All two-way", keys: "t" },
   Command { id: Order.new_town, label: "New town", keys: "n" },
+  Command { id: Order.neighbors, label: "Neighbors argue", keys: "a" },
 ]
 
 var listener = shortcuts.Listener()
@@ -21,6 +22,7 @@ fn obey(order: Order) {
     :undo => state.undo()
     :two_way => state.make_two_way()
     :new_town => state.found_town()
+    :neighbors => state.let_neighbors_argue(not state.do_neighbors_argue)
   }
 }
 
@@ -38,6 +40,9 @@ pub view Toolbar() {
   zoom = state.viewport.zoom
 
   <div class="toolbar" role="group" aria-label="Scheme">
+    <button aria-label="Neighbors argue" title="Let the neighbors make strokes (A)" aria-pressed={state.do_neighbors_argue} on.click={obey(:neighbors)}>
+      <Icon name={icons.messages_square}/><span>"Neighbors argue"</span>
+    </button>
     <button aria-label="Undo" title="Undo (Ctrl+Z)" disabled={not council.can_undo()} on.click={obey(:undo)}>
       <Icon name={icons.undo_2}/><span>"Undo"</span>
     </button>

@@ -47,6 +47,7 @@ pub view Legend() {
   <aside class="legend" aria-label="Legend">
     <ul>
       <li class="yours">"Your stroke"</li>
+      <li class="theirs">"A neighbor's stroke"</li>
       <li class="sole">"The only link, so kept two-way"</li>
     </ul>
     <p>"Detour to an errand and back"</p>
@@ -66,5 +67,6 @@ pub view Household() {
     </button>
     <p>"“{grievance.complaint()}”"</p>
     <p class="muted">"An average errand is {detour.with_commas()} m longer."</p>
+    <p class="ways"><span class="now">"The way now"</span><span class="before">"The old way"</span></p>
   </section>
 }

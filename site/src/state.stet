@@ -1,5 +1,6 @@
 // What the page knows, and what the pointer does to it.
 import extra/gestures
+import random
 import shading { Vec2, vec2 }
 import widgets/toasts
 import ./game { Game }
@@ -7,11 +8,15 @@ import ./paint/marks { Marks }
 import ./paint/signs
 import ./paint/tour
 import ./plan/grievance { Grievance }
+import ./plan/petition
 import ./stroke { Stroke }
 import ./viewport { Viewport }
 
 // How near to a street or a house a tap has to be, in meters.
 const tap_reach: F32 = 6.5
+
+// The seconds from one neighbor's stroke to the next.
+const patience: F32 = 20
 
 pub var game = Game(1)
 pub live seed = @game.town.seed
@@ -20,10 +25,33 @@ pub var viewport = Viewport {}
 // What the household that's being visited has to say. It follows each change of plan.
 pub var visit: Grievance? = none
 
+// The neighbors keep the town changing for someone who only watches, until that person joins in.
+pub var do_neighbors_argue = true
+var quiet_since: F32 = 0
+var rng = random.new(1)
+
 var pointers = gestures.Pointers()
 var stroke: Stroke? = none
 
-pub fn tick() { @game.tick() }
+pub fn tick() {
+  @game.tick()
+  is_busy = @stroke is not none or @visit is not none
+  if @do_neighbors_argue and not is_busy and @game.time() >= @quiet_since + patience { hear_neighbor() }
+}
+
+fn hear_neighbor() {
+  @quiet_since = @game.time()
+  asked = petition.raise(@game.town, @game.council, edit @rng) else return
+  match @game.propose(asked.lanes, :neighbor) {
+    none => toasts.show(asked.plea)
+    some(refusal) => toasts.show("{asked.plea} {refusal.explanation()}", kind: :error)
+  }
+}
+
+// The first neighbor speaks up at once.
+pub fn let_neighbors_argue(is_allowed: Bool) {
+  (@do_neighbors_argue, @quiet_since) = (is_allowed, @game.time() - patience)
+}
 
 pub fn fit_window() {
   (width, height) = Window.size()
@@ -60,7 +88,9 @@ pub fn lift(event: PointerEvent) {
   ended = @stroke.take() else return
   if is_tap { return tap(place_of(event)) }
 
-  if @game.propose(ended.lanes(@game.town), :you) is some(refusal) {
+  lanes = ended.lanes(@game.town)
+  if not lanes.is_empty() { @do_neighbors_argue = false }
+  if @game.propose(lanes, :you) is some(refusal) {
     toasts.show(refusal.explanation(), kind: :error)
   }
 
@@ -93,15 +123,17 @@ fn revisit() { call_on(@visit?.house) }
 
 pub fn undo() {
   @game.undo()
+  @do_neighbors_argue = false
   revisit()
 }
 
 pub fn make_two_way() {
   @game.withdraw_all()
+  @do_neighbors_argue = false
   revisit()
 }
 
 pub fn found_town() {
   @game = Game(@seed + 1)
-  (@visit, @stroke) = (none, none)
+  (@visit, @stroke, @quiet_since) = (none, none, 0)
 }

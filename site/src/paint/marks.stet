@@ -30,13 +30,10 @@ pub fn Marks.draw(self, edit pass: RenderPass, sight: Sight) {
   // Marks grow more slowly than the town as it's zoomed, so that they don't hide the cars.
   scale = (sight.camera.size.y / 680).sqrt().clamp(0.4, 1)
 
-  // Keeping the brighter color, in place of adding, hides the overlap where two pieces join.
-  pass.draw_quads(
-    gpu.Buffer.of(@lines),
-    :max,
-    line => line.shape.quad(glow_reach),
-    (pixel, line) => line.light_at(pixel.position_2d(), scale, sight).opaque(),
-  )
+  // A glow keeps the brighter color, in place of adding, which hides the overlap where pieces join.
+  lines = gpu.Buffer.of(@lines)
+  pass.draw_quads(lines, :max, line => line.shape.quad(glow_reach), (pixel, line) => line.glow_at(pixel.position_2d(), scale).opaque())
+  pass.draw_quads(lines, :alpha, line => line.shape.quad(sight.pixel), (pixel, line) => line.color_at(pixel.position_2d(), scale, sight))
   pass.draw_quads(
     gpu.Buffer.of(@arrows),
     :alpha,
@@ -45,9 +42,14 @@ pub fn Marks.draw(self, edit pass: RenderPass, sight: Sight) {
   )
 }
 
-fn Line.light_at(self, at: Vec2, scale: F32, sight: Sight) -> Rgb {
-  distance = @shape.distance_to(at) + @shape.radius * (1 - scale)
-  @color * max(sight.coverage(distance), smoothstep(glow_reach * scale, -1, distance).powi(2) * 0.3)
+fn Line.glow_at(self, at: Vec2, scale: F32) -> Rgb {
+  @color * (smoothstep(glow_reach * scale, -1, @shape.distance_to(at)).powi(2) * 0.3)
+}
+
+// A dim line is see-through, so that it can fade in and out.
+fn Line.color_at(self, at: Vec2, scale: F32, sight: Sight) -> Rgba {
+  strength = min(@color.r + @color.g + @color.b, 1)
+  @color.with_alpha(sight.coverage(@shape.distance_to(at) + @shape.radius * (1 - scale)) * strength)
 }
 
 // An arrowhead with a notch in its tail, and a dark edge so that it shows against the trails.
