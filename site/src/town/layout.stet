@@ -8,6 +8,7 @@ import ./sketch { Line, Sketch }
 pub const ring_radii: [F32; _] = [88, 136, 184, 232, 280]
 pub const quay_offset: F32 = 27
 pub const isle_radius: F32 = 33
+pub const castle_radius: F32 = 43
 pub const castle_center = vec2(-392, 70)
 pub const hamlet_center = vec2(398, -50)
 
@@ -111,7 +112,7 @@ fn add_isle(edit sketch: Sketch, quay: [Size]) {
 }
 
 fn add_castle(edit sketch: Sketch, edge: [Size]) {
-  corners = sketch.add_loop(castle_center, 43, 5, -0.2)
+  corners = sketch.add_loop(castle_center, castle_radius, 5, -0.2)
   from = sketch.nearest(edge, castle_center)
   sketch.lines.push(Line { from, to: corners[0] })
 }

@@ -3,9 +3,10 @@ import math { tau }
 import random { Rng }
 import shading { Vec2, direction, noise, vec2 }
 import ./land { Land }
-import ./layout { castle_center, ring_radii }
+import ./layout { castle_center, castle_radius, isle_radius, ring_radii }
 import ./shapes { Capsule, Plot }
 import ./site { Site }
+import ./town { half_width }
 
 pub type Form = hall | rampart | tower | tree
 
@@ -14,7 +15,7 @@ pub data Fixture { form: Form, plot: Plot }
 // Later fixtures stand over earlier ones.
 pub fn monuments(edit site: Site, land: Land) -> List<Fixture> {
   built =
-    minster(grounds(land, Vec2.zero())) + castle(grounds(land, castle_center)) + wall(site, land)
+    minster(grounds(land, Vec2.zero(), isle_radius, 27)) + castle(grounds(land, castle_center, castle_radius, 34)) + wall(site, land)
   for fixture in built { site.reserve_plot(fixture.plot) }
 
   // No house may stand in front of a monument.
@@ -25,16 +26,26 @@ pub fn monuments(edit site: Site, land: Land) -> List<Fixture> {
   built
 }
 
-fn grounds(land: Land, center: Vec2) -> Plot {
-  axis = (land.bend(center + vec2(25, 0)) - land.bend(center - vec2(25, 0))).normalize_or_zero()
-  Plot { center: land.bend(center), axis, half: Vec2.zero() }
+// Where a monument stands, and how large it's built.
+data Grounds { center: Vec2, axis: Vec2, scale: F32 }
+
+// The land may squeeze the loop of streets around a monument, so one that would need `reach` meters
+// is scaled to the room that there is.
+fn grounds(land: Land, place: Vec2, loop_radius: F32, reach: F32) -> Grounds {
+  center = land.bend(place)
+  around = land.path(40, share => place + direction(share * tau) * loop_radius).points
+  room = (around.map(point => (point - center).length()).min() else 0) - half_width
+  axis = (land.bend(place + vec2(25, 0)) - land.bend(place - vec2(25, 0))).normalize_or_zero()
+  Grounds { center, axis, scale: min(room / reach, 1) }
 }
 
-fn part(grounds: Plot, form: Form, offset: Vec2, half: Vec2) -> Fixture {
-  Fixture { form, plot: Plot { center: grounds.to_world(offset), axis: grounds.axis, half } }
+fn Grounds.to_world(self, offset: Vec2) -> Vec2 { @center + offset.rotate(@axis) * @scale }
+
+fn part(grounds: Grounds, form: Form, offset: Vec2, half: Vec2) -> Fixture {
+  Fixture { form, plot: Plot { center: grounds.to_world(offset), axis: grounds.axis, half: half * grounds.scale } }
 }
 
-fn minster(grounds: Plot) -> List<Fixture> {
+fn minster(grounds: Grounds) -> List<Fixture> {
   [
     part(grounds, :tower, vec2(17, 0), vec2(7.5, 7.5)),
     part(grounds, :hall, vec2(-6, 0), vec2(14, 10)),
@@ -46,7 +57,7 @@ fn minster(grounds: Plot) -> List<Fixture> {
   ]
 }
 
-fn castle(grounds: Plot) -> List<Fixture> {
+fn castle(grounds: Grounds) -> List<Fixture> {
   corners = List.filled_by(6, i => grounds.to_world(direction(F32(i) * tau / 5) * vec2(29, 24)))
   List.filled_by(5, i => rampart(corners[i], corners[i + 1]))
     + corners[1..].map(corner => tower(corner))

@@ -37,3 +37,11 @@ test "each house stands beside its own door, and off the streets and the water" 
     expect strips.all(strip => strip.distance_to(house.plot.center) > 3)
   }
 }
+
+test "no monument stands over a street, where it would hide the cars" {
+  town = Town(each(1..=30))
+  built = town.fixtures.filter(fixture => fixture.form != :tree)
+  for piece in town.paving() {
+    expect built.all(fixture => fixture.plot.distance_to(piece.from) > 1)
+  }
+}
