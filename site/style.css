@@ -41,16 +41,16 @@ canvas { position: fixed; inset: 0; width: 100%; height: 100%; touch-action: non
 .toolbar { position: fixed; right: 8.4rem; bottom: 0.5rem; display: flex; gap: 0.3rem; }
 .toolbar button { background: #152232e8; }
 .toolbar button[aria-pressed=true] { color: #8fe0fb; border-color: #3f8fae; }
-.toasts { --toasts-inset: auto auto 3.6rem 50%; translate: -50% 0; }
+.toasts { --toasts-inset: auto 0.5rem 3.4rem auto; max-width: min(20rem, 100vw - 1rem); }
 
 .household {
   position: fixed;
-  right: 0.6rem;
-  bottom: 3.4rem;
+  top: 10.5rem;
+  left: 0.6rem;
   width: 17rem;
   padding: 0.8rem 1rem;
   color: #dbe4ee;
-  background: #101c29f0;
+  background: #101c29;
   border: 1px solid #2b3b4e;
   border-radius: var(--radius);
 }
@@ -64,14 +64,22 @@ canvas { position: fixed; inset: 0; width: 100%; height: 100%; touch-action: non
 
 .no-gpu { position: fixed; inset: 45% 1rem auto; text-align: center; }
 
-@media (max-width: 700px) {
+@media (max-width: 900px), (max-height: 500px) {
+  .toolbar span { display: none; }
+}
+
+@media (max-height: 500px) {
+  .heading p, .legend ul { display: none; }
+  .household { top: 3.5rem; }
+}
+
+@media (max-width: 700px) and (orientation: portrait) {
   .heading { top: 0.8rem; inset-inline: 1rem; }
   .heading p { max-width: none; }
-  .figures { top: 6rem; inset-inline: 1rem; grid-template-columns: repeat(4, auto); justify-content: space-between; gap: 0; text-align: left; }
+  .figures { top: 7rem; inset-inline: 1rem; grid-template-columns: repeat(4, auto); justify-content: space-between; gap: 0; text-align: left; }
   .figures dt { font-size: 0.7rem; }
   .figures dd { font-size: 1.05rem; }
   .toolbar { right: auto; left: 0.5rem; }
-  .toolbar span { display: none; }
-  .household { left: 0.6rem; width: auto; }
+  .household { inset: auto 0.6rem 3.8rem; width: auto; }
   .legend { bottom: 4.4rem; left: 1rem; }
 }

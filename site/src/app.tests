@@ -213,7 +213,7 @@ test "a scheme can be cleared and brought back, by button or by key" {
   expect tab.is_disabled("Undo") and tab.is_disabled("All two-way")
   flick(tab, town, west_lane)
   detour = average_detour(tab)
-  expect detour != "0 m" and tab.has_text(css(".heading"), "Stroke more streets")
+  expect detour != "0 m" and tab.has_text(css(".heading"), "beat an average detour of {detour}.")
 
   tab.click("All two-way")
   expect average_detour(tab) == "0 m" and tab.has_text(css(".heading"), "too narrow")
@@ -272,4 +272,19 @@ test "left alone, a neighbor makes a blue stroke, and your own stroke quiets the
   tab.click("Neighbors argue")
   wait(200ms)
   expect tab.has_text(css(".toast"), "wants the old way")
+}
+
+test "a green ghost shows how to stroke, until somebody has" {
+  set_time_limit(480s)
+  (tab, town) = (open_town(), Town(1))
+  inside = town.roads.filter(road => not road.is_bridge and road.path.points[0].length() < 300)
+  longest = inside.max_by(road => road.path.length()) else panic("the town has streets")
+  look_after(tab, 800ms)
+  ghost = color_at(tab, longest.path.pose(0.4).at)
+  expect ghost.g > 200 and ghost.g > ghost.r + 50
+
+  flick(tab, town, west_lane)
+  look_after(tab, 2.6s)
+  street = color_at(tab, longest.path.pose(0.4).at)
+  expect street.g < street.r + 30
 }

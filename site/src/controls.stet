@@ -1,7 +1,7 @@
 // The buttons, and the keys that do the same things.
+import icons { Icon }
 import extra/gestures
 import extra/zoomable/buttons
-import icons { Icon }
 import widgets/shortcuts { Command }
 import ./state
 import ./viewport { closest_zoom }
@@ -40,18 +40,37 @@ pub view Toolbar() {
   zoom = state.viewport.zoom
 
   <div class="toolbar" role="group" aria-label="Scheme">
-    <button aria-label="Neighbors argue" title="Let the neighbors make strokes (A)" aria-pressed={state.do_neighbors_argue} on.click={obey(:neighbors)}>
+    <button
+      aria-label="Neighbors argue"
+      title="Let the neighbors make strokes (A)"
+      aria-pressed={state.do_neighbors_argue}
+      on.click={obey(:neighbors)}
+    >
       <Icon name={icons.messages_square}/><span>"Neighbors argue"</span>
     </button>
-    <button aria-label="Undo" title="Undo (Ctrl+Z)" disabled={not council.can_undo()} on.click={obey(:undo)}>
+    <button
+      aria-label="Undo"
+      title="Undo (Ctrl+Z)"
+      disabled={not council.can_undo()}
+      on.click={obey(:undo)}
+    >
       <Icon name={icons.undo_2}/><span>"Undo"</span>
     </button>
-    <button aria-label="All two-way" title="All two-way (T)" disabled={council.plan.wishes.is_empty()} on.click={obey(:two_way)}>
+    <button
+      aria-label="All two-way"
+      title="All two-way (T)"
+      disabled={council.plan.wishes.is_empty()}
+      on.click={obey(:two_way)}
+    >
       <Icon name={icons.arrow_left_right}/><span>"All two-way"</span>
     </button>
     <button aria-label="New town" title="New town (N)" on.click={obey(:new_town)}>
       <Icon name={icons.castle}/><span>"New town"</span>
     </button>
   </div>
-  <buttons.Buttons can_zoom_in={zoom < closest_zoom} can_zoom_out={zoom > 1} on.zoom={state.zoom_by(value)}/>
+  <buttons.Buttons
+    can_zoom_in={zoom < closest_zoom}
+    can_zoom_out={zoom > 1}
+    on.zoom={state.zoom_by(value)}
+  />
 }

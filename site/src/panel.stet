@@ -17,7 +17,10 @@ pub view Heading() {
         <strong>"Stroke along a street"</strong>
         " to make it one-way, and the rest will follow."
       } else {
-        "Stroke more streets to shorten the detours. Tap a stroke to let it go, or a house to hear from its owner."
+        best = state.game.council.best_detour else 0
+        "Stroke more streets, and try to beat an average detour of "
+        <strong>"{best.with_commas()} m"</strong>
+        ". Tap a stroke to let it go, or a house to hear from its owner."
       }
     </p>
   </header>
@@ -30,7 +33,12 @@ pub view Dashboard() {
   task refresh {
     loop {
       traffic = state.game.traffic
-      @figures = Figures { trips: traffic.trips, speed: traffic.average_speed(), creeping: traffic.creeping() }
+      @figures = Figures {
+        trips: traffic.trips,
+        speed: traffic.average_speed(),
+        creeping: traffic.creeping(),
+      }
+
       await sleep(500ms)
     }
   }
@@ -39,7 +47,9 @@ pub view Dashboard() {
     <div><dt>"Trips made"</dt><dd>{@figures.trips.with_commas()}</dd></div>
     <div><dt>"Cars creeping"</dt><dd>{@figures.creeping}</dd></div>
     <div><dt>"Average speed"</dt><dd>"{@figures.speed.to_fixed(0)} km/h"</dd></div>
-    <div><dt>"Average detour"</dt><dd>"{state.game.council.plan.average_detour().with_commas()} m"</dd></div>
+    <div>
+      <dt>"Average detour"</dt><dd>"{state.game.council.plan.average_detour().with_commas()} m"</dd>
+    </div>
   </dl>
 }
 
@@ -67,6 +77,8 @@ pub view Household() {
     </button>
     <p>"“{grievance.complaint()}”"</p>
     <p class="muted">"An average errand is {detour.with_commas()} m longer."</p>
-    <p class="ways"><span class="now">"The way now"</span><span class="before">"The old way"</span></p>
+    <p class="ways">
+      <span class="now">"The way now"</span><span class="before">"The old way"</span>
+    </p>
   </section>
 }

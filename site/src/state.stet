@@ -1,7 +1,7 @@
 // What the page knows, and what the pointer does to it.
-import extra/gestures
 import random
 import shading { Vec2, vec2 }
+import extra/gestures
 import widgets/toasts
 import ./game { Game }
 import ./paint/marks { Marks }
@@ -36,7 +36,9 @@ var stroke: Stroke? = none
 pub fn tick() {
   @game.tick()
   is_busy = @stroke is not none or @visit is not none
-  if @do_neighbors_argue and not is_busy and @game.time() >= @quiet_since + patience { hear_neighbor() }
+  if @do_neighbors_argue and not is_busy and @game.time() >= @quiet_since + patience {
+    hear_neighbor()
+  }
 }
 
 fn hear_neighbor() {
@@ -64,7 +66,12 @@ pub fn overlay() -> Marks {
   signs.add_scheme(edit marks, @game)
   if @visit is some(grievance) { tour.add(edit marks, @game, grievance) }
   signs.add_refusal(edit marks, @game)
-  if @stroke is some(stroke) { signs.add_stroke(edit marks, @game, stroke) }
+  if @stroke is some(stroke) {
+    signs.add_stroke(edit marks, @game, stroke)
+  } else if @game.council.best_detour is none {
+    signs.add_hint(edit marks, @game)
+  }
+
   marks
 }
 
@@ -80,7 +87,11 @@ pub fn press(event: PointerEvent) {
 pub fn move(event: PointerEvent) {
   motion = @pointers.move(event) else return
   at = place_of(event)
-  if edit @stroke is some(stroke) { stroke.extend(@game.town, at) } else { @viewport.follow(motion) }
+  if edit @stroke is some(stroke) {
+    stroke.extend(@game.town, at)
+  } else {
+    @viewport.follow(motion)
+  }
 }
 
 pub fn lift(event: PointerEvent) {

@@ -3,7 +3,7 @@ import shading { Camera2d, Vec2, vec2 }
 import extra/gestures { Motion }
 
 // The town and its outlying districts fit in this many meters.
-const town_size = vec2(1200, 680)
+const town_size = vec2(1200, 730)
 
 // A tall window shows only as much as is inside the wall, so that the streets are big enough to
 // stroke.

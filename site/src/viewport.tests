@@ -14,5 +14,5 @@ test "the town can't be dragged out of sight" {
   viewport.follow(Motion { x: 0.0, y: 0.0, dx: 90_000.0, dy: -90_000.0 })
   expect viewport.zoom == closest_zoom
     and -650 < viewport.center.x < -500
-    and 300 < viewport.center.y < 400
+    and 320 < viewport.center.y < 420
 }

@@ -12,7 +12,12 @@ pub data Arrow { pose: Pose, size: F32, color: Rgb }
 pub data Line { shape: Capsule, color: Rgb }
 
 // The town is darkened by `dimming`, from 0 to 1, and then the `lit` roofs are drawn over it.
-pub data Marks { dimming: F32 = 0, lit: List<Roof> = [], lines: List<Line> = [], arrows: List<Arrow> = [] }
+pub data Marks {
+  dimming: F32 = 0,
+  lit: List<Roof> = [],
+  lines: List<Line> = [],
+  arrows: List<Arrow> = [],
+}
 
 pub fn Marks.add_line(edit self, points: [Vec2], radius: F32, color: Rgb) {
   for i in 1..points.size {
@@ -32,13 +37,26 @@ pub fn Marks.draw(self, edit pass: RenderPass, sight: Sight) {
 
   // A glow keeps the brighter color, in place of adding, which hides the overlap where pieces join.
   lines = gpu.Buffer.of(@lines)
-  pass.draw_quads(lines, :max, line => line.shape.quad(glow_reach), (pixel, line) => line.glow_at(pixel.position_2d(), scale).opaque())
-  pass.draw_quads(lines, :alpha, line => line.shape.quad(sight.pixel), (pixel, line) => line.color_at(pixel.position_2d(), scale, sight))
+  pass.draw_quads(
+    lines,
+    :max,
+    line => line.shape.quad(glow_reach),
+    (pixel, line) => line.glow_at(pixel.position_2d(), scale).opaque(),
+  )
+  pass.draw_quads(
+    lines,
+    :alpha,
+    line => line.shape.quad(sight.pixel),
+    (pixel, line) => line.color_at(pixel.position_2d(), scale, sight),
+  )
   pass.draw_quads(
     gpu.Buffer.of(@arrows),
     :alpha,
     arrow => Quad.square(arrow.pose.at, arrow.size * 1.5 + sight.pixel * 2),
-    (pixel, arrow) => Arrow { ..arrow, size: arrow.size * scale }.color_at(pixel.position_2d(), sight),
+    (pixel, arrow) => Arrow { ..arrow, size: arrow.size * scale }.color_at(
+      pixel.position_2d(),
+      sight,
+    ),
   )
 }
 

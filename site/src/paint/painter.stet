@@ -14,11 +14,7 @@ import ./sight { Sight }
 import ./tints
 import ./trails { Trails }
 
-pub type Painter {
-  survey: Texture,
-  fixtures: gpu.Buffer<Fixture>,
-  trails: Trails,
-}
+pub type Painter { survey: Texture, fixtures: gpu.Buffer<Fixture>, trails: Trails }
 
 pub fn Painter.new(game: Game) -> Painter {
   town = game.town
@@ -29,7 +25,13 @@ pub fn Painter.new(game: Game) -> Painter {
   }
 }
 
-pub fn Painter.draw(edit self, canvas: HTMLCanvasElement, camera: Camera2d, game: Game, overlay: Marks) {
+pub fn Painter.draw(
+  edit self,
+  canvas: HTMLCanvasElement,
+  camera: Camera2d,
+  game: Game,
+  overlay: Marks,
+) {
   @trails.expose(game.sprites, game.time())
   var frame = Frame.new(canvas)
   sight = Sight { camera, pixel: camera.size.y / F32(frame.height), time: game.time() }

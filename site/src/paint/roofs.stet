@@ -52,7 +52,9 @@ pub fn draw_lit(edit pass: RenderPass, roofs: gpu.Buffer<Roof>, sight: Sight) {
     roof => roof.plot.quad(sight.pixel),
     (pixel, roof) => {
       at = pixel.position_2d()
-      (roof.tint * gable(roof.plot, at, sight)).with_alpha(sight.coverage(roof.plot.distance_to(at) + 0.5))
+      (roof.tint * gable(roof.plot, at, sight)).with_alpha(
+        sight.coverage(roof.plot.distance_to(at) + 0.5)
+      )
     },
   )
 }

@@ -1,6 +1,6 @@
 // Which marks to draw for the scheme, and for the wishes behind it.
 import math { pi }
-import shading { Rgb, direction, fract, rgb, sin }
+import shading { Rgb, direction, fract, mix, rgb, sin, smoothstep }
 import ../game { Game }
 import ../plan/council { Author }
 import ../rules/network { Flow, Lane }
@@ -54,7 +54,10 @@ fn add_one_way(edit marks: Marks, game: Game, lane: Lane) {
     size: 4.2 * growth + flash * 3,
     color: planned * (1 + flash * 2),
   })
-  if 0 < progress < 1 { add_curbs(edit marks, game.town, lane, planned * flash * 1.6) }
+
+  if 0 < progress < 1 {
+    add_curbs(edit marks, game.town, lane, planned * flash * 1.6)
+  }
 }
 
 fn add_sole_link(edit marks: Marks, game: Game, street: Size) {
@@ -83,7 +86,8 @@ pub fn add_wish(edit marks: Marks, town: Town, lane: Lane, color: Rgb, time: F32
 fn add_curbs(edit marks: Marks, town: Town, lane: Lane, color: Rgb) {
   margin = 5.5 / town.roads[lane.street].path.length()
   for side in [half_width + 0.7, -half_width - 0.7] {
-    points = List.filled_by(7, i => town.pose(lane, margin + (1 - 2 * margin) * F32(i) / 6).beside(side))
+    points =
+      List.filled_by(7, i => town.pose(lane, margin + (1 - 2 * margin) * F32(i) / 6).beside(side))
     marks.add_line(points, 0.55, color)
   }
 }
@@ -91,7 +95,9 @@ fn add_curbs(edit marks: Marks, town: Town, lane: Lane, color: Rgb) {
 // The stroke that's being drawn, and the streets that it would ask for if it ended now.
 pub fn add_stroke(edit marks: Marks, game: Game, stroke: Stroke) {
   marks.add_line(stroke.points, 1, rgb(1, 1.3, 1.1))
-  for lane in stroke.lanes(game.town) { add_wish(edit marks, game.town, lane, ink(:you), game.time()) }
+  for lane in stroke.lanes(game.town) {
+    add_wish(edit marks, game.town, lane, ink(:you), game.time())
+  }
 }
 
 // The district that a refused stroke would have trapped lights up, and the rest of the town dims.
@@ -107,5 +113,18 @@ pub fn add_refusal(edit marks: Marks, game: Game) {
     if refusal.is_stranded[street] { marks.add_line(road.path.points, 1.2, tint * 0.5) }
   }
 
-  for lane in refusal.lanes { add_wish(edit marks, game.town, lane, refused * game.alarm(), game.time()) }
+  for lane in refusal.lanes {
+    add_wish(edit marks, game.town, lane, refused * game.alarm(), game.time())
+  }
+}
+
+// Until somebody strokes a street, a ghost of a finger shows how.
+pub fn add_hint(edit marks: Marks, game: Game) {
+  inside = game.town.roads.filter(road => not road.is_bridge and road.path.points[0].length() < 300)
+  road = inside.max_by(road => road.path.length()) else return
+  progress = fract(game.time() / 2.6) * 2
+  (head, tail) = (smoothstep(0, 1, progress), smoothstep(0.7, 1.7, progress))
+  color = ink(:you) * smoothstep(0, 0.15, progress) * smoothstep(1.8, 1.3, progress)
+  marks.add_line(List.filled_by(9, i => road.path.pose(mix(tail, head, F32(i) / 8)).at), 2, color)
+  marks.arrows.push(Arrow { pose: road.path.pose(head), size: 10 * min(color.g, 1), color })
 }

@@ -26,7 +26,12 @@ pub fn add(edit marks: Marks, game: Game, grievance: Grievance) {
   for leg in grievance.now {
     while next < F32(leg.to - leg.from) {
       pose = pose_on(town, leg, next)
-      marks.arrows.push(Arrow { pose: Pose { ..pose, at: pose.beside(2.6) }, size: 5.5, color: new_way })
+      marks.arrows.push(Arrow {
+        pose: Pose { ..pose, at: pose.beside(2.6) },
+        size: 5.5,
+        color: new_way,
+      })
+
       next += arrow_spacing
     }
 
@@ -34,7 +39,8 @@ pub fn add(edit marks: Marks, game: Game, grievance: Grievance) {
   }
 }
 
-// The line runs `offset` meters to the right, so that the ways there and back don't hide each other.
+// The line runs `offset` meters to the right, so that the ways there and back don't hide each
+// other.
 fn trace(town: Town, legs: [Leg], offset: F32) -> List<Vec2> {
   legs.flat_map(leg => List.filled_by(6, i => {
     pose_on(town, leg, F32(leg.to - leg.from) * (F32(i) + 0.5) / 6).beside(offset)

@@ -80,4 +80,4 @@ pub fn glow_at(exposure: Texture, at: Vec2) -> Rgb {
 }
 
 // One car's trail shows, and yet a hundred don't drown the cars themselves.
-fn compress(passes: F32) -> F32 { passes * 0.13 / (1 + max(passes, 0) * 0.9).sqrt() }
+fn compress(passes: F32) -> F32 { passes * 0.11 / (1 + max(passes, 0) * 0.45).sqrt() }

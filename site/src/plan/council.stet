@@ -16,9 +16,11 @@ pub data Plan { wishes: List<Wish>, routes: Routes, detours: List<Int> }
 
 pub fn Plan.average_detour(self) -> Int { @detours.sum() / @detours.size }
 
+// `best_detour` is the least average detour of any one-way plan so far.
 pub type Council {
   pub readonly plan: Plan,
   pub readonly two_way: Routes,
+  pub readonly best_detour: Int? = none,
   planner: Planner,
   usual_distances: List<Int>,
   history: History<Plan> = History.new(max_steps: 100),
@@ -61,7 +63,13 @@ pub fn Council.withdraw_all(edit self, town: Town) {
 pub fn Council.can_undo(self) -> Bool { @history.can_undo() }
 pub fn Council.undo(edit self) { @history.undo(edit @plan) }
 
-fn Council.adopt(edit self, take plan: Plan) { @history.record(replace(edit @plan, plan)) }
+fn Council.adopt(edit self, take plan: Plan) {
+  if not plan.wishes.is_empty() {
+    @best_detour = min(@best_detour else Int.max_value(), plan.average_detour())
+  }
+
+  @history.record(replace(edit @plan, plan))
+}
 
 // The town stays two-way until somebody wishes otherwise.
 fn Council.plan_for(self, town: Town, wishes: [Wish]) -> Plan {

@@ -71,3 +71,17 @@ test "a detour is the extra length of an average errand, in meters" {
   before = doors.sum(door => council.two_way.round_trip(home, door))
   expect doors.size == 16 and council.plan.detours[500] == (now - before) / 1600 > 0
 }
+
+test "the best detour is the least of any one-way plan, even one that was undone" {
+  town = Town(1)
+  var council = Council(town), averages = List<Int>()
+  expect council.best_detour is none
+  for street in [3, 40, 90] {
+    council.grant(town, [forward(street).reversed()], :you)
+    averages.push(council.plan.average_detour())
+  }
+
+  council.undo()
+  council.withdraw_all(town)
+  expect council.best_detour == averages.min() and averages.min() != averages.max()
+}

@@ -14,8 +14,9 @@ pub data Fixture { form: Form, plot: Plot }
 
 // Later fixtures stand over earlier ones.
 pub fn monuments(edit site: Site, land: Land) -> List<Fixture> {
-  built =
-    minster(grounds(land, Vec2.zero(), isle_radius, 27)) + castle(grounds(land, castle_center, castle_radius, 34)) + wall(site, land)
+  built = minster(grounds(land, Vec2.zero(), isle_radius, 27))
+    + castle(grounds(land, castle_center, castle_radius, 34))
+    + wall(site, land)
   for fixture in built { site.reserve_plot(fixture.plot) }
 
   // No house may stand in front of a monument.
@@ -42,7 +43,10 @@ fn grounds(land: Land, place: Vec2, loop_radius: F32, reach: F32) -> Grounds {
 fn Grounds.to_world(self, offset: Vec2) -> Vec2 { @center + offset.rotate(@axis) * @scale }
 
 fn part(grounds: Grounds, form: Form, offset: Vec2, half: Vec2) -> Fixture {
-  Fixture { form, plot: Plot { center: grounds.to_world(offset), axis: grounds.axis, half: half * grounds.scale } }
+  Fixture {
+    form,
+    plot: Plot { center: grounds.to_world(offset), axis: grounds.axis, half: half * grounds.scale },
+  }
 }
 
 fn minster(grounds: Grounds) -> List<Fixture> {
