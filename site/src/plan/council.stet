@@ -1,7 +1,8 @@
 // The council hears wishes, and turns them into a plan for the whole town or refuses them.
 import extra/undo { History }
-import ../rules/network { Lane }
+import ../rules/network { Flow, Lane }
 import ../rules/scheme { Scheme }
+import ../rules/traps { has_no_trap }
 import ../town/town { Town }
 import ../traffic/routes { Routes }
 import ./planner { Planner }
@@ -12,7 +13,22 @@ pub data Wish { lane: Lane, author: Author }
 
 // A house's detour is how many more meters its owner drives than when the town was two-way, to an
 // errand and back, on average over all the errands.
-pub data Plan { wishes: List<Wish>, routes: Routes, detours: List<Int> }
+pub type Plan {
+  pub readonly wishes: List<Wish>,
+  pub readonly routes: Routes,
+  pub readonly detours: List<Int>,
+}
+  claim @wishes.is_empty() or @routes.scheme.is_complete()
+  claim is_honored(@wishes, @routes.scheme.flows)
+
+// Each wished-for street flows as it was last asked to.
+spec fn is_honored(wishes: [Wish], flows: [Flow]) -> Bool {
+  every i, wish in wishes {
+    wish.lane.street < flows.size
+      and (flows[wish.lane.street] == wish.lane.flow()
+        or any later in i + 1..wishes.size { wishes[later].lane.street == wish.lane.street })
+  }
+}
 
 pub fn Plan.average_detour(self) -> Int { @detours.sum() / @detours.size }
 
@@ -43,6 +59,15 @@ pub fn Council.new(town: Town) -> Council {
 // earlier wish for the same streets, and whatever the neighbors wished for.
 pub fn Council.grant(edit self, town: Town, lanes: [Lane], author: Author) {
   claim if fails { identical(self, old self) }
+  claim if succeeds {
+    every lane in lanes { @plan.wishes.has(Wish { lane, author }) }
+  }
+
+  claim every wish in old @plan.wishes {
+    wish.author != :you
+      or lanes.any(lane => lane.street == wish.lane.street)
+      or @plan.wishes.has(wish)
+  }
 
   kept = @plan.wishes.filter(
     wish => wish.author == :you and not lanes.any(lane => lane.street == wish.lane.street)
@@ -73,9 +98,10 @@ fn Council.adopt(edit self, take plan: Plan) {
 
 // The town stays two-way until somebody wishes otherwise.
 fn Council.plan_for(self, town: Town, wishes: [Wish]) -> Plan {
-  var flows = town.network.all_two_way()
-  for wish in wishes { flows[wish.lane.street] = wish.lane.flow() }
-  var scheme = Scheme(town.network, flows)
+  claim succeeds == has_no_trap(town.network, wished_flows(town, wishes))
+  claim if succeeds { result.wishes == wishes }
+
+  var scheme = Scheme(town.network, wished_flows(town, wishes))
   if not wishes.is_empty() { @planner.complete(edit scheme, @plan.routes.scheme.flows) }
 
   routes = Routes(scheme)
@@ -85,6 +111,26 @@ fn Council.plan_for(self, town: Town, wishes: [Wish]) -> Plan {
     i => (distances[i] - @usual_distances[i]) / town.errands.size / 100,
   )
   Plan { wishes, routes, detours }
+}
+
+// Every street that nobody has wished for is two-way.
+fn wished_flows(town: Town, wishes: [Wish]) -> List<Flow> {
+  claim result.size == town.network.streets.size and is_honored(wishes, result)
+  claim every street, flow in result {
+    flow == :both or wishes.any(wish => wish.lane.street == street)
+  }
+
+  var flows = town.network.all_two_way()
+  for done, wish in wishes {
+    invariant flows.size == town.network.streets.size and is_honored(wishes[..done], flows)
+    invariant every street, flow in flows {
+      flow == :both or wishes.any(asked => asked.lane.street == street)
+    }
+
+    flows[wish.lane.street] = wish.lane.flow()
+  }
+
+  flows
 }
 
 // For each house, the centimeters that it takes to run every errand once.

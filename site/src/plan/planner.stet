@@ -33,6 +33,10 @@ pub fn Planner.new(town: Town) -> Planner {
 
 // Starts from the `earlier` flows, so that a stroke only turns the avenues that it's worth turning.
 pub fn Planner.complete(self, edit scheme: Scheme, earlier: [Flow]) {
+  claim scheme.network == old scheme.network
+  claim every i, flow in old scheme.flows { flow == :both or scheme.flows[i] == flow }
+  claim scheme.is_complete()
+
   wishes = copy scheme.flows
   var proposal =
     List.filled_by(wishes.size, i => if wishes[i] == :both { earlier[i] } else { wishes[i] })

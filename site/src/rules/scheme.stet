@@ -22,14 +22,18 @@ pub fn Scheme.new(network: Network, flows: [Flow]) -> Scheme {
   Scheme { network, flows }
 }
 
+// A street is two-way only if it's the only link to a district.
+pub spec fn Scheme.is_complete(self) -> Bool {
+  every i, flow in @flows { flow != :both or is_only_link(@network, i) }
+}
+
 // Makes every two-way street one-way, unless it's the only link to a district. Streets are taken in
-// order of `rank`, and each goes the way that `prefers_forward` asks if that traps nobody. The
-// claims hold whatever those two say.
+// order of `rank`, and each goes the way that `prefers_forward` asks if that traps nobody.
 pub fn Scheme.complete(edit self, rank: [Int], prefers_forward: pure fn([Flow], Size) -> Bool) {
   require rank.size == @flows.size
   claim @network == old @network
   claim every i, flow in old @flows { flow == :both or @flows[i] == flow }
-  claim every i, flow in @flows { flow != :both or is_only_link(@network, i) }
+  claim @is_complete()
 
   order = List.filled_by(@flows.size, street => street).sorted_by(street => rank[street])
   for done, street in order {

@@ -7,6 +7,8 @@ import ../rules/scheme { Scheme }
 pub type Routes { pub readonly scheme: Scheme, exits: List<List<Lane>>, distances: List<List<Int>> }
 
 pub fn Routes.new(take scheme: Scheme) -> Routes {
+  claim result.scheme == scheme
+
   network = scheme.network
   lanes = network.lanes().filter(lane => lane.is_open(scheme.flows))
   map = graph_of(network, lanes)
