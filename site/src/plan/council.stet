@@ -121,14 +121,7 @@ fn wished_flows(town: Town, wishes: [Wish]) -> List<Flow> {
   }
 
   var flows = town.network.all_two_way()
-  for done, wish in wishes {
-    invariant flows.size == town.network.streets.size and is_honored(wishes[..done], flows)
-    invariant every street, flow in flows {
-      flow == :both or wishes.any(asked => asked.lane.street == street)
-    }
-
-    flows[wish.lane.street] = wish.lane.flow()
-  }
+  for wish in wishes { flows[wish.lane.street] = wish.lane.flow() }
 
   flows
 }

@@ -44,7 +44,8 @@ pub proof fn traps_both_ways(
   union = range_list(0, ahead.size).map(j => ahead[j] or behind[j])
   prove is_sealed(network, flows, overlap) and not is_trap(network, flows, overlap)
   prove is_sealed(network, flows, union) and not is_trap(network, flows, union)
-  prove every j in 0..ahead.size { not overlap[j] and union[j] }
+
+  // So each junction is in just one of the two districts.
   prove every j in 0..ahead.size { ahead[j] != behind[j] }
   prove is_only_link_to(network, street, ahead)
 }

@@ -37,8 +37,6 @@ pub fn Scheme.complete(edit self, rank: [Int], prefers_forward: pure fn([Flow], 
 
   order = List.filled_by(@flows.size, street => street).sorted_by(street => rank[street])
   for done, street in order {
-    invariant @network == old @network
-    invariant every i, flow in old @flows { flow == :both or @flows[i] == flow }
     invariant every i in order[..done] { @flows[i] != :both or is_only_link(@network, i) }
 
     if @flows[street] == :both {

@@ -53,13 +53,8 @@ fn seal(network: Network, flows: [Flow], is_inside: Bool = true) -> List<Bool> {
   var district = List.filled(network.junction_count, not is_inside)
   district[0] = is_inside
   loop {
-    invariant district.size == network.junction_count and district[0] == is_inside
-    invariant moved_only_if_forced(network, flows, district, is_inside)
-
     var has_moved = false
     for i, street in network.streets {
-      invariant district.size == network.junction_count and district[0] == is_inside
-      invariant moved_only_if_forced(network, flows, district, is_inside)
       invariant has_moved or every k in 0..i { keeps_in(network.streets[k], flows[k], district) }
 
       if leads_out(street, flows[i], district) {
