@@ -288,3 +288,21 @@ test "a green ghost shows how to stroke, until somebody has" {
   street = color_at(tab, longest.path.pose(0.4).at)
   expect street.g < street.r + 30
 }
+
+test "cars that are finishing a reversed street blink amber" {
+  set_time_limit(480s)
+  tab = open_town()
+  var twin = game_after(0.2)
+  flick(tab, twin.town, west_lane)
+  twin.propose([west_lane], :you)
+  while twin.time() < 2.2 { twin.tick() }
+  look_after(tab, 2s)
+
+  // Only half of them are lit at a time.
+  finishing = twin.sprites.filter(car => car.hazards == 1)[..40]
+  lawful = twin.sprites.filter(car => car.hazards == 0 and car.braking < 0.1)[..40]
+  expect finishing.count(car => is_amber(color_at(tab, car.at))) >= 12
+  expect lawful.count(car => is_amber(color_at(tab, car.at))) <= 4
+}
+
+fn is_amber(color: TestColor) -> Bool { color.r > 225 and color.g > 170 and color.b < color.g - 35 }
