@@ -203,6 +203,12 @@ test "a tapped house tells of its detour, and shows its trip" {
   on_the_way = grievance.now[2..12].map(leg => color_at(tab, town.pose(leg.lane, 0.25).beside(2.6)))
   expect on_the_way.count(color => color.r > 220 and color.b < 170) >= 8
 
+  // The old way shows where the new one doesn't cover it.
+  given_up =
+    grievance.before.filter(was => grievance.now.all(leg => leg.lane.street != was.lane.street))
+  old_colors = given_up.map(leg => color_at(tab, town.pose(leg.lane, 0.25).at))
+  expect old_colors.count(color => color.b > 170 and color.b > color.r + 20) * 2 > given_up.size
+
   tab.click("Leave this house")
   expect tab.count(css(".household")) == 0
 }
@@ -221,6 +227,8 @@ test "a scheme can be cleared and brought back, by button or by key" {
   expect average_detour(tab) == detour
   tab.press("t")
   expect average_detour(tab) == "0 m"
+  tab.press("ctrl+z")
+  expect average_detour(tab) == detour
 }
 
 test "a new town has its own river and no scheme" {

@@ -3,6 +3,7 @@ import icons { Icon }
 import extra/gestures
 import extra/zoomable/buttons
 import widgets/shortcuts { Command }
+import widgets/tooltips
 import ./state
 import ./viewport { closest_zoom }
 
@@ -42,7 +43,8 @@ pub view Toolbar() {
   <div class="toolbar" role="group" aria-label="Scheme">
     <button
       aria-label="Neighbors argue"
-      title="Let the neighbors make strokes (A)"
+      data-tip="Let the neighbors make strokes"
+      data-tip-keys="A"
       aria-pressed={state.do_neighbors_argue}
       on.click={obey(:neighbors)}
     >
@@ -50,7 +52,8 @@ pub view Toolbar() {
     </button>
     <button
       aria-label="Undo"
-      title="Undo (Ctrl+Z)"
+      data-tip="Undo"
+      data-tip-keys="Ctrl+Z"
       disabled={not council.can_undo()}
       on.click={obey(:undo)}
     >
@@ -58,16 +61,18 @@ pub view Toolbar() {
     </button>
     <button
       aria-label="All two-way"
-      title="All two-way (T)"
+      data-tip="All two-way"
+      data-tip-keys="T"
       disabled={council.plan.wishes.is_empty()}
       on.click={obey(:two_way)}
     >
       <Icon name={icons.arrow_left_right}/><span>"All two-way"</span>
     </button>
-    <button aria-label="New town" title="New town (N)" on.click={obey(:new_town)}>
+    <button aria-label="New town" data-tip="New town" data-tip-keys="N" on.click={obey(:new_town)}>
       <Icon name={icons.castle}/><span>"New town"</span>
     </button>
   </div>
+  <tooltips.Tooltips/>
   <buttons.Buttons
     can_zoom_in={zoom < closest_zoom}
     can_zoom_out={zoom > 1}
