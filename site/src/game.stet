@@ -39,6 +39,15 @@ pub fn Game.new(seed: Int) -> Game {
 pub fn Game.time(self) -> F32 { F32(@ticks) / F32(ticks_a_second) }
 
 pub fn Game.tick(edit self) {
+  spec in_force = (old @council).plan.routes.scheme
+  claim identical(@town, old @town) and identical(@council, old @council)
+  claim @traffic.follows_from(old @traffic, in_force)
+
+  // A car is only ever going the wrong way on a street that it was already on.
+  claim every i, car in @traffic.fleet.cars {
+    car.lane.is_open(in_force.flows) or car.lane == (old @traffic).fleet.cars[i].lane
+  }
+
   @ticks += 1
   if @time() > @refused_at + refusal_seconds { @refusal = none }
 

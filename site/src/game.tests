@@ -17,3 +17,32 @@ test "town after town survives its neighbors, undoing and clearing, and keeps it
   expect game.sprites.size == traffic.car_count
   expect game.sprites.all(car => game.town.street_near(car.at, 6) is not none)
 }
+
+const west_lane = Lane { street: 9, is_forward: true }
+
+fn run_for(edit game: Game, seconds: Int) {
+  for _ in 0..seconds * ticks_a_second { game.tick() }
+}
+
+fn wrong_way_count(game: Game) -> Int {
+  game.traffic.fleet.cars.count(car => not car.lane.is_open(game.council.plan.routes.scheme.flows))
+}
+
+test "a minute after each change of plan, no car is going the wrong way or blinking" {
+  set_time_limit(120s)
+  var game = Game(1)
+  for change in 0..3 {
+    match change {
+      0 => game.propose([west_lane], :you)
+      1 => game.propose([west_lane.reversed()], :you)
+      else => game.undo()
+    }
+
+    game.tick()
+    expect wrong_way_count(game) > 0
+    expect game.sprites.count(car => car.hazards == 1) == wrong_way_count(game)
+
+    run_for(edit game, 60)
+    expect wrong_way_count(game) == 0 and game.sprites.all(car => car.hazards == 0)
+  }
+}

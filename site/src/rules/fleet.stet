@@ -47,7 +47,7 @@ fn moved(scheme: Scheme, car: Car, move: Move) -> Car {
 // A car either carries on along its lane, even one that has been closed since it entered, or else
 // finishes it and enters an open lane at the same junction. It never backs up, or jumps farther
 // than it drives.
-spec fn is_lawful(scheme: Scheme, before: Car, after: Car, distance: Int) -> Bool {
+pub spec fn is_lawful(scheme: Scheme, before: Car, after: Car, distance: Int) -> Bool {
   network = scheme.network
   carries_on = after.lane == before.lane and 0 <= after.along - before.along <= distance
   turns = after.lane.is_open(scheme.flows)

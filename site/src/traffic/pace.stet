@@ -5,6 +5,8 @@ import ../rules/network { Lane, Network }
 pub const cruise = 45
 pub const creep = 7
 
+pub type Speed = Int where 0 <= it <= cruise
+
 // Even the tightest queue inches forward, so a jam can never lock solid.
 const inch = 1
 
@@ -48,7 +50,7 @@ pub fn Occupancy.limit(self, network: Network, car: Car, turn: Lane) -> Int {
 }
 
 // A driver brakes faster than they speed up.
-pub fn next_speed(speed: Int, limit: Int, is_meeting: Bool) -> Size {
+pub fn next_speed(speed: Speed, limit: Int, is_meeting: Bool) -> Speed {
   wanted = if is_meeting { max(speed - 3, creep) } else { cruise }
   max(min(min(speed + 1, wanted), limit), inch)
 }

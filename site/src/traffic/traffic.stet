@@ -1,9 +1,10 @@
 // The drivers, who go from home to an errand and back for ever. They decide, and the fleet moves.
 import random { Rng }
-import ../rules/fleet { Car, Fleet, Move }
+import ../rules/fleet { Car, Fleet, Move, is_lawful }
 import ../rules/network { Address }
+import ../rules/scheme { Scheme }
 import ../town/town { Town }
-import ./pace { Occupancy }
+import ./pace { Occupancy, Speed }
 import ./routes { Routes }
 
 pub const ticks_a_second = 60
@@ -16,7 +17,7 @@ const time_lapse = 3.24
 pub data Driver {
   home: Address,
   goal: Address,
-  speed: Size = 0,
+  speed: Speed = 0,
   rest: Size = 0,
   is_meeting: Bool = false,
 }
@@ -27,6 +28,7 @@ pub type Traffic {
   pub readonly trips: Int = 0,
   rng: Rng,
 }
+  claim @drivers.size == @fleet.cars.size
 
 // Each car starts outside its own house.
 pub fn Traffic.new(town: Town, routes: Routes) -> Traffic {
@@ -45,7 +47,16 @@ fn pick_errand(town: Town, edit rng: Rng) -> Address {
   town.door_of(town.errands[rng.below(town.errands.size)])
 }
 
+// The same cars are there after a tick, and each has made a lawful move at no more than top speed.
+pub spec fn Traffic.follows_from(self, before: Traffic, scheme: Scheme) -> Bool {
+  @fleet.cars.size == before.fleet.cars.size and every i, car in before.fleet.cars {
+    is_lawful(scheme, car, @fleet.cars[i], pace.cruise)
+  }
+}
+
 pub fn Traffic.tick(edit self, town: Town, routes: Routes) {
+  claim @follows_from(old self, routes.scheme)
+
   var occupancy = Occupancy(town.network), moves = List<Move>()
   for i, car in @fleet.cars {
     if @drivers[i].rest == 0 { occupancy.add(car) }
