@@ -5,10 +5,18 @@ import graphics
 import extra/gestures
 import widgets/toasts
 import ./controls { Toolbar }
+import ./game { Game }
 import ./paint/painter { Painter }
 import ./panel { Dashboard, Heading, Household, Legend }
 import ./state
-import ./traffic/traffic { ticks_a_second }
+import ./traffic/traffic { Traffic, ticks_a_second }
+
+// No handler gets around the game's rules by starting it afresh, unless it's for a new town.
+claim never uses Game.new except [state.first_game, state.found_town]
+
+// Whatever is added to the game, its cars are only ever placed at the start, and moved by a tick.
+claim never uses Traffic.new except [Game.new]
+claim never uses Traffic.tick except [Game.tick]
 
 const tick_seconds = 1.0 / F64(ticks_a_second)
 const longest_frame = 0.21

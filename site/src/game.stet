@@ -6,7 +6,7 @@ import ./plan/refusal { Refusal }
 import ./rules/network { Lane }
 import ./rules/scheme { Trapped }
 import ./town/town { Town }
-import ./traffic/traffic { Traffic, ticks_a_second }
+import ./traffic/traffic { Traffic, car_count, ticks_a_second }
 
 // A new plan holds everywhere at once, but it's shown spreading at this many meters a second.
 const ripple_speed: F32 = 620
@@ -25,6 +25,15 @@ pub type Game {
   pub readonly refusal: Refusal? = none,
   refused_at: F32 = 0,
   ticks: Int = 0,
+}
+  // No car ever vanishes, and each has a sprite.
+  claim @traffic.fleet.cars.size == @sprites.size == min(car_count, @town.houses.size)
+
+// A change of plan leaves each car and driver just as they were, and where they were shown.
+spec fn Game.has_cars_of(self, before: Game) -> Bool {
+  identical(@town, before.town)
+    and identical(@traffic, before.traffic)
+    and identical(@sprites, before.sprites)
 }
 
 pub fn Game.new(seed: Int) -> Game {
@@ -60,6 +69,8 @@ pub fn Game.tick(edit self) {
 
 // Asks the council for these directions, and returns its refusal if there's one.
 pub fn Game.propose(edit self, lanes: [Lane], author: Author) -> ignorable Refusal? {
+  claim @has_cars_of(old self)
+
   last = try lanes.last()
   before = copy @council.plan
   @council.grant(@town, lanes, author) catch Trapped(trapped) {
@@ -73,6 +84,8 @@ pub fn Game.propose(edit self, lanes: [Lane], author: Author) -> ignorable Refus
 
 // Gives up the wish for a street. Returns false if there's none.
 pub fn Game.withdraw(edit self, street: Size) -> Bool {
+  claim @has_cars_of(old self)
+
   wish = @council.plan.wishes.first_where(wish => wish.lane.street == street) else return false
   @begin_change(@council.plan, @town.pose(wish.lane, 0.5).at)
   @council.withdraw(@town, street)
@@ -80,12 +93,16 @@ pub fn Game.withdraw(edit self, street: Size) -> Bool {
 }
 
 pub fn Game.withdraw_all(edit self) {
+  claim @has_cars_of(old self)
+
   if @council.plan.wishes.is_empty() { return }
   @begin_change(@council.plan, Vec2.zero())
   @council.withdraw_all(@town)
 }
 
 pub fn Game.undo(edit self) {
+  claim @has_cars_of(old self)
+
   if not @council.can_undo() { return }
   @begin_change(@council.plan, @change.origin)
   @council.undo()

@@ -46,3 +46,26 @@ test "a minute after each change of plan, no car is going the wrong way or blink
     expect wrong_way_count(game) == 0 and game.sprites.all(car => car.hazards == 0)
   }
 }
+
+test "no change of plan, and no refusal, moves a car" {
+  var game = Game(1)
+  game.propose([west_lane], :you)
+  run_for(edit game, 5)
+  before = copy game
+  match each("stroke", "refusal", "tap", "clear", "undo") {
+    "stroke" => expect game.propose([west_lane.reversed()], :you) is none
+    "refusal" => expect game.propose(lanes_into(game.town, west_lane), :you) is not none
+    "tap" => expect game.withdraw(west_lane.street)
+    "clear" => game.withdraw_all()
+    else => game.undo()
+  }
+
+  expect game.traffic.fleet.cars.size == 420
+  expect game.traffic.fleet.cars == before.traffic.fleet.cars and game.sprites == before.sprites
+  expect game.traffic.drivers == before.traffic.drivers
+}
+
+// Every lane that ends where this one does.
+fn lanes_into(town: Town, lane: Lane) -> List<Lane> {
+  town.network.lanes().filter(other => town.network.end_of(other) == town.network.end_of(lane))
+}

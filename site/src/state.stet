@@ -18,7 +18,9 @@ const tap_reach: F32 = 6.5
 // The seconds from one neighbor's stroke to the next.
 const patience: F32 = 20
 
-pub var game = Game(1)
+pub fn first_game() -> Game { Game(1) }
+
+pub var game = first_game()
 pub live seed = @game.town.seed
 pub var viewport = Viewport {}
 

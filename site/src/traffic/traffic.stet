@@ -32,6 +32,8 @@ pub type Traffic {
 
 // Each car starts outside its own house.
 pub fn Traffic.new(town: Town, routes: Routes) -> Traffic {
+  claim result.fleet.cars.size == min(car_count, town.houses.size)
+
   var rng = random.new(town.seed), cars = List<Car>(), drivers = List<Driver>()
   for house in rng.sample(town.houses, car_count) {
     goal = pick_errand(town, edit rng)
@@ -49,9 +51,8 @@ fn pick_errand(town: Town, edit rng: Rng) -> Address {
 
 // The same cars are there after a tick, and each has made a lawful move at no more than top speed.
 pub spec fn Traffic.follows_from(self, before: Traffic, scheme: Scheme) -> Bool {
-  @fleet.cars.size == before.fleet.cars.size and every i, car in before.fleet.cars {
-    is_lawful(scheme, car, @fleet.cars[i], pace.cruise)
-  }
+  @fleet.cars.size == before.fleet.cars.size
+    and every i, car in before.fleet.cars { is_lawful(scheme, car, @fleet.cars[i], pace.cruise) }
 }
 
 pub fn Traffic.tick(edit self, town: Town, routes: Routes) {
