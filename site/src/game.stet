@@ -1,8 +1,9 @@
 // One town, with its plan and its traffic. It needs no GPU, so nothing in it is lost with one.
 import shading { Vec2, smoothstep }
 import ./paint/cars { Sprite }
-import ./plan/council { Author, Council, Plan }
+import ./plan/council { Council, Plan }
 import ./plan/refusal { Refusal }
+import ./plan/wishes { Author }
 import ./rules/network { Lane }
 import ./rules/scheme { Trapped }
 import ./town/town { Town }

@@ -2,7 +2,7 @@
 import math { pi }
 import shading { Rgb, direction, fract, mix, rgb, sin, smoothstep }
 import ../game { Game }
-import ../plan/council { Author }
+import ../plan/wishes { Author }
 import ../rules/network { Flow, Lane }
 import ../stroke { Stroke }
 import ../town/shapes { Pose }

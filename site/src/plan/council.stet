@@ -1,15 +1,12 @@
 // The council hears wishes, and turns them into a plan for the whole town or refuses them.
 import extra/undo { History }
-import ../rules/network { Flow, Lane }
+import ../rules/network { Lane }
 import ../rules/scheme { Scheme }
 import ../rules/traps { has_no_trap }
 import ../town/town { Town }
 import ../traffic/routes { Routes }
 import ./planner { Planner }
-
-pub type Author = you | neighbor
-
-pub data Wish { lane: Lane, author: Author }
+import ./wishes { Author, Wish, after_stroke, are_distinct, flows_for, is_honored, stands, without }
 
 // A house's detour is how many more meters its owner drives than when the town was two-way, to an
 // errand and back, on average over all the errands.
@@ -19,16 +16,7 @@ pub type Plan {
   pub readonly detours: List<Int>,
 }
   claim @wishes.is_empty() or @routes.scheme.is_complete()
-  claim is_honored(@wishes, @routes.scheme.flows)
-
-// Each wished-for street flows as it was last asked to.
-spec fn is_honored(wishes: [Wish], flows: [Flow]) -> Bool {
-  every i, wish in wishes {
-    wish.lane.street < flows.size
-      and (flows[wish.lane.street] == wish.lane.flow()
-        or any later in i + 1..wishes.size { wishes[later].lane.street == wish.lane.street })
-  }
-}
+  claim are_distinct(@wishes) and is_honored(@wishes, @routes.scheme.flows)
 
 pub fn Plan.average_detour(self) -> Int { @detours.sum() / @detours.size }
 
@@ -55,29 +43,32 @@ pub fn Council.new(town: Town) -> Council {
   }
 }
 
-// Grants all of a stroke, or else fails with the district that it would trap. It replaces any
-// earlier wish for the same streets, and whatever the neighbors wished for.
+// Grants all of a stroke, or else fails with the district that it would trap. It replaces whatever
+// the neighbors wished for. Yours also replaces your own wishes for the same streets, but a
+// neighbor's passes over the streets that you've stroked.
 pub fn Council.grant(edit self, town: Town, lanes: [Lane], author: Author) {
+  spec earlier = (old @plan).wishes
   claim if fails { identical(self, old self) }
   claim if succeeds {
-    every lane in lanes { @plan.wishes.has(Wish { lane, author }) }
+    every wish: Wish {
+      @plan.wishes.has(wish) == stands(wish, earlier, lanes, author)
+    }
   }
 
-  claim every wish in old @plan.wishes {
-    wish.author != :you
-      or lanes.any(lane => lane.street == wish.lane.street)
-      or @plan.wishes.has(wish)
+  // A stroke of yours stays in force until you stroke that street again, whatever the neighbors do.
+  claim every wish in earlier {
+    is_redone = author == :you and lanes.any(lane => lane.street == wish.lane.street)
+    if wish.author == :you and not is_redone {
+      @plan.wishes.has(wish) and @plan.routes.scheme.flows[wish.lane.street] == wish.lane.flow()
+    }
   }
 
-  kept = @plan.wishes.filter(
-    wish => wish.author == :you and not lanes.any(lane => lane.street == wish.lane.street)
-  )
-  @adopt(@plan_for(town, kept + lanes.map(lane => Wish { lane, author })))
+  @adopt(@plan_for(town, after_stroke(@plan.wishes, lanes, author)))
 }
 
 // Leaves a street to the planner again.
 pub fn Council.withdraw(edit self, town: Town, street: Size) {
-  kept = @plan.wishes.filter(wish => wish.lane.street != street)
+  kept = without(@plan.wishes, street)
   @adopt(@plan_for(town, kept) catch _ { panic("fewer wishes can't trap anyone") })
 }
 
@@ -98,10 +89,11 @@ fn Council.adopt(edit self, take plan: Plan) {
 
 // The town stays two-way until somebody wishes otherwise.
 fn Council.plan_for(self, town: Town, wishes: [Wish]) -> Plan {
-  claim succeeds == has_no_trap(town.network, wished_flows(town, wishes))
+  proved require are_distinct(wishes)
+  claim succeeds == has_no_trap(town.network, flows_for(town.network, wishes))
   claim if succeeds { result.wishes == wishes }
 
-  var scheme = Scheme(town.network, wished_flows(town, wishes))
+  var scheme = Scheme(town.network, flows_for(town.network, wishes))
   if not wishes.is_empty() { @planner.complete(edit scheme, @plan.routes.scheme.flows) }
 
   routes = Routes(scheme)
@@ -111,19 +103,6 @@ fn Council.plan_for(self, town: Town, wishes: [Wish]) -> Plan {
     i => (distances[i] - @usual_distances[i]) / town.errands.size / 100,
   )
   Plan { wishes, routes, detours }
-}
-
-// Every street that nobody has wished for is two-way.
-fn wished_flows(town: Town, wishes: [Wish]) -> List<Flow> {
-  claim result.size == town.network.streets.size and is_honored(wishes, result)
-  claim every street, flow in result {
-    flow == :both or wishes.any(wish => wish.lane.street == street)
-  }
-
-  var flows = town.network.all_two_way()
-  for wish in wishes { flows[wish.lane.street] = wish.lane.flow() }
-
-  flows
 }
 
 // For each house, the centimeters that it takes to run every errand once.

@@ -85,3 +85,21 @@ test "the best detour is the least of any one-way plan, even one that was undone
   council.withdraw_all(town)
   expect council.best_detour == averages.min() and averages.min() != averages.max()
 }
+
+test "a neighbor's stroke passes over a street of yours, and is granted elsewhere" {
+  town = Town(1)
+  var council = Council(town)
+  council.grant(town, [forward(9)], :you)
+  council.grant(town, [each(forward(9).reversed(), forward(9)), forward(90)], :neighbor)
+  expect council.plan.wishes
+    == [Wish { lane: forward(9), author: :you }, Wish { lane: forward(90), author: :neighbor }]
+  expect flows_of(council)[9] == :forward and flows_of(council)[90] == :forward
+}
+
+test "if a stroke runs along a street twice, its last pass counts" {
+  town = Town(1)
+  var council = Council(town)
+  council.grant(town, [forward(9), forward(9).reversed()], :you)
+  expect council.plan.wishes == [Wish { lane: forward(9).reversed(), author: :you }]
+  expect flows_of(council)[9] == :backward
+}
