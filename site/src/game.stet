@@ -3,7 +3,7 @@ import shading { Vec2, smoothstep }
 import ./paint/cars { Sprite }
 import ./plan/council { Council, Plan }
 import ./plan/refusal { Refusal }
-import ./plan/wishes { Author }
+import ./plan/wishes { Author, Wish, is_trapped_by, stands }
 import ./rules/network { Lane }
 import ./rules/scheme { Trapped }
 import ./town/town { Town }
@@ -70,7 +70,22 @@ pub fn Game.tick(edit self) {
 
 // Asks the council for these directions, and returns its refusal if there's one.
 pub fn Game.propose(edit self, lanes: [Lane], author: Author) -> ignorable Refusal? {
+  spec earlier = (old @council).plan.wishes
   claim @has_cars_of(old self)
+  claim if result is none and not lanes.is_empty() {
+    @refusal is none and every wish: Wish {
+      @council.plan.wishes.has(wish) == stands(wish, earlier, lanes, author)
+    }
+  }
+
+  claim if result is not none or lanes.is_empty() { identical(@council, old @council) }
+
+  // The district that lights up is one that the stroke was bound to cut off.
+  claim if result is some(refusal) {
+    @refusal == result and refusal.lanes == lanes and any trap: List<Bool> {
+      is_trapped_by(@town.network, trap, earlier, lanes, author) and refusal.tells_of(@town, trap)
+    }
+  }
 
   last = try lanes.last()
   before = copy @council.plan

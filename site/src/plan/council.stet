@@ -1,12 +1,14 @@
 // The council hears wishes, and turns them into a plan for the whole town or refuses them.
 import extra/undo { History }
-import ../rules/network { Lane }
-import ../rules/scheme { Scheme }
-import ../rules/traps { has_no_trap }
+import ../rules/network { Flow, Lane }
+import ../rules/scheme { Scheme, Trapped }
+import ../rules/traps { has_no_trap, is_trap }
 import ../town/town { Town }
 import ../traffic/routes { Routes }
 import ./planner { Planner }
-import ./wishes { Author, Wish, after_stroke, are_distinct, flows_for, is_honored, stands, without }
+import ./wishes {
+  Author, Wish, after_stroke, are_distinct, flows_for, is_honored, is_trapped_by, stands, without,
+}
 
 // A house's detour is how many more meters its owner drives than when the town was two-way, to an
 // errand and back, on average over all the errands.
@@ -63,6 +65,12 @@ pub fn Council.grant(edit self, town: Town, lanes: [Lane], author: Author) {
     }
   }
 
+  // A stroke is only refused if there's no way to grant it. However the other streets went, even
+  // all two-way, nobody could leave the district that's named.
+  claim if fails Trapped { district } {
+    is_trapped_by(town.network, district, earlier, lanes, author)
+  }
+
   @adopt(@plan_for(town, after_stroke(@plan.wishes, lanes, author)))
 }
 
@@ -92,6 +100,13 @@ fn Council.plan_for(self, town: Town, wishes: [Wish]) -> Plan {
   proved require are_distinct(wishes)
   claim succeeds == has_no_trap(town.network, flows_for(town.network, wishes))
   claim if succeeds { result.wishes == wishes }
+  claim if fails Trapped { district } {
+    every flows: List<Flow> {
+      if flows.size == town.network.streets.size and is_honored(wishes, flows) {
+        is_trap(town.network, flows, district)
+      }
+    }
+  }
 
   var scheme = Scheme(town.network, flows_for(town.network, wishes))
   if not wishes.is_empty() { @planner.complete(edit scheme, @plan.routes.scheme.flows) }

@@ -103,3 +103,19 @@ test "if a stroke runs along a street twice, its last pass counts" {
   expect council.plan.wishes == [Wish { lane: forward(9).reversed(), author: :you }]
   expect flows_of(council)[9] == :backward
 }
+
+test "a neighbor's stroke never gets yours refused, though an earlier one of your own does" {
+  town = Town(1)
+  junction = town.network.streets[9].to
+  others =
+    town.network.lanes().filter(lane => lane.street != 9 and town.network.end_of(lane) == junction)
+  var council = Council(town)
+  council.grant(town, others, :neighbor)
+  council.grant(town, [forward(9)], :you)
+  expect council.plan.wishes == [Wish { lane: forward(9), author: :you }]
+
+  corner = List.filled_by(town.network.junction_count, other => other == junction)
+  expect council.grant(town, others, each(Author.you, Author.neighbor)) fails Trapped {
+    district: corner,
+  }
+}

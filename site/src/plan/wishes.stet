@@ -1,5 +1,6 @@
 // The strokes that stand, and how a new stroke changes them.
 import ../rules/network { Flow, Lane, Network }
+import ../rules/traps { is_trap }
 
 pub type Author = you | neighbor
 
@@ -37,6 +38,30 @@ pub spec fn stands(wish: Wish, earlier: [Wish], lanes: [Lane], author: Author) -
 pub spec fn is_last_pass(lane: Lane, lanes: [Lane]) -> Bool {
   any i in 0..lanes.size {
     lanes[i] == lane and every later in i + 1..lanes.size { lanes[later].street != lane.street }
+  }
+}
+
+// The flows obey the stroke, and whichever of your earlier strokes it leaves standing.
+pub spec fn grants(flows: [Flow], earlier: [Wish], lanes: [Lane], author: Author) -> Bool {
+  every wish: Wish {
+    if stands(wish, earlier, lanes, author) {
+      wish.lane.street < flows.size and flows[wish.lane.street] == wish.lane.flow()
+    }
+  }
+}
+
+// The district is a trap under any flows at all that would grant the stroke.
+pub spec fn is_trapped_by(
+  network: Network,
+  district: [Bool],
+  earlier: [Wish],
+  lanes: [Lane],
+  author: Author,
+) -> Bool {
+  every flows: List<Flow> {
+    if flows.size == network.streets.size and grants(flows, earlier, lanes, author) {
+      is_trap(network, flows, district)
+    }
   }
 }
 
