@@ -78,7 +78,11 @@ pub fn Game.propose(edit self, lanes: [Lane], author: Author) -> ignorable Refus
     }
   }
 
-  claim if result is not none or lanes.is_empty() { identical(@council, old @council) }
+  claim if result is none and not lanes.is_empty() {
+    @council.can_go_back_to((old @council).plan)
+  } else {
+    identical(@council, old @council)
+  }
 
   // The district that lights up is one that the stroke was bound to cut off.
   claim if result is some(refusal) {
@@ -100,7 +104,15 @@ pub fn Game.propose(edit self, lanes: [Lane], author: Author) -> ignorable Refus
 
 // Gives up the wish for a street. Returns false if there's none.
 pub fn Game.withdraw(edit self, street: Size) -> Bool {
+  spec earlier = (old @council).plan.wishes
   claim @has_cars_of(old self)
+  claim result == earlier.any(wish => wish.lane.street == street)
+  claim @council.plan.wishes == earlier.filter(wish => wish.lane.street != street)
+  claim if result {
+    @council.can_go_back_to((old @council).plan)
+  } else {
+    identical(self, old self)
+  }
 
   wish = @council.plan.wishes.first_where(wish => wish.lane.street == street) else return false
   @begin_change(@council.plan, @town.pose(wish.lane, 0.5).at)
@@ -110,6 +122,12 @@ pub fn Game.withdraw(edit self, street: Size) -> Bool {
 
 pub fn Game.withdraw_all(edit self) {
   claim @has_cars_of(old self)
+  claim @council.plan.wishes.is_empty()
+  claim if (old @council).plan.wishes.is_empty() {
+    identical(self, old self)
+  } else {
+    @council.can_go_back_to((old @council).plan)
+  }
 
   if @council.plan.wishes.is_empty() { return }
   @begin_change(@council.plan, Vec2.zero())
@@ -118,6 +136,11 @@ pub fn Game.withdraw_all(edit self) {
 
 pub fn Game.undo(edit self) {
   claim @has_cars_of(old self)
+  claim if (old @council).can_undo() {
+    (old @council).can_go_back_to(@council.plan)
+  } else {
+    identical(self, old self)
+  }
 
   if not @council.can_undo() { return }
   @begin_change(@council.plan, @change.origin)

@@ -10,6 +10,8 @@ import ./wishes {
   Author, Wish, after_stroke, are_distinct, flows_for, is_honored, is_trapped_by, stands, without,
 }
 
+const undo_steps = 100
+
 // A house's detour is how many more meters its owner drives than when the town was two-way, to an
 // errand and back, on average over all the errands.
 pub type Plan {
@@ -29,8 +31,9 @@ pub type Council {
   pub readonly best_detour: Int? = none,
   planner: Planner,
   usual_distances: List<Int>,
-  history: History<Plan> = History.new(max_steps: 100),
+  history: History<Plan> = History.new(max_steps: undo_steps),
 }
+  claim @history.max_steps == undo_steps
 
 pub fn Council.new(town: Town) -> Council {
   two_way = Routes(Scheme(town.network, town.network.all_two_way()) catch _ {
@@ -50,7 +53,7 @@ pub fn Council.new(town: Town) -> Council {
 // neighbor's passes over the streets that you've stroked.
 pub fn Council.grant(edit self, town: Town, lanes: [Lane], author: Author) {
   spec earlier = (old @plan).wishes
-  claim if fails { identical(self, old self) }
+  claim if fails { identical(self, old self) } else { @can_go_back_to(old @plan) }
   claim if succeeds {
     every wish: Wish {
       @plan.wishes.has(wish) == stands(wish, earlier, lanes, author)
@@ -76,16 +79,38 @@ pub fn Council.grant(edit self, town: Town, lanes: [Lane], author: Author) {
 
 // Leaves a street to the planner again.
 pub fn Council.withdraw(edit self, town: Town, street: Size) {
+  claim @plan.wishes == (old @plan).wishes.filter(wish => wish.lane.street != street)
+  claim @can_go_back_to(old @plan)
+
   kept = without(@plan.wishes, street)
   @adopt(@plan_for(town, kept) catch _ { panic("fewer wishes can't trap anyone") })
 }
 
 pub fn Council.withdraw_all(edit self, town: Town) {
+  claim @plan.wishes.is_empty() and @can_go_back_to(old @plan)
+
   @adopt(@plan_for(town, []) catch _ { panic("a town is all one piece") })
 }
 
 pub fn Council.can_undo(self) -> Bool { @history.can_undo() }
-pub fn Council.undo(edit self) { @history.undo(edit @plan) }
+
+pub fn Council.undo(edit self) {
+  claim if old @can_undo() { (old self).can_go_back_to(@plan) } else { identical(@plan, old @plan) }
+
+  @history.undo(edit @plan)
+}
+
+// One Undo would bring back just this plan.
+pub spec fn Council.can_go_back_to(self, plan: Plan) -> Bool {
+  @can_undo() and identical(@plan_after_undo(), plan)
+}
+
+// This is only for claims, which can't see inside a History or make a call that edits one.
+fn Council.plan_after_undo(self) -> Plan {
+  var history = copy @history, plan = copy @plan
+  history.undo(edit plan)
+  plan
+}
 
 fn Council.adopt(edit self, take plan: Plan) {
   if not plan.wishes.is_empty() {

@@ -119,3 +119,24 @@ test "a neighbor's stroke never gets yours refused, though an earlier one of you
     district: corner,
   }
 }
+
+test "undo goes back through the last hundred changes, and no further" {
+  set_time_limit(120s)
+  town = Town(1)
+  var council = Council(town), earlier = List<List<Wish>>()
+  for turn in 0..102 {
+    earlier.push(copy council.plan.wishes)
+    if turn % 3 == 0 {
+      council.grant(town, [Lane { street: 9, is_forward: turn % 2 == 0 }], :you)
+    } else {
+      council.withdraw(town, if turn % 3 == 1 { 40 } else { 9 })
+    }
+  }
+
+  for wishes in reverse earlier[2..] {
+    council.undo()
+    expect council.plan.wishes == wishes
+  }
+
+  expect not council.can_undo()
+}
