@@ -20,7 +20,15 @@ pub type Plan {
   pub readonly detours: List<Int>,
 }
   claim @wishes.is_empty() or @routes.scheme.is_complete()
+  claim if @wishes.is_empty() {
+    every flow in @routes.scheme.flows { flow == :both }
+  }
   claim are_distinct(@wishes) and is_honored(@wishes, @routes.scheme.flows)
+
+// The plan covers the town's own streets, and has a detour for each of its houses.
+pub spec fn Plan.is_for(self, town: Town) -> Bool {
+  @routes.scheme.network == town.network and @detours.size == town.houses.size
+}
 
 pub fn Plan.average_detour(self) -> Int { @detours.sum() / @detours.size }
 
@@ -36,6 +44,8 @@ pub type Council {
   claim @history.max_steps == undo_steps
 
 pub fn Council.new(town: Town) -> Council {
+  claim result.plan.is_for(town) and result.plan.wishes.is_empty() and not result.can_undo()
+
   two_way = Routes(Scheme(town.network, town.network.all_two_way()) catch _ {
     panic("a town is all one piece")
   })
@@ -53,7 +63,8 @@ pub fn Council.new(town: Town) -> Council {
 // neighbor's passes over the streets that you've stroked.
 pub fn Council.grant(edit self, town: Town, lanes: [Lane], author: Author) {
   spec earlier = (old @plan).wishes
-  claim if fails { identical(self, old self) } else { @can_go_back_to(old @plan) }
+  claim if fails { identical(self, old self) }
+  claim if succeeds { @plan.is_for(town) and @can_go_back_to(old @plan) }
   claim if succeeds {
     every wish: Wish {
       @plan.wishes.has(wish) == stands(wish, earlier, lanes, author)
@@ -80,14 +91,15 @@ pub fn Council.grant(edit self, town: Town, lanes: [Lane], author: Author) {
 // Leaves a street to the planner again.
 pub fn Council.withdraw(edit self, town: Town, street: Size) {
   claim @plan.wishes == (old @plan).wishes.filter(wish => wish.lane.street != street)
-  claim @can_go_back_to(old @plan)
+  claim @plan.is_for(town) and @can_go_back_to(old @plan)
 
   kept = without(@plan.wishes, street)
   @adopt(@plan_for(town, kept) catch _ { panic("fewer wishes can't trap anyone") })
 }
 
 pub fn Council.withdraw_all(edit self, town: Town) {
-  claim @plan.wishes.is_empty() and @can_go_back_to(old @plan)
+  claim @plan.wishes.is_empty()
+  claim @plan.is_for(town) and @can_go_back_to(old @plan)
 
   @adopt(@plan_for(town, []) catch _ { panic("a town is all one piece") })
 }
@@ -124,7 +136,7 @@ fn Council.adopt(edit self, take plan: Plan) {
 fn Council.plan_for(self, town: Town, wishes: [Wish]) -> Plan {
   proved require are_distinct(wishes)
   claim succeeds == has_no_trap(town.network, flows_for(town.network, wishes))
-  claim if succeeds { result.wishes == wishes }
+  claim if succeeds { result.wishes == wishes and result.is_for(town) }
   claim if fails Trapped { district } {
     every flows: List<Flow> {
       if flows.size == town.network.streets.size and is_honored(wishes, flows) {

@@ -56,6 +56,19 @@ pub fn Lane.flow(self) -> Flow {
   if @is_forward { :forward } else { :backward }
 }
 
+// The rules' claims are written with the functions above, so this says what those have to mean.
+pub proof fn lanes_run_as_named(network: Network, street: Size) {
+  spec (forward, backward) = (Lane { street, is_forward: true }, Lane { street, is_forward: false })
+
+  require street < network.streets.size
+
+  spec ends = network.streets[street]
+  claim network.start_of(forward) == ends.from == network.end_of(backward)
+  claim network.end_of(forward) == ends.to == network.start_of(backward)
+  claim network.length_of(forward) == ends.length == network.length_of(backward)
+  claim forward.flow() == :forward and backward.flow() == :backward
+}
+
 // Whether a car may enter the lane. `flows` has a flow for each street.
 pub fn Lane.is_open(self, flows: [Flow]) -> Bool {
   claim result == (@street < flows.size and (flows[@street] == :both or flows[@street] == @flow()))

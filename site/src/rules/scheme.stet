@@ -27,6 +27,16 @@ pub spec fn Scheme.is_complete(self) -> Bool {
   every i, flow in @flows { flow != :both or is_only_link(@network, i) }
 }
 
+// The only link to a district is always two-way, since either direction would trap one side.
+pub proof fn only_links_stay_two_way(scheme: Scheme, street: Size, district: [Bool]) {
+  require street < scheme.flows.size and links.is_only_link_to(scheme.network, street, district)
+  claim scheme.flows[street] == :both
+
+  rest = district.map(is_inside => not is_inside)
+  prove not is_trap(scheme.network, scheme.flows, district)
+  prove not is_trap(scheme.network, scheme.flows, rest)
+}
+
 // Makes every two-way street one-way, unless it's the only link to a district. Streets are taken in
 // order of `rank`, and each goes the way that `prefers_forward` asks if that traps nobody.
 pub fn Scheme.complete(edit self, rank: [Int], prefers_forward: pure fn([Flow], Size) -> Bool) {
