@@ -52,6 +52,7 @@ pub fn Game.tick(edit self) {
   spec in_force = (old @council).plan.routes.scheme
   claim identical(@town, old @town) and identical(@council, old @council)
   claim @traffic.follows_from(old @traffic, in_force)
+  claim @traffic.has_got_on_since(old @traffic, in_force)
 
   // A car is only ever going the wrong way on a street that it was already on.
   claim every i, car in @traffic.fleet.cars {

@@ -48,12 +48,14 @@ fn moved(scheme: Scheme, car: Car, move: Move) -> Car {
 // finishes it and enters an open lane at the same junction. It never backs up, or jumps farther
 // than it drives.
 pub spec fn is_lawful(scheme: Scheme, before: Car, after: Car, distance: Int) -> Bool {
-  network = scheme.network
   carries_on = after.lane == before.lane and 0 <= after.along - before.along <= distance
-  turns = after.lane.is_open(scheme.flows)
-    and network.start_of(after.lane) == network.end_of(before.lane)
+  carries_on or has_turned(scheme, before, after, distance)
+}
+
+pub spec fn has_turned(scheme: Scheme, before: Car, after: Car, distance: Int) -> Bool {
+  network = scheme.network
+  scheme.is_exit(after.lane, network.end_of(before.lane))
     and network.length_of(before.lane) - before.along + after.along <= distance
-  carries_on or turns
 }
 
 // A car isn't held up by a change of scheme, and gets any legal turn that it asks for.

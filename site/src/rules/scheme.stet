@@ -22,6 +22,11 @@ pub fn Scheme.new(network: Network, flows: [Flow]) -> Scheme {
   Scheme { network, flows }
 }
 
+// A car at the junction may turn into the lane.
+pub spec fn Scheme.is_exit(self, lane: Lane, junction: Int) -> Bool {
+  lane.is_open(@flows) and @network.start_of(lane) == junction
+}
+
 // A street is two-way only if it's the only link to a district.
 pub spec fn Scheme.is_complete(self) -> Bool {
   every i, flow in @flows { flow != :both or is_only_link(@network, i) }

@@ -5,6 +5,9 @@ import ../rules/scheme { Scheme }
 
 // `exits` has each junction's open lanes, and `distances` has a row for each junction.
 pub type Routes { pub readonly scheme: Scheme, exits: List<List<Lane>>, distances: List<List<Int>> }
+  claim every junction, lanes in @exits {
+    every lane in lanes { @scheme.is_exit(lane, junction) }
+  }
 
 pub fn Routes.new(take scheme: Scheme) -> Routes {
   claim result.scheme == scheme
@@ -30,6 +33,8 @@ pub fn graph_of(network: Network, lanes: [Lane]) -> graph.Network {
 
 // The lane to take at a junction for a door.
 pub fn Routes.next_turn(self, junction: Size, door: Address) -> Lane {
+  claim @scheme.is_exit(result, junction)
+
   @exits[junction].min_by(lane => @distance_from(lane, 0, door)) else panic("a scheme has no traps")
 }
 

@@ -1,6 +1,6 @@
 // The drivers, who go from home to an errand and back for ever. They decide, and the fleet moves.
 import random { Rng }
-import ../rules/fleet { Car, Fleet, Move, is_lawful }
+import ../rules/fleet { Car, Fleet, Move, has_turned, is_lawful }
 import ../rules/network { Address }
 import ../rules/scheme { Scheme }
 import ../town/town { Town }
@@ -55,8 +55,22 @@ pub spec fn Traffic.follows_from(self, before: Traffic, scheme: Scheme) -> Bool 
     and every i, car in before.fleet.cars { is_lawful(scheme, car, @fleet.cars[i], pace.cruise) }
 }
 
+// Nobody is stuck, whether behind a queue, at a junction or at the curb. Each car gets farther
+// along its lane or turns out of it, unless it's parked, and then its rest runs down.
+pub spec fn Traffic.has_got_on_since(self, before: Traffic, scheme: Scheme) -> Bool {
+  @drivers.size == before.drivers.size and every i, driver in before.drivers {
+    (was, now) = (before.fleet.cars[i], @fleet.cars[i])
+    if driver.rest > 0 {
+      @drivers[i].rest == driver.rest - 1
+    } else {
+      (now.lane == was.lane and now.along > was.along) or has_turned(scheme, was, now, pace.cruise)
+    }
+  }
+}
+
 pub fn Traffic.tick(edit self, town: Town, routes: Routes) {
   claim @follows_from(old self, routes.scheme)
+  claim @has_got_on_since(old self, routes.scheme)
 
   var occupancy = Occupancy(town.network), moves = List<Move>()
   for i, car in @fleet.cars {
@@ -64,9 +78,22 @@ pub fn Traffic.tick(edit self, town: Town, routes: Routes) {
   }
 
   for i, car in @fleet.cars {
+    // The prover can find these for itself, but takes half a minute to.
+    invariant moves.size == i and @drivers.size == @fleet.cars.size
+    invariant every k in i..@drivers.size { @drivers[k].rest == (old @drivers)[k].rest }
+    invariant every k, move in moves {
+      move.distance <= pace.cruise
+        and if (old @drivers)[k].rest > 0 {
+          @drivers[k].rest == (old @drivers)[k].rest - 1
+        } else {
+          move.distance > 0
+            and routes.scheme.is_exit(move.turn, routes.scheme.network.end_of(@fleet.cars[k].lane))
+        }
+    }
+
     edit driver = @drivers[i]
     move = driver.decide(car, routes, occupancy)
-    if driver.rest == 0
+    if move.distance > 0
         and routes.distance_from(car.lane, car.along, driver.goal) <= move.distance {
       driver.arrive(town, edit @rng)
       @trips += 1

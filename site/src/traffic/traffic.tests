@@ -43,3 +43,19 @@ test "while streets are reversed under them, all the cars keep moving, and each 
 
   expect arrivals.all(count => count >= 2) and traffic.trips == arrivals.sum() > 1500
 }
+
+test "a car that's parked right at its next goal still sets off before it arrives" {
+  town = Town(1)
+  (routes, door) = (Council(town).two_way, town.door_of(town.errands[0]))
+  parked = Car { lane: Lane { street: door.street, is_forward: true }, along: door.along }
+  var traffic = Traffic {
+    fleet: Fleet([parked]),
+    drivers: [Driver { home: door, goal: door, rest: 1 }],
+    rng: random.new(1),
+  }
+
+  traffic.tick(town, routes)
+  expect traffic.drivers[0].rest == 0 and traffic.trips == 0 and traffic.fleet.cars == [parked]
+  traffic.tick(town, routes)
+  expect traffic.trips == 1 and traffic.fleet.cars[0].along == door.along + 1
+}
