@@ -1,5 +1,7 @@
 import random
 import ./plan/petition
+import ./rules/network { Flow }
+import ./rules/samples { is_connected }
 
 test "town after town survives its neighbors, undoing and clearing, and keeps its cars" {
   set_time_limit(120s)
@@ -68,4 +70,85 @@ test "no change of plan, and no refusal, moves a car" {
 // Every lane that ends where this one does.
 fn lanes_into(town: Town, lane: Lane) -> List<Lane> {
   town.network.lanes().filter(other => town.network.end_of(other) == town.network.end_of(lane))
+}
+
+// Few streets are ever stroked, so that strokes often overlap or add up to a trap. They're those
+// that meet at the end of the west lane, the isle's bridge, and one that's far from both.
+type Pick = Int where 0 <= it < 6
+type Picks = List<(Pick, Bool)> where 1 <= it.size <= 4
+type Step = stroke(Author, Picks) | tap(Pick) | clear | undo
+type Steps = List<Step> where it.size <= 12
+
+fn street_of(town: Town, pick: Pick) -> Size {
+  bridge = town.roads.find_last_where(road => road.is_bridge) else panic("there's an isle")
+  streets = lanes_into(town, west_lane).map(lane => lane.street) + [bridge, 90]
+  streets[pick % streets.size]
+}
+
+// The model has a wish or none for each street.
+fn stroked(model: List<Wish?>, lanes: [Lane], author: Author) -> List<Wish?> {
+  var after = model.map(wish => if wish?.author == Author.you { wish } else { none })
+  for lane in lanes {
+    if author == :you or model[lane.street]?.author != Author.you {
+      after[lane.street] = Wish { lane, author }
+    }
+  }
+
+  after
+}
+
+fn flows_asked_by(model: List<Wish?>) -> List<Flow> {
+  model.map(found => match found {
+    some(wish) => if wish.lane.is_forward { Flow.forward } else { Flow.backward }
+    none => Flow.both
+  })
+}
+
+test "strokes, taps, clearing and undoing agree with a plain model" (steps: Steps) {
+  set_time_limit(120s)
+  var game = Game(1), earlier = List<(List<Wish?>, Plan)>()
+  var model = List.filled<Wish?>(game.town.roads.size, none)
+  town = copy game.town
+  for step in steps {
+    before = (copy model, copy game.council.plan)
+    match step {
+      :stroke(author, picks) => {
+        lanes =
+          picks.map(((pick, is_forward)) => Lane { street: street_of(town, pick), is_forward })
+        wanted = stroked(model, lanes, author)
+        is_lawful = is_connected(town.network, flows_asked_by(wanted))
+        expect (game.propose(lanes, author) is none) == is_lawful
+        if is_lawful {
+          earlier.push(before)
+          model = wanted
+        }
+      }
+      :tap(pick) => {
+        street = street_of(town, pick)
+        expect game.withdraw(street) == (model[street] is not none)
+        if model[street].take() is not none { earlier.push(before) }
+      }
+      :clear => {
+        game.withdraw_all()
+        if model.any(wish => wish is not none) { earlier.push(before) }
+        model.fill(none)
+      }
+      :undo => {
+        game.undo()
+        (wishes, plan) = earlier.pop() else before
+        expect game.council.plan == plan
+        model = wishes
+      }
+    }
+
+    plan = copy game.council.plan
+    expect plan.wishes.sorted_by(wish => wish.lane.street) == model.filter_map(wish => wish)
+    expect game.council.can_undo() == not earlier.is_empty()
+    expect plan.routes.scheme.network == town.network
+    for street, flow in flows_asked_by(model) {
+      expect flow == :both or plan.routes.scheme.flows[street] == flow
+    }
+
+    game.tick()
+  }
 }
