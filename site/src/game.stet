@@ -37,6 +37,11 @@ spec fn Game.has_cars_of(self, before: Game) -> Bool {
     and identical(@sprites, before.sprites)
 }
 
+// The picture ripples out from the plan that was just left, and one Undo would bring that back.
+spec fn Game.has_left_plan_of(self, before: Game) -> Bool {
+  identical(@change.before, before.council.plan) and @council.can_go_back_to(before.council.plan)
+}
+
 pub fn Game.new(seed: Int) -> Game {
   town = Town(seed)
   council = Council(town)
@@ -80,7 +85,7 @@ pub fn Game.propose(edit self, lanes: [Lane], author: Author) -> ignorable Refus
   }
 
   claim if result is none and not lanes.is_empty() {
-    @council.can_go_back_to((old @council).plan)
+    @has_left_plan_of(old self)
   } else {
     identical(@council, old @council)
   }
@@ -109,11 +114,7 @@ pub fn Game.withdraw(edit self, street: Size) -> Bool {
   claim @has_cars_of(old self)
   claim result == earlier.any(wish => wish.lane.street == street)
   claim @council.plan.wishes == earlier.filter(wish => wish.lane.street != street)
-  claim if result {
-    @council.can_go_back_to((old @council).plan)
-  } else {
-    identical(self, old self)
-  }
+  claim if result { @has_left_plan_of(old self) } else { identical(self, old self) }
 
   wish = @council.plan.wishes.first_where(wish => wish.lane.street == street) else return false
   @begin_change(@council.plan, @town.pose(wish.lane, 0.5).at)
@@ -127,7 +128,7 @@ pub fn Game.withdraw_all(edit self) {
   claim if (old @council).plan.wishes.is_empty() {
     identical(self, old self)
   } else {
-    @council.can_go_back_to((old @council).plan)
+    @has_left_plan_of(old self)
   }
 
   if @council.plan.wishes.is_empty() { return }
@@ -138,7 +139,7 @@ pub fn Game.withdraw_all(edit self) {
 pub fn Game.undo(edit self) {
   claim @has_cars_of(old self)
   claim if (old @council).can_undo() {
-    (old @council).can_go_back_to(@council.plan)
+    (old @council).can_go_back_to(@council.plan) and identical(@change.before, (old @council).plan)
   } else {
     identical(self, old self)
   }

@@ -67,6 +67,35 @@ test "no change of plan, and no refusal, moves a car" {
   expect game.traffic.drivers == before.traffic.drivers
 }
 
+test "each car is shown within a few meters of where it is, through a change of plan" {
+  var game = Game(1)
+  for second in 0..20 {
+    if second == 5 { game.propose([west_lane], :you) }
+    run_for(edit game, 1)
+    for i, car in game.traffic.fleet.cars {
+      share = F32(car.along) / F32(game.town.network.length_of(car.lane))
+      expect (game.sprites[i].at - game.town.pose(car.lane, share).at).length() < 6
+    }
+  }
+}
+
+test "a refusal shows for three and a half seconds, or until the plan changes" {
+  var game = Game(1)
+  run_for(edit game, 5)
+  game.propose(lanes_into(game.town, west_lane), :you)
+  run_for(edit game, 2)
+  expect game.refusal is not none and game.alarm() == 1
+
+  var changed = copy game
+  changed.propose([west_lane], :you)
+  expect changed.refusal is none
+
+  run_for(edit game, 1)
+  expect game.refusal is not none
+  run_for(edit game, 1)
+  expect game.refusal is none
+}
+
 // Every lane that ends where this one does.
 fn lanes_into(town: Town, lane: Lane) -> List<Lane> {
   town.network.lanes().filter(other => town.network.end_of(other) == town.network.end_of(lane))
@@ -147,6 +176,16 @@ test "strokes, taps, clearing and undoing agree with a plain model" (steps: Step
     expect plan.routes.scheme.network == town.network
     for street, flow in flows_asked_by(model) {
       expect flow == :both or plan.routes.scheme.flows[street] == flow
+    }
+
+    for house in [0, 500, 1000] {
+      home = town.houses[house].door
+      extra = town.errands
+        .map(errand => town.houses[errand.house].door)
+        .sum(
+          door => plan.routes.round_trip(home, door) - game.council.two_way.round_trip(home, door)
+        )
+      expect plan.detours[house] == extra / 1600
     }
 
     game.tick()

@@ -37,6 +37,17 @@ test "while streets are reversed under them, all the cars keep moving, and each 
         arrivals[i] += 1
         expect now.lane.street == driver.goal.street
         expect (town.network.along(now.lane, driver.goal) - now.along).abs() <= pace.cruise
+
+        // Odd trips are to an errand, and even ones are home. A shop's owner may already be there.
+        is_errand = town.errands.any(errand => town.door_of(errand) == driver.goal)
+        is_at_own_shop = town.errands.any(errand => town.door_of(errand) == driver.home)
+        expect if is_at_own_shop {
+          is_errand
+        } else if arrivals[i] % 2 == 1 {
+          is_errand
+        } else {
+          driver.goal == driver.home
+        }
       }
     }
   }
