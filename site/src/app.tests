@@ -314,3 +314,74 @@ test "cars that are finishing a reversed street blink amber" {
 }
 
 fn is_amber(color: TestColor) -> Bool { color.r > 225 and color.g > 170 and color.b < color.g - 35 }
+
+test "neighbors stroke every twenty seconds, until you undo or clear, and A starts them again" {
+  set_time_limit(480s)
+  tab = open_town()
+  wait(21s)
+  first = average_detour(tab)
+  wait(18s)
+  expect first != "0 m" and average_detour(tab) == first and tab.count(css(".toast")) == 0
+  wait(2s)
+  expect tab.has_text(css(".toast"), "wants the old way")
+
+  tab.click(each("Undo", "All two-way"))
+  detour = average_detour(tab)
+  expect tab.attribute("Neighbors argue", "aria-pressed") == "false"
+  wait(22s)
+  expect average_detour(tab) == detour and tab.count(css(".toast")) == 0
+
+  tab.press("a")
+  wait(200ms)
+  expect tab.count(css(".toast")) == 1
+}
+
+test "the page's cars and trips carry on through a stroke, clearing and undoing" {
+  set_time_limit(480s)
+  tab = open_town()
+  var twin = game_after(0.2)
+  flick(tab, twin.town, west_lane)
+  twin.propose([west_lane], :you)
+  wait(9.7s)
+  while twin.time() < 9.9 { twin.tick() }
+
+  tab.press("t")
+  tab.press("ctrl+z")
+  wait(1s)
+  while twin.time() < 10.9 { twin.tick() }
+  trips = tab.texts(css(".figures dd"))[0].to_int() else panic("it's a number")
+  expect (trips - twin.traffic.trips).abs() <= 2 < twin.traffic.trips / 2
+
+  tab.press("n")
+  wait(600ms)
+  expect average_detour(tab) == "0 m" and tab.is_disabled("Undo")
+  expect (tab.texts(css(".figures dd"))[0].to_int() else 99) < trips / 2
+}
+
+test "the wheel and the keys move the map, and a drag with Shift doesn't stroke" {
+  set_time_limit(480s)
+  (tab, town, canvas) = (open_town(), Town(1), css("canvas"))
+  tab.key_down("shift")
+  flick(tab, town, west_lane)
+  tab.key_up("shift")
+  expect average_detour(tab) == "0 m" and tab.is_disabled("Zoom out")
+
+  tab.scroll_by(canvas, 0.0, -300.0)
+  expect tab.is_enabled("Zoom out")
+  tab.press("0")
+  expect tab.is_disabled("Zoom out")
+  tab.press("+")
+  expect tab.is_enabled("Zoom out")
+
+  // An arrow moves the map by a tenth of the window, which is 96 pixels.
+  tab.point_at(canvas, 680.0, 330.0)
+  tab.pointer_down()
+  tab.pointer_up()
+  address = tab.texts(css(".household h2"))
+  tab.click("Leave this house")
+  tab.press("arrowright")
+  tab.point_at(canvas, 584.0, 330.0)
+  tab.pointer_down()
+  tab.pointer_up()
+  expect address.size == 1 and tab.texts(css(".household h2")) == address
+}

@@ -29,8 +29,7 @@ pub fn Trails.new(cars: [Sprite], time: F32) -> Trails {
 // Adds the light of all the driving since the last call.
 pub fn Trails.expose(edit self, cars: [Sprite], time: F32) {
   streaks = List.filled_by(cars.size, i => streak(@places[i], cars[i]))
-  is_due = time - @faded_at >= fade_step
-  map_kept = if is_due { exp((@faded_at - time) / map_life) } else { 1 }
+  map_kept = fade_map(edit @faded_at, time)
   kept = rgba(map_kept, exp((@time - time) / tail_life), map_kept * map_kept, 1)
   @exposure.redraw(none, (edit pass) => {
     pass.camera = bounds
@@ -44,7 +43,12 @@ pub fn Trails.expose(edit self, cars: [Sprite], time: F32) {
   })
 
   (@places, @time) = (cars.map(car => car.at), time)
-  if is_due { @faded_at = time }
+}
+
+// The share of the map's light that's kept at this frame.
+fn fade_map(edit faded_at: F32, time: F32) -> F32 {
+  if time - faded_at < fade_step { return 1 }
+  exp((replace(edit faded_at, time) - time) / map_life)
 }
 
 fn streak(from: Vec2, car: Sprite) -> Streak {

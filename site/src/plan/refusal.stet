@@ -26,7 +26,8 @@ pub spec fn Refusal.tells_of(self, town: Town, trap: [Bool]) -> Bool {
 pub fn Refusal.new(town: Town, lanes: [Lane], trap: [Bool]) -> Refusal {
   require trap.size == town.network.junction_count
   claim result.lanes == lanes and result.tells_of(town, trap)
-  claim (result.plight == :no_way_out) == (trap.count(is_in => is_in) <= trap.count(is_in => not is_in))
+  claim (result.plight == :no_way_out)
+    == (trap.count(is_in => is_in) <= trap.count(is_in => not is_in))
   claim result.door_count == town.houses.count(house => result.is_stranded[house.door.street])
 
   is_trap_smaller = trap.count(is_inside => is_inside) * 2 <= trap.size
