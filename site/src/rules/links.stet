@@ -37,8 +37,9 @@ pub proof fn traps_both_ways(
 
   link = network.streets[street]
   prove not is_trap(network, flows, ahead) and not is_trap(network, flows, behind)
-  prove ahead[link.to] and not ahead[link.from]
-  prove behind[link.from] and not behind[link.to]
+
+  // Neither was a trap while the street was two-way, so it's the way out of each.
+  prove ahead[link.to] and not ahead[link.from] and behind[link.from] and not behind[link.to]
 
   overlap = range_list(0, ahead.size).map(j => ahead[j] and behind[j])
   union = range_list(0, ahead.size).map(j => ahead[j] or behind[j])

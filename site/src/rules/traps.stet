@@ -55,6 +55,7 @@ fn seal(network: Network, flows: [Flow], is_inside: Bool = true) -> List<Bool> {
   loop {
     var has_moved = false
     for i, street in network.streets {
+      // A whole pass that moves nothing has seen that no street leads out.
       invariant has_moved or every k in 0..i { keeps_in(network.streets[k], flows[k], district) }
 
       if leads_out(street, flows[i], district) {
