@@ -191,3 +191,37 @@ test "strokes, taps, clearing and undoing agree with a plain model" (steps: Step
     game.tick()
   }
 }
+
+// The streets on which two cars are passing each other, closer than a car is wide. A car takes a
+// moment to find its line when it has just turned a corner or pulled out, so those are left out.
+fn collisions(game: Game) -> List<Size> {
+  cars = game.traffic.fleet.cars
+  settled = List
+    .filled_by(cars.size, i => i)
+    .filter(i => cars[i].along > 1000 and game.sprites[i].lights > 0.95)
+  var streets = List<Size>()
+  for one in settled {
+    for other in settled {
+      is_oncoming = cars[one].lane.is_forward and cars[other].lane == cars[one].lane.reversed()
+      if is_oncoming and (game.sprites[one].at - game.sprites[other].at).length() < 2.1 {
+        streets.push(cars[one].lane.street)
+      }
+    }
+  }
+
+  streets
+}
+
+fn run_without_collisions(edit game: Game, seconds: Int) {
+  for tick in 0..seconds * ticks_a_second {
+    game.tick()
+    if tick % 10 == 0 { expect collisions(game).is_empty() }
+  }
+}
+
+test "a car that's finishing a reversed street isn't driven through by those that it meets" {
+  var game = Game(1)
+  run_for(edit game, 5)
+  game.propose([west_lane], :you)
+  run_without_collisions(edit game, 10)
+}
