@@ -225,3 +225,20 @@ test "a car that's finishing a reversed street isn't driven through by those tha
   game.propose([west_lane], :you)
   run_without_collisions(edit game, 10)
 }
+
+type Seed = Int where 1 <= it <= 30
+type Flicks = List<(u8, Bool)> where it.size <= 3
+
+test "in any town, and after any strokes, opposing cars pass side by side" (
+  seed: Seed,
+  flicks: Flicks,
+) {
+  set_time_limit(120s)
+  var game = Game(seed)
+  run_for(edit game, 1)
+  run_without_collisions(edit game, 2)
+  for (pick, is_forward) in flicks {
+    game.propose([Lane { street: Int(pick) % game.town.roads.size, is_forward }], :you)
+    run_without_collisions(edit game, 2)
+  }
+}
