@@ -39,8 +39,9 @@ fn pose_of(town: Town, car: Car) -> Pose {
 
 // Call this at each tick.
 pub fn Sprite.follow(edit self, town: Town, flows: [Flow], car: Car, driver: Driver) {
-  // Cars keep right where they might meet another. Elsewhere each takes a line of its own.
-  has_street_to_itself = flows[car.lane.street] == car.lane.flow()
+  // Cars keep right where they might meet another. Elsewhere each takes a line of its own. Even a
+  // one-way street has oncoming cars for a while after it's turned.
+  has_street_to_itself = flows[car.lane.street] == car.lane.flow() and not driver.is_meeting
   line = if has_street_to_itself { @luck * 4.4 - 2.2 } else { 1.3 + @luck * 0.9 }
   pose = pose_of(town, car)
   moved = (pose.beside(if driver.rest > 0 { 3.7 } else { line }) - @at) * 0.11
