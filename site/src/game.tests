@@ -242,3 +242,16 @@ test "in any town, and after any strokes, opposing cars pass side by side" (
     run_without_collisions(edit game, 2)
   }
 }
+
+// The first town's only roads to its castle and to its hamlet, which has the mill.
+const to_castle = Lane { street: 170, is_forward: true }
+const to_hamlet = Lane { street: 177, is_forward: true }
+
+test "a stroke from the castle to the hamlet cuts off both, and both light up" {
+  var game = Game(1)
+  refusal = game.propose([to_castle.reversed(), to_hamlet], :you) else panic("it should be refused")
+  [minster, castle, mill] = game.town.errands[..3].map(errand => game.town.door_of(errand).street)
+    else panic("there are three")
+  expect refusal.is_stranded[castle] and not refusal.is_stranded[minster]
+  expect refusal.is_stranded[mill]
+}
