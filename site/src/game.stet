@@ -97,6 +97,13 @@ pub fn Game.propose(edit self, lanes: [Lane], author: Author) -> ignorable Refus
     }
   }
 
+  // No district that the stroke was bound to cut off stays dark.
+  claim if result is some(refusal) {
+    every trap: List<Bool> {
+      if is_trapped_by(@town.network, trap, earlier, lanes, author) { refusal.shows(@town, trap) }
+    }
+  }
+
   last = try lanes.last()
   before = copy @council.plan
   @council.grant(@town, lanes, author) catch Trapped(trapped) {

@@ -21,6 +21,18 @@ pub spec fn Refusal.tells_of(self, town: Town, trap: [Bool]) -> Bool {
     })
 }
 
+// Either every street of the trap is stranded, or every street of the rest of the town, which
+// nobody could enter.
+pub spec fn Refusal.shows(self, town: Town, trap: [Bool]) -> Bool {
+  streets = town.network.streets
+  (every i, street in streets {
+    if trap[street.from] or trap[street.to] { @is_stranded[i] }
+  })
+    or (every i, street in streets {
+      if not trap[street.from] or not trap[street.to] { @is_stranded[i] }
+    })
+}
+
 // If nobody could leave `trap`, then nobody could enter the rest of the town. People think of the
 // smaller of the two as the district that's cut off.
 pub fn Refusal.new(town: Town, lanes: [Lane], trap: [Bool]) -> Refusal {
