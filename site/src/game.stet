@@ -2,10 +2,9 @@
 import shading { Vec2, smoothstep }
 import ./paint/cars { Sprite }
 import ./plan/council { Council, Plan }
-import ./plan/refusal { Refusal }
-import ./plan/wishes { Author, Wish, is_trapped_by, stands }
+import ./plan/refusal { Refusal, suffers }
+import ./plan/wishes { Author, Wish, is_trapped_by, loosest_flows, stands }
 import ./rules/network { Lane }
-import ./rules/scheme { Trapped }
 import ./town/town { Town }
 import ./traffic/traffic { Traffic, car_count, ticks_a_second }
 
@@ -90,24 +89,39 @@ pub fn Game.propose(edit self, lanes: [Lane], author: Author) -> ignorable Refus
     identical(@council, old @council)
   }
 
-  // The district that lights up is one that the stroke was bound to cut off.
+  // Only a stroke that was bound to trap a district is refused.
   claim if result is some(refusal) {
-    @refusal == result and refusal.lanes == lanes and any trap: List<Bool> {
-      is_trapped_by(@town.network, trap, earlier, lanes, author) and refusal.tells_of(@town, trap)
+    @refusal == result
+      and refusal.lanes == lanes
+      and any trap: List<Bool> { is_trapped_by(@town.network, trap, earlier, lanes, author) }
+  }
+
+  // Each street that lights up is one that it was bound to cut off.
+  claim if result is some(refusal) {
+    every i, street in @town.network.streets {
+      if refusal.plights[i] is some(plight) {
+        any trap: List<Bool> {
+          is_trapped_by(@town.network, trap, earlier, lanes, author)
+            and suffers(street, plight, trap)
+        }
+      }
     }
   }
 
-  // No district that the stroke was bound to cut off stays dark.
+  // No district that it was bound to cut off stays dark.
   claim if result is some(refusal) {
     every trap: List<Bool> {
-      if is_trapped_by(@town.network, trap, earlier, lanes, author) { refusal.shows(@town, trap) }
+      if is_trapped_by(@town.network, trap, earlier, lanes, author) {
+        refusal.shows(@town.network, trap)
+      }
     }
   }
 
   last = try lanes.last()
   before = copy @council.plan
-  @council.grant(@town, lanes, author) catch Trapped(trapped) {
-    (@refusal, @refused_at) = (Refusal(@town, lanes, trapped.district), @time())
+  @council.grant(@town, lanes, author) catch _ {
+    flows = loosest_flows(@town.network, before.wishes, lanes, author)
+    (@refusal, @refused_at) = (Refusal(@town.network, lanes, flows), @time())
     return copy @refusal
   }
 

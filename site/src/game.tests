@@ -252,6 +252,11 @@ test "a stroke from the castle to the hamlet cuts off both, and both light up" {
   refusal = game.propose([to_castle.reversed(), to_hamlet], :you) else panic("it should be refused")
   [minster, castle, mill] = game.town.errands[..3].map(errand => game.town.door_of(errand).street)
     else panic("there are three")
-  expect refusal.is_stranded[castle] and not refusal.is_stranded[minster]
-  expect refusal.is_stranded[mill]
+  expect refusal.is_stranded(castle) and not refusal.is_stranded(minster)
+  expect refusal.is_stranded(mill)
+
+  shut_in = game.town.houses.count(house => house.door.street > to_castle.street)
+  shut_out = game.town.houses.count(house => 165 <= house.door.street <= to_castle.street)
+  expect refusal.explanation(game.town)
+    == "Refused: that would leave {shut_in} houses with no way out, and {shut_out} houses with no way in."
 }

@@ -48,7 +48,7 @@ fn hear_neighbor() {
   asked = petition.raise(@game.town, @game.council, edit @rng) else return
   match @game.propose(asked.lanes, :neighbor) {
     none => toasts.show(asked.plea)
-    some(refusal) => toasts.show("{asked.plea} {refusal.explanation()}", kind: :error)
+    some(refusal) => toasts.show("{asked.plea} {refusal.explanation(@game.town)}", kind: :error)
   }
 }
 
@@ -104,7 +104,7 @@ pub fn lift(event: PointerEvent) {
   lanes = ended.lanes(@game.town)
   if not lanes.is_empty() { @do_neighbors_argue = false }
   if @game.propose(lanes, :you) is some(refusal) {
-    toasts.show(refusal.explanation(), kind: :error)
+    toasts.show(refusal.explanation(@game.town), kind: :error)
   }
 
   revisit()

@@ -100,17 +100,17 @@ pub fn add_stroke(edit marks: Marks, game: Game, stroke: Stroke) {
   }
 }
 
-// The district that a refused stroke would have trapped lights up, and the rest of the town dims.
+// The districts that a refused stroke would have cut off light up, and the rest of the town dims.
 pub fn add_refusal(edit marks: Marks, game: Game) {
   refusal = game.refusal else return
   marks.dimming = max(marks.dimming, game.alarm() * 0.75)
   tint = stranded * (game.alarm() * (0.85 + sin(game.time() * 7) * 0.15))
   for house in game.town.houses {
-    if refusal.is_stranded[house.door.street] { marks.lit.push(Roof { plot: house.plot, tint }) }
+    if refusal.is_stranded(house.door.street) { marks.lit.push(Roof { plot: house.plot, tint }) }
   }
 
   for street, road in game.town.roads {
-    if refusal.is_stranded[street] { marks.add_line(road.path.points, 1.2, tint * 0.5) }
+    if refusal.is_stranded(street) { marks.add_line(road.path.points, 1.2, tint * 0.5) }
   }
 
   for lane in refusal.lanes {

@@ -1,63 +1,87 @@
 // Why a stroke was refused, in terms of streets and doors.
-import ../rules/network { Lane }
+import ../rules/network { Flow, Lane, Network, Street }
+import ../rules/traps { cut_off_from, is_trap, reached_from }
 import ../town/town { Town }
 
-pub type Plight = no_way_out | no_way_in
+pub table Plight | words: Str {
+  no_way_out     | "no way out"
+  no_way_in      | "no way in"
+}
 
-// `is_stranded` says of each street whether it's in the district, or runs to or from it.
-pub data Refusal { lanes: List<Lane>, plight: Plight, is_stranded: List<Bool>, door_count: Int }
+// `plights` says of each street how it would be cut off, if it would.
+pub data Refusal { lanes: List<Lane>, plights: List<Plight?> }
 
-// The stranded streets are those that touch the trap if there's no way out, or the rest of the town
-// if there's no way in.
-pub spec fn Refusal.tells_of(self, town: Town, trap: [Bool]) -> Bool {
-  streets = town.network.streets
-  @is_stranded.size == streets.size
-    and trap.size == town.network.junction_count
-    and (every i, street in streets {
-      @is_stranded[i] == match @plight {
-        :no_way_out => trap[street.from] or trap[street.to]
-        :no_way_in => not trap[street.from] or not trap[street.to]
+pub fn Refusal.is_stranded(self, street: Size) -> Bool { @plights[street] is not none }
+
+// A street that touches a trap has no way out, and one that touches the rest of the town has no way
+// in.
+pub spec fn suffers(street: Street, plight: Plight, trap: [Bool]) -> Bool {
+  match plight {
+    :no_way_out => trap[street.from] or trap[street.to]
+    :no_way_in => not trap[street.from] or not trap[street.to]
+  }
+}
+
+// Every street of the trap is stranded, or else every street of the rest of the town is.
+pub spec fn Refusal.shows(self, network: Network, trap: [Bool]) -> Bool {
+  any plight: Plight {
+    every i, street in network.streets {
+      if suffers(street, plight, trap) { @is_stranded(i) }
+    }
+  }
+}
+
+// One stroke can cut off several districts. People think of the largest part that still hangs
+// together as the town, and of all the rest as what's cut off.
+pub fn Refusal.new(network: Network, lanes: [Lane], flows: [Flow]) -> Refusal {
+  require flows.size == network.streets.size
+  claim result.lanes == lanes and result.plights.size == network.streets.size
+  claim every trap: List<Bool> {
+    if is_trap(network, flows, trap) { result.shows(network, trap) }
+  }
+
+  claim every i, street in network.streets {
+    if result.plights[i] is some(plight) {
+      any trap: List<Bool> {
+        is_trap(network, flows, trap) and suffers(street, plight, trap)
       }
-    })
-}
+    }
+  }
 
-// Either every street of the trap is stranded, or every street of the rest of the town, which
-// nobody could enter.
-pub spec fn Refusal.shows(self, town: Town, trap: [Bool]) -> Bool {
-  streets = town.network.streets
-  (every i, street in streets {
-    if trap[street.from] or trap[street.to] { @is_stranded[i] }
+  heart = heart_of(network, flows)
+  (shut_in, reached) = (cut_off_from(network, flows, heart), reached_from(network, flows, heart))
+  plights = network.streets.map(street => {
+    if shut_in[street.from] or shut_in[street.to] {
+      some(Plight.no_way_out)
+    } else if not reached[street.from] or not reached[street.to] {
+      some(Plight.no_way_in)
+    } else {
+      none
+    }
   })
-    or (every i, street in streets {
-      if not trap[street.from] or not trap[street.to] { @is_stranded[i] }
-    })
+
+  Refusal { lanes, plights }
 }
 
-// If nobody could leave `trap`, then nobody could enter the rest of the town. People think of the
-// smaller of the two as the district that's cut off.
-pub fn Refusal.new(town: Town, lanes: [Lane], trap: [Bool]) -> Refusal {
-  require trap.size == town.network.junction_count
-  claim result.lanes == lanes and result.tells_of(town, trap)
-  claim (result.plight == :no_way_out)
-    == (trap.count(is_in => is_in) <= trap.count(is_in => not is_in))
-  claim result.door_count == town.houses.count(house => result.is_stranded[house.door.street])
+// The junction from which a car could get to the most others and back.
+fn heart_of(network: Network, flows: [Flow]) -> Size {
+  require flows.size == network.streets.size
+  claim result < network.junction_count
 
-  is_trap_smaller = trap.count(is_inside => is_inside) * 2 <= trap.size
-  is_stranded = town.network.streets.map(
-    street => trap[street.from] == is_trap_smaller or trap[street.to] == is_trap_smaller
-  )
-  Refusal {
-    lanes,
-    plight: if is_trap_smaller { :no_way_out } else { :no_way_in },
-    door_count: town.houses.count(house => is_stranded[house.door.street]),
-    is_stranded,
-  }
+  junctions = List.filled_by(network.junction_count, junction => junction)
+  junctions.max_by(junction => {
+    (shut_in, reached) =
+      (cut_off_from(network, flows, junction), reached_from(network, flows, junction))
+    junctions.count(other => reached[other] and not shut_in[other])
+  }) else panic("a network has a junction")
 }
 
-pub fn Refusal.explanation(self) -> Text {
-  who = if @door_count == 0 { "a corner" } else { @door_count.with_noun("house", "houses")[..] }
-  match @plight {
-    :no_way_out => "Refused: that would leave {who} with no way out."
-    :no_way_in => "Refused: that would leave {who} with no way in."
-  }
+pub fn Refusal.explanation(self, town: Town) -> Text {
+  harms = Plight.all.filter(plight => @plights.has(plight)).map(plight => {
+    doors = town.houses.count(house => @plights[house.door.street] == plight)
+    who = if doors == 0 { "a corner" } else { doors.with_noun("house", "houses")[..] }
+    "{who} with {plight.words}"
+  })
+
+  "Refused: that would leave {harms.join(", and ")}."
 }

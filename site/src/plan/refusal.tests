@@ -1,13 +1,9 @@
-import ../rules/scheme { Trapped }
-import ./council { Council }
+import ../game { Game }
+import ../rules/samples { Junction, network_of, reaches }
 
 fn refusal_of(town: Town, lanes: [Lane]) -> Refusal? {
-  var council = Council(town)
-  council.grant(town, lanes, :you) catch Trapped(trapped) {
-    return Refusal(town, lanes, trapped.district)
-  }
-
-  none
+  var game = Game(town.seed)
+  game.propose(lanes, :you)
 }
 
 test "the isle is what's cut off, whichever way its bridge is stroked" {
@@ -18,9 +14,9 @@ test "the isle is what's cut off, whichever way its bridge is stroked" {
     house => house.plot.center.length() < 90 and bridge - 5 < house.door.street < bridge
   )
   expect islanders > 10
-  expect refusal_of(town, [onto_isle])?.explanation()
+  expect refusal_of(town, [onto_isle])?.explanation(town)
     == "Refused: that would leave {islanders} houses with no way out."
-  expect refusal_of(town, [onto_isle.reversed()])?.explanation()
+  expect refusal_of(town, [onto_isle.reversed()])?.explanation(town)
     == "Refused: that would leave {islanders} houses with no way in."
 }
 
@@ -29,6 +25,28 @@ test "pointing every street at one crossroads strands just those streets" {
   junction = town.network.streets[9].to
   inward = town.network.lanes().filter(lane => town.network.end_of(lane) == junction)
   refusal = refusal_of(town, inward) else panic("it should be refused")
-  expect refusal.plight == :no_way_out and refusal.is_stranded.count(is_in => is_in) == inward.size
-  expect inward.all(lane => refusal.is_stranded[lane.street])
+  expect refusal.plights.count(plight => plight is not none) == inward.size
+  expect inward.all(lane => refusal.plights[lane.street] == Plight.no_way_out)
+}
+
+test "in any small town, what's stranded is all but a largest part that hangs together" (
+  streets: List<(Junction, Junction, Flow)>,
+) {
+  network = network_of(6, streets.map(((from, to, _)) => (from, to)))
+  flows = streets.map(((_, _, flow)) => flow)
+  (refusal, ways) = (Refusal(network, [], flows), reaches(network, flows))
+  junctions = List.filled_by(6, junction => junction)
+  sizes = junctions.map(one => junctions.count(other => ways[one][other] and ways[other][one]))
+  expect junctions.any(heart => {
+    sizes[heart] == sizes.max()
+      and refusal.plights == network.streets.map(street => {
+        if not (ways[street.from][heart] and ways[street.to][heart]) {
+          some(Plight.no_way_out)
+        } else if not (ways[heart][street.from] and ways[heart][street.to]) {
+          some(Plight.no_way_in)
+        } else {
+          none
+        }
+      })
+  })
 }

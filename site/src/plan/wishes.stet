@@ -97,3 +97,19 @@ pub fn flows_for(network: Network, wishes: [Wish]) -> List<Flow> {
 
   flows
 }
+
+// The flows that would grant a stroke and close no other lane. What they trap, any others would.
+pub fn loosest_flows(
+  network: Network,
+  earlier: [Wish],
+  lanes: [Lane],
+  author: Author,
+) -> List<Flow> {
+  proved require are_distinct(earlier)
+  claim result.size == network.streets.size
+  claim every district: List<Bool> {
+    is_trap(network, result, district) == is_trapped_by(network, district, earlier, lanes, author)
+  }
+
+  flows_for(network, after_stroke(earlier, lanes, author))
+}

@@ -13,22 +13,26 @@ pub fn dumbbell() -> Network {
   network_of(6, [(0, 1), (1, 2), (2, 0), (2, 3), (3, 4), (4, 5), (5, 3)])
 }
 
-// Whether each junction can be reached from each other one, by Warshall's method.
-pub fn is_connected(network: Network, flows: [Flow]) -> Bool {
+// For each junction, which junctions can be reached from it, by Warshall's method.
+pub fn reaches(network: Network, flows: [Flow]) -> List<List<Bool>> {
   count = network.junction_count
-  var reaches = List.filled_by(count, from => List.filled_by(count, to => from == to))
+  var ways = List.filled_by(count, from => List.filled_by(count, to => from == to))
   for i, street in network.streets {
-    if flows[i] is :both | :forward { reaches[street.from][street.to] = true }
-    if flows[i] is :both | :backward { reaches[street.to][street.from] = true }
+    if flows[i] is :both | :forward { ways[street.from][street.to] = true }
+    if flows[i] is :both | :backward { ways[street.to][street.from] = true }
   }
 
   for via in 0..count {
     for from in 0..count {
       for to in 0..count {
-        if reaches[from][via] and reaches[via][to] { reaches[from][to] = true }
+        if ways[from][via] and ways[via][to] { ways[from][to] = true }
       }
     }
   }
 
-  reaches.all(row => not row.has(false))
+  ways
+}
+
+pub fn is_connected(network: Network, flows: [Flow]) -> Bool {
+  reaches(network, flows).all(row => not row.has(false))
 }

@@ -34,24 +34,34 @@ pub fn find_trap(network: Network, flows: [Flow]) -> List<Bool>? {
   claim if result is some(district) { is_trap(network, flows, district) }
   claim if result is none { has_no_trap(network, flows) }
 
-  reached_from_first = seal(network, flows, is_inside: true)
+  reached_from_first = reached_from(network, flows, 0)
   if reached_from_first.has(false) { return reached_from_first }
 
-  cut_off_from_first = seal(network, flows, is_inside: false)
+  cut_off_from_first = cut_off_from(network, flows, 0)
   if cut_off_from_first.has(true) { return cut_off_from_first }
 
   none
 }
 
-// Puts the first junction alone on one side of a border, inside or outside, and moves others over
+// The junctions that a car could get to from this one.
+pub fn reached_from(network: Network, flows: [Flow], junction: Size) -> List<Bool> {
+  seal(network, flows, junction, is_inside: true)
+}
+
+// The junctions from which no car could get to this one.
+pub fn cut_off_from(network: Network, flows: [Flow], junction: Size) -> List<Bool> {
+  seal(network, flows, junction, is_inside: false)
+}
+
+// Puts the `first` junction alone on one side of a border, inside or outside, and moves others over
 // to its side until no street leads out. It only moves those that it has to.
-fn seal(network: Network, flows: [Flow], is_inside: Bool = true) -> List<Bool> {
-  require flows.size == network.streets.size
-  claim is_sealed(network, flows, result) and result[0] == is_inside
-  claim moved_only_if_forced(network, flows, result, is_inside)
+fn seal(network: Network, flows: [Flow], first: Size, is_inside: Bool = true) -> List<Bool> {
+  require flows.size == network.streets.size and first < network.junction_count
+  claim is_sealed(network, flows, result) and result[first] == is_inside
+  claim moved_only_if_forced(network, flows, result, first, is_inside)
 
   var district = List.filled(network.junction_count, not is_inside)
-  district[0] = is_inside
+  district[first] = is_inside
   loop {
     var has_moved = false
     for i, street in network.streets {
@@ -74,15 +84,16 @@ fn leads_out(street: Street, flow: Flow, district: [Bool]) -> Bool {
     or (flow != :forward and district[street.to] and not district[street.from])
 }
 
-// Whatever is on the first junction's side here is on its side in any sealed district.
+// Whatever is on the `first` junction's side here is on its side in any sealed district.
 spec fn moved_only_if_forced(
   network: Network,
   flows: [Flow],
   district: [Bool],
+  first: Size,
   side: Bool,
 ) -> Bool {
   every other: List<Bool> {
-    if is_sealed(network, flows, other) and other[0] == side {
+    if is_sealed(network, flows, other) and other[first] == side {
       every j in 0..district.size { district[j] != side or other[j] == side }
     }
   }
