@@ -9,6 +9,7 @@ import ./plan/council { Council }
 import ./plan/grievance { Grievance }
 import ./plan/petition
 import ./rules/network { Lane }
+import ./town/names
 import ./town/town { Town }
 
 with test_tabs
@@ -384,4 +385,16 @@ test "the wheel and the keys move the map, and a drag with Shift doesn't stroke"
   tab.pointer_down()
   tab.pointer_up()
   expect address.size == 1 and tab.texts(css(".household h2")) == address
+}
+
+test "a tap on the front of a roof visits that house, and keeps the stroke on its street" {
+  set_time_limit(480s)
+  (tab, town) = (open_town(), Town(1))
+  house = town.houses.filter(it => it.door.street == west_lane.street)[1]
+  flick(tab, town, west_lane)
+  detour = average_detour(tab)
+  tap(tab, house.plot.to_world(vec2(0, 0.7 - house.plot.half.y)))
+  expect detour != "0 m" and average_detour(tab) == detour
+  expect tab.texts(css(".household h2"))
+    == ["{house.number} {names.street_name(town, west_lane.street)}"]
 }
