@@ -10,10 +10,8 @@ import ./paint/tour
 import ./plan/grievance { Grievance }
 import ./plan/petition
 import ./stroke { Stroke }
+import ./target
 import ./viewport { Viewport }
-
-// How near to a street or a house a tap has to be, in meters.
-const tap_reach: F32 = 6.5
 
 // The seconds from one neighbor's stroke to the next.
 const patience: F32 = 20
@@ -120,12 +118,11 @@ pub fn zoom_by(factor: F64) { @viewport.zoom_by(factor) }
 
 // A tap on a stroked street lets that go, and one on a house visits it. Any other ends the visit.
 fn tap(at: Vec2) {
-  if @game.town.street_near(at, tap_reach) is some((street, _)) and @game.withdraw(street) {
-    return revisit()
+  match target.find(@game.town, @game.council.plan.wishes, at) {
+    :stroked_street(street) => if @game.withdraw(street) { revisit() }
+    :house(house) if house != @visit?.house => call_on(house)
+    else => call_on(none)
   }
-
-  house = @game.town.house_near(at, tap_reach)
-  call_on(if house == @visit?.house { none } else { house })
 }
 
 pub fn call_on(house: Size?) {
