@@ -398,3 +398,11 @@ test "a tap on the front of a roof visits that house, and keeps the stroke on it
   expect tab.texts(css(".household h2"))
     == ["{house.number} {names.street_name(town, west_lane.street)}"]
 }
+
+test "after a click on Zoom in, 0 zooms out again" {
+  tab = open_tab("/")
+  tab.click("Zoom in")
+  expect tab.is_enabled("Zoom out")
+  tab.press("0")
+  expect tab.is_disabled("Zoom out")
+}
