@@ -406,3 +406,15 @@ test "after a click on Zoom in, 0 zooms out again" {
   tab.press("0")
   expect tab.is_disabled("Zoom out")
 }
+
+test "the keys do the same whichever button has the focus" {
+  tab = open_tab("/")
+  tab.click("Zoom in")
+  tab.focus(each("Neighbors argue", "New town", "Zoom in", "Zoom out", "Show all"))
+  tab.press("a")
+  expect tab.attribute("Neighbors argue", "aria-pressed") == "false"
+  tab.press(each("-", "0"))
+  expect tab.is_disabled("Zoom out")
+  tab.press("+")
+  expect tab.is_enabled("Zoom out")
+}
