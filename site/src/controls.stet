@@ -28,12 +28,11 @@ fn obey(order: Order) {
 }
 
 pub fn hear_key(event: KeyEvent) {
-  window = state.viewport.size
-  if @listener.press(event, commands) is some(order) {
-    obey(order)
-  } else if gestures.key(event, F64(window.x), F64(window.y)) is some(motion) {
-    state.move_map(motion)
-  }
+  if @listener.press(event, commands) is some(order) { return obey(order) }
+
+  // A button has no use of its own for the map's keys, so they work wherever the focus is.
+  (key, window) = (KeyEvent { ..event, target_is_self: true }, state.viewport.size)
+  if gestures.key(key, F64(window.x), F64(window.y)) is some(motion) { state.move_map(motion) }
 }
 
 pub view Toolbar() {
