@@ -418,3 +418,22 @@ test "the keys do the same whichever button has the focus" {
   tab.press("+")
   expect tab.is_enabled("Zoom out")
 }
+
+test "New town asks before it throws your strokes away" {
+  set_time_limit(480s)
+  tab = open_town()
+  flick(tab, Town(1), west_lane)
+  detour = average_detour(tab)
+  tab.press("n")
+  expect detour != "0 m" and average_detour(tab) == detour
+  tab.click("Stay")
+  expect average_detour(tab) == detour
+
+  tab.click("New town")
+  tab.click("Leave")
+  expect average_detour(tab) == "0 m" and tab.is_disabled("Undo")
+
+  // There's nothing to lose in this one.
+  tab.press("n")
+  expect tab.count(css("dialog")) == 0
+}
