@@ -1,6 +1,6 @@
 import random
 import shading { vec2 }
-import test_tabs { TestColor, css, open_tab, wait }
+import test_tabs { BrowserTab, TestColor, css, open_tab, wait }
 import ./looking {
   average_detour, brightness, color_at, curb_color, flick, game_after, look_after, open_town, tap,
   west_lane,
@@ -436,4 +436,30 @@ test "New town asks before it throws your strokes away" {
   // There's nothing to lose in this one.
   tab.press("n")
   expect tab.count(css("dialog")) == 0
+}
+
+test "no one key or button loses your strokes for good, even ones that only Undo still has" {
+  set_time_limit(480s)
+  tab = open_town()
+  flick(tab, Town(1), west_lane)
+  yours = average_detour(tab)
+  is_cleared = each(false, true)
+  for key in "abcdefghijklmnopqrstuvwxyz0123456789".chars {
+    if is_cleared { tab.press("t") }
+    tab.press("{key}")
+    expect gets_back_to(tab, yours)
+  }
+
+  for button in tab.texts(css(".toolbar button")) {
+    if is_cleared { tab.press("t") }
+    if button != "Undo" and tab.is_enabled(button) { tab.click(button) }
+    expect gets_back_to(tab, yours)
+  }
+}
+
+// Declines any question, and undoes any change.
+fn gets_back_to(tab: BrowserTab, detour: Str) -> Bool {
+  tab.press("escape")
+  if average_detour(tab) != detour { tab.press("ctrl+z") }
+  average_detour(tab) == detour
 }
