@@ -246,6 +246,7 @@ test "a new town has its own river and no scheme" {
   flick(tab, town, west_lane)
   tab.set_gpu_drawing(true)
   tab.click("New town")
+  tab.click("Leave")
   wait(400ms)
   expect is_water(color_at(tab, newly_wet.from))
   expect average_detour(tab) == "0 m" and tab.is_disabled("Undo")
@@ -354,6 +355,7 @@ test "the page's cars and trips carry on through a stroke, clearing and undoing"
   expect (trips - twin.traffic.trips).abs() <= 2 < twin.traffic.trips / 2
 
   tab.press("n")
+  tab.click("Leave")
   wait(600ms)
   expect average_detour(tab) == "0 m" and tab.is_disabled("Undo")
   expect (tab.texts(css(".figures dd"))[0].to_int() else 99) < trips / 2

@@ -2,6 +2,7 @@
 import icons { Icon }
 import extra/gestures
 import extra/zoomable/buttons
+import widgets/dialog
 import widgets/shortcuts { Command }
 import widgets/tooltips
 import ./state
@@ -22,9 +23,24 @@ fn obey(order: Order) {
   match order {
     :undo => state.undo()
     :two_way => state.make_two_way()
-    :new_town => state.found_town()
+    :new_town => leave_town()
     :neighbors => state.let_neighbors_argue(not state.do_neighbors_argue)
   }
+}
+
+// Undo can't go back to an earlier town.
+action leave_town() {
+  skip if running
+
+  is_sure = not state.has_your_work
+    or await dialog.confirm(
+      "Leave for a new town?",
+      detail: "Your strokes here will be lost.",
+      accept: "Leave",
+      decline: "Stay",
+      is_destructive: true,
+    )
+  if is_sure { state.found_town() }
 }
 
 pub fn hear_key(event: KeyEvent) {
@@ -71,6 +87,7 @@ pub view Toolbar() {
       <Icon name={icons.castle}/><span>"New town"</span>
     </button>
   </div>
+  <dialog.ConfirmDialog/>
   <tooltips.Tooltips/>
   <buttons.Buttons
     can_zoom_in={zoom < closest_zoom}

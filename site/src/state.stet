@@ -30,6 +30,9 @@ pub var do_neighbors_argue = true
 var quiet_since: F32 = 0
 var rng = random.new(1)
 
+// Whether you've made a stroke in this town, even one that only Undo could bring back.
+pub var has_your_work = false
+
 var pointers = gestures.Pointers()
 var stroke: Stroke? = none
 
@@ -100,9 +103,13 @@ pub fn lift(event: PointerEvent) {
   if is_tap { return tap(place_of(event)) }
 
   lanes = ended.lanes(@game.town)
-  if not lanes.is_empty() { @do_neighbors_argue = false }
+  if lanes.is_empty() { return }
+
+  @do_neighbors_argue = false
   if @game.propose(lanes, :you) is some(refusal) {
     toasts.show(refusal.explanation(@game.town), kind: :error)
+  } else {
+    @has_your_work = true
   }
 
   revisit()
@@ -145,5 +152,5 @@ pub fn make_two_way() {
 
 pub fn found_town() {
   @game = Game(@seed + 1)
-  (@visit, @stroke, @quiet_since) = (none, none, 0)
+  (@visit, @stroke, @quiet_since, @has_your_work) = (none, none, 0, false)
 }
