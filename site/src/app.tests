@@ -465,3 +465,23 @@ fn gets_back_to(tab: BrowserTab, detour: Str) -> Bool {
   if average_detour(tab) != detour { tab.press("ctrl+z") }
   average_detour(tab) == detour
 }
+
+test "a key that's held down gives its order once, apart from Undo" {
+  set_time_limit(480s)
+  (tab, town) = (open_town(), Town(1))
+  tab.key_down("a")
+  for _ in 0..3 {
+    tab.key_repeat("a")
+    expect tab.attribute("Neighbors argue", "aria-pressed") == "false"
+  }
+
+  tab.key_up("a")
+  flick(tab, town, west_lane)
+  flick(tab, town, west_lane.reversed())
+  tab.key_down("ctrl")
+  tab.key_down("z")
+  tab.key_repeat("z")
+  tab.key_up("z")
+  tab.key_up("ctrl")
+  expect tab.is_disabled("Undo")
+}
