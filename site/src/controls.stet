@@ -8,7 +8,13 @@ import widgets/tooltips
 import ./state
 import ./viewport { closest_zoom }
 
-type Order = undo | two_way | new_town | neighbors
+// Each order has to say whether it's given again and again while its key is held.
+table Order | repeats: Bool {
+  undo | true
+  two_way | false
+  new_town | false
+  neighbors | false
+}
 
 const commands = [
   Command { id: Order.undo, label: "Undo", keys: "mod+z" },
@@ -44,7 +50,10 @@ action leave_town() {
 }
 
 pub fn hear_key(event: KeyEvent) {
-  if @listener.press(event, commands) is some(order) { return obey(order) }
+  if @listener.press(event, commands) is some(order) {
+    if order.repeats or not event.repeat { obey(order) }
+    return
+  }
 
   // A button has no use of its own for the map's keys, so they work wherever the focus is.
   (key, window) = (KeyEvent { ..event, target_is_self: true }, state.viewport.size)
