@@ -2,8 +2,8 @@ import random
 import shading { vec2 }
 import test_tabs { BrowserTab, TestColor, css, open_tab, wait }
 import ./looking {
-  average_detour, brightness, color_at, curb_color, flick, game_after, look_after, open_town, tap,
-  west_lane,
+  average_detour, brightness, color_at, curb_color, flick, game_after, look_after, open_town,
+  steer_pen, tap, west_lane,
 }
 import ./plan/council { Council }
 import ./plan/grievance { Grievance }
@@ -484,4 +484,35 @@ test "a key that's held down gives its order once, apart from Undo" {
   tab.key_up("z")
   tab.key_up("ctrl")
   expect tab.is_disabled("Undo")
+}
+
+test "with the keyboard alone, you can stroke a street, let it go and visit a house" {
+  set_time_limit(480s)
+  (tab, town) = (open_town(), Town(1))
+  var twin = Game(1)
+  twin.propose([west_lane], :you)
+  steer_pen(tab, town.pose(west_lane, 0.2).at)
+  tab.press("s")
+  steer_pen(tab, town.pose(west_lane, 0.8).at)
+  expect average_detour(tab) == "0 m"
+  tab.press("s")
+  expect average_detour(tab) == "{twin.council.plan.average_detour()} m"
+
+  steer_pen(tab, town.pose(west_lane, 0.5).at)
+  tab.press("x")
+  expect average_detour(tab) == "0 m"
+
+  // Escape drops a stroke.
+  tab.press("s")
+  steer_pen(tab, town.pose(west_lane, 0.9).at)
+  tab.press("escape")
+  tab.press("s")
+  tab.press("s")
+  expect average_detour(tab) == "0 m"
+
+  house =
+    town.houses.find_where(it => it.door.street == west_lane.street) else panic("it has houses")
+  steer_pen(tab, town.houses[house].plot.center)
+  tab.press("x")
+  expect tab.texts(css(".household h2")) == [names.address_of(town, house)]
 }

@@ -1,5 +1,5 @@
 // Helpers for the tests that open the page and look at its picture.
-import shading { Vec2, vec2 }
+import shading { Vec2, sign, vec2 }
 import test_tabs { BrowserTab, TestColor, css, open_blank_tab, wait }
 import ./game { Game }
 import ./rules/network { Lane }
@@ -60,6 +60,22 @@ pub fn flick(tab: BrowserTab, town: Town, lane: Lane) {
   tab.pointer_down()
   point_to(tab, town.pose(lane, 0.8).at)
   tab.pointer_up()
+}
+
+// Moves the keyboard's pen as near to a place as its steps of six pixels allow.
+pub fn steer_pen(tab: BrowserTab, at: Vec2) {
+  if tab.count(css(".pen")) == 0 { tab.press("shift+left") }
+  box = tab.bounding_box(css(".pen"))
+  var left = window.to_window(at) - vec2(F32(box.x + box.width / 2.0), F32(box.y + box.height / 2.0))
+  while max(left.x.abs(), left.y.abs()) > 3 {
+    if left.x.abs() > left.y.abs() {
+      tab.press(if left.x > 0 { "shift+right" } else { "shift+left" })
+      left.x -= sign(left.x) * 6
+    } else {
+      tab.press(if left.y > 0 { "shift+down" } else { "shift+up" })
+      left.y -= sign(left.y) * 6
+    }
+  }
 }
 
 // The color of the line that a marked street has along its curb.
