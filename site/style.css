@@ -7,7 +7,7 @@ main { position: fixed; inset: 0; }
 canvas { position: fixed; inset: 0; width: 100%; height: 100%; touch-action: none; cursor: crosshair; }
 
 /* Text lies over the picture, and lets strokes through. */
-.heading, .figures, .legend {
+.heading, .figures, .legend, .pen-keys {
   position: fixed;
   margin: 0;
   color: #b9c7d8;
@@ -37,6 +37,11 @@ canvas { position: fixed; inset: 0; width: 100%; height: 100%; touch-action: non
 .legend .sole { --ink: #d8cf55; }
 .legend .scale { height: 0.55rem; margin: 0.2rem 0; border-radius: 1rem; background: linear-gradient(90deg, #485c73, #246b78, #37578b, #6f4688, #a43d68, #c7683b); }
 .legend .ends { display: flex; justify-content: space-between; }
+
+.pen { position: fixed; width: 18px; height: 18px; translate: -50% -50%; border: 2px solid #fff; border-radius: 50%; box-shadow: 0 0 0 2px #0b141e; pointer-events: none; }
+.pen.down { border-color: #4af0c0; background: #4af0c060; }
+.pen-keys { display: none; top: 11.5rem; right: 1.5rem; width: 11rem; font-size: 0.78rem; text-align: right; }
+main:has(.pen, :focus-visible) .pen-keys { display: block; }
 
 .toolbar { position: fixed; right: 8.4rem; bottom: 0.5rem; display: flex; gap: 0.3rem; }
 .toolbar button { background: #152232e8; }

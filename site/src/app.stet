@@ -4,7 +4,7 @@ import gpu
 import graphics
 import extra/gestures
 import widgets/toasts
-import ./controls { Toolbar }
+import ./controls { Pen, Toolbar }
 import ./game { Game }
 import ./paint/painter { Painter }
 import ./panel { Dashboard, Heading, Household, Legend }
@@ -77,6 +77,7 @@ view Page() {
     <Dashboard/>
     <Legend/>
     <Household/>
+    <Pen/>
     <Toolbar/>
     <toasts.ToastList/>
     if @has_gpu == false { <p class="no-gpu">"This page needs WebGPU."</p> }

@@ -1,5 +1,6 @@
 // The buttons, and the keys that do the same things.
 import icons { Icon }
+import shading { vec2 }
 import extra/gestures
 import extra/zoomable/buttons
 import widgets/dialog
@@ -9,11 +10,18 @@ import ./state
 import ./viewport { closest_zoom }
 
 // Each order has to say whether it's given again and again while its key is held.
-table Order | repeats: Bool {
-  undo | true
-  two_way | false
-  new_town | false
-  neighbors | false
+table Order   | repeats: Bool {
+  undo        | true
+  two_way     | false
+  new_town    | false
+  neighbors   | false
+  pen_left    | true
+  pen_right   | true
+  pen_up      | true
+  pen_down    | true
+  stroke      | false
+  tap         | false
+  drop_stroke | false
 }
 
 const commands = [
@@ -21,6 +29,13 @@ const commands = [
   Command { id: Order.two_way, label: "All two-way", keys: "t" },
   Command { id: Order.new_town, label: "New town", keys: "n" },
   Command { id: Order.neighbors, label: "Neighbors argue", keys: "a" },
+  Command { id: Order.pen_left, label: "Move the pen left", keys: "shift+left" },
+  Command { id: Order.pen_right, label: "Move the pen right", keys: "shift+right" },
+  Command { id: Order.pen_up, label: "Move the pen up", keys: "shift+up" },
+  Command { id: Order.pen_down, label: "Move the pen down", keys: "shift+down" },
+  Command { id: Order.stroke, label: "Begin or finish a stroke", keys: "s" },
+  Command { id: Order.tap, label: "Tap", keys: "x" },
+  Command { id: Order.drop_stroke, label: "Drop the stroke", keys: "escape" },
 ]
 
 var listener = shortcuts.Listener()
@@ -31,6 +46,13 @@ fn obey(order: Order) {
     :two_way => state.make_two_way()
     :new_town => leave_town()
     :neighbors => state.let_neighbors_argue(not state.do_neighbors_argue)
+    :pen_left => state.move_pen(vec2(-1, 0))
+    :pen_right => state.move_pen(vec2(1, 0))
+    :pen_up => state.move_pen(vec2(0, -1))
+    :pen_down => state.move_pen(vec2(0, 1))
+    :stroke => state.stroke_with_pen()
+    :tap => state.tap_with_pen()
+    :drop_stroke => state.drop_stroke()
   }
 }
 
@@ -58,6 +80,25 @@ pub fn hear_key(event: KeyEvent) {
   // A button has no use of its own for the map's keys, so they work wherever the focus is.
   (key, window) = (KeyEvent { ..event, target_is_self: true }, state.viewport.size)
   if gestures.key(key, F64(window.x), F64(window.y)) is some(motion) { state.move_map(motion) }
+}
+
+// Its keys are shown to anyone who's using it, or who has tabbed to a button.
+pub view Pen() {
+  if state.pen is some(at) {
+    <div
+      class="pen"
+      class.down={state.is_stroking}
+      style.left="{at.x}px"
+      style.top="{at.y}px"
+    ></div>
+  }
+
+  <p class="pen-keys">
+    <kbd>"Shift"</kbd>" and the arrows move a pen. "
+    <kbd>"S"</kbd>" begins and finishes a stroke, "
+    <kbd>"Esc"</kbd>" drops it, and "
+    <kbd>"X"</kbd>" taps."
+  </p>
 }
 
 pub view Toolbar() {

@@ -66,7 +66,8 @@ pub fn flick(tab: BrowserTab, town: Town, lane: Lane) {
 pub fn steer_pen(tab: BrowserTab, at: Vec2) {
   if tab.count(css(".pen")) == 0 { tab.press("shift+left") }
   box = tab.bounding_box(css(".pen"))
-  var left = window.to_window(at) - vec2(F32(box.x + box.width / 2.0), F32(box.y + box.height / 2.0))
+  var left =
+    window.to_window(at) - vec2(F32(box.x + box.width / 2.0), F32(box.y + box.height / 2.0))
   while max(left.x.abs(), left.y.abs()) > 3 {
     if left.x.abs() > left.y.abs() {
       tab.press(if left.x > 0 { "shift+right" } else { "shift+left" })

@@ -1,4 +1,4 @@
-// What the page knows, and what the pointer does to it.
+// What the page knows, and what the pointer and the keyboard's pen do to it.
 import random
 import shading { Vec2, vec2 }
 import extra/gestures
@@ -15,6 +15,9 @@ import ./viewport { Viewport }
 
 // The seconds from one neighbor's stroke to the next.
 const patience: F32 = 20
+
+// How far a key moves the pen, in pixels.
+const pen_step: F32 = 6
 
 pub fn first_game() -> Game { Game(1) }
 
@@ -35,10 +38,14 @@ pub var has_your_work = false
 
 var pointers = gestures.Pointers()
 var stroke: Stroke? = none
+pub live is_stroking = @stroke is not none
+
+// The pen is a pointer for the keyboard. This is its place in the window, once a key has used it.
+pub var pen: Vec2? = none
 
 pub fn tick() {
   @game.tick()
-  is_busy = @stroke is not none or @visit is not none
+  is_busy = @is_stroking or @visit is not none
   if @do_neighbors_argue and not is_busy and @game.time() >= @quiet_since + patience {
     hear_neighbor()
   }
@@ -83,8 +90,9 @@ fn place_of(event: PointerEvent) -> Vec2 { @viewport.to_world(vec2(F32(event.x),
 // One finger or the main button strokes. Two fingers, another button or Shift move the map.
 pub fn press(event: PointerEvent) {
   @pointers.press(event)
-  is_stroking = @pointers.count() == 1 and event.button == 0 and not event.shift
-  @stroke = if is_stroking { Stroke(place_of(event)) } else { none }
+  @pen = none
+  begins_stroke = @pointers.count() == 1 and event.button == 0 and not event.shift
+  @stroke = if begins_stroke { Stroke(place_of(event)) } else { none }
 }
 
 pub fn move(event: PointerEvent) {
@@ -100,8 +108,10 @@ pub fn move(event: PointerEvent) {
 pub fn lift(event: PointerEvent) {
   is_tap = @pointers.lift(event)
   ended = @stroke.take() else return
-  if is_tap { return tap(place_of(event)) }
+  if is_tap { tap(place_of(event)) } else { finish(ended) }
+}
 
+fn finish(ended: Stroke) {
   lanes = ended.lanes(@game.town)
   if lanes.is_empty() { return }
 
@@ -119,6 +129,32 @@ pub fn cancel(event: PointerEvent) {
   @pointers.cancel(event)
   @stroke = none
 }
+
+// The pen appears in the middle of the window, and stays inside it. It waits while a pointer is
+// down.
+fn shift_pen(pixels: Vec2) -> Vec2? {
+  if @pointers.count() > 0 { return none }
+  place = ((@pen else @viewport.size / 2) + pixels).max(Vec2.zero()).min(@viewport.size)
+  @pen = place
+  @viewport.to_world(place)
+}
+
+pub fn move_pen(direction: Vec2) {
+  at = shift_pen(direction * pen_step) else return
+  if edit @stroke is some(stroke) { stroke.extend(@game.town, at) }
+}
+
+// Begins a stroke at the pen, or finishes the one that's begun.
+pub fn stroke_with_pen() {
+  at = shift_pen(Vec2.zero()) else return
+  if @stroke.take() is some(ended) { finish(ended) } else { @stroke = Stroke(at) }
+}
+
+pub fn tap_with_pen() {
+  if not @is_stroking and shift_pen(Vec2.zero()) is some(at) { tap(at) }
+}
+
+pub fn drop_stroke() { @stroke = none }
 
 pub fn move_map(motion: gestures.Motion) { @viewport.follow(motion) }
 pub fn zoom_by(factor: F64) { @viewport.zoom_by(factor) }
