@@ -40,7 +40,7 @@ canvas { position: fixed; inset: 0; width: 100%; height: 100%; touch-action: non
 
 .pen { position: fixed; width: 18px; height: 18px; translate: -50% -50%; border: 2px solid #fff; border-radius: 50%; box-shadow: 0 0 0 2px #0b141e; pointer-events: none; }
 .pen.down { border-color: #4af0c0; background: #4af0c060; }
-.pen-keys { display: none; top: 11.5rem; right: 1.5rem; width: 11rem; font-size: 0.78rem; text-align: right; }
+.pen-keys { display: none; top: 0.4rem; inset-inline: max(27%, 16.5rem); font-size: 0.78rem; text-align: center; }
 main:has(.pen, :focus-visible) .pen-keys { display: block; }
 
 .toolbar { position: fixed; right: 8.4rem; bottom: 0.5rem; display: flex; gap: 0.3rem; }
@@ -84,6 +84,7 @@ main:has(.pen, :focus-visible) .pen-keys { display: block; }
   .figures { top: 7rem; inset-inline: 1rem; grid-template-columns: repeat(4, auto); justify-content: space-between; gap: 0; text-align: left; }
   .figures dt { font-size: 0.7rem; }
   .figures dd { font-size: 1.05rem; }
+  .pen-keys { top: 10.5rem; inset-inline: 1rem; }
   .toolbar { right: auto; left: 0.5rem; }
   .household { inset: auto 0.6rem 3.8rem; width: auto; }
   .legend { bottom: 4.4rem; left: 1rem; }
