@@ -9,7 +9,7 @@ test "a town is all one piece, with loops to make one-way and a few sole links" 
 }
 
 test "only bridges cross the water" {
-  town = Town(each(1..=30))
+  town = Town(each(each(1..=30), 68, 96))
   for road in town.roads {
     is_wet = road.path.points.any(point => town.water.any(reach => reach.distance_to(point) < 0))
     expect is_wet == road.is_bridge
