@@ -45,3 +45,15 @@ test "no monument stands over a street, where it would hide the cars" {
     expect built.all(fixture => fixture.plot.distance_to(piece.from) > 1)
   }
 }
+
+test "in any town, the middle of every street but a bridge is dry all along" (seed: u16) {
+  set_time_limit(120s)
+  town = Town(seed)
+  for road in town.roads.filter(road => not road.is_bridge) {
+    near = town.water.filter(reach => reach.distance_to(road.path.pose(0.5).at) < 150)
+    for step in 0..=24 {
+      at = road.path.pose(F32(step) / 24).at
+      expect near.all(reach => reach.distance_to(at) > 0)
+    }
+  }
+}
