@@ -36,13 +36,23 @@ pub fn Town.new(seed: Int) -> Town {
   })
 
   network = sketch.network(street => (roads[street].path.length() * 100).to_int_clamped())
-  water = land.water()
+  water = embank(land.water(), roads)
   var site = Site(paving_of(roads) + water)
   monuments = scenery.monuments(edit site, land)
   homes = houses.build(edit site, edit rng, roads)
   fixtures = scenery.trees(edit site, edit rng, land) + monuments
   shops = errands.choose(edit rng, land, homes)
   Town { seed, network, roads, water, houses: homes, errands: shops, fixtures }
+}
+
+// The land bends the river and its quays a little differently, so the river is narrowed wherever it
+// would come within two meters of a street's middle.
+fn embank(water: [Capsule], roads: [Road]) -> List<Capsule> {
+  ashore = roads.filter(road => not road.is_bridge).flat_map(road => copy road.path.points)
+  water.map(reach => {
+    room = ashore.map(point => reach.distance_to(point)).min() else panic("a town has streets")
+    Capsule { ..reach, radius: reach.radius - max(2 - room, 0) }
+  })
 }
 
 fn paving_of(roads: [Road]) -> List<Capsule> {
