@@ -57,6 +57,7 @@ pub fn Game.tick(edit self) {
   claim identical(@town, old @town) and identical(@council, old @council)
   claim @traffic.follows_from(old @traffic, in_force)
   claim @traffic.has_got_on_since(old @traffic, in_force)
+  claim @traffic.keeps_goals_of(old @traffic, @council.plan.routes)
 
   // A car is only ever going the wrong way on a street that it was already on.
   claim every i, car in @traffic.fleet.cars {

@@ -13,12 +13,14 @@ pub const car_count = 420
 // The town's clock runs this many times as fast as the viewer's.
 const time_lapse = 3.24
 
-// `rest` is the ticks until a parked car sets off.
+// The ticks until a parked car sets off, which is never more than three seconds.
+type Rest = Int where 0 <= it <= 180
+
 pub data Driver {
   home: Address,
   goal: Address,
   speed: Speed = 0,
-  rest: Size = 0,
+  rest: Rest = 0,
   is_meeting: Bool = false,
 }
 
@@ -68,9 +70,20 @@ pub spec fn Traffic.has_got_on_since(self, before: Traffic, scheme: Scheme) -> B
   }
 }
 
+// A driver keeps their home, and only parks or changes their goal on getting to it.
+pub spec fn Traffic.keeps_goals_of(self, before: Traffic, routes: Routes) -> Bool {
+  @drivers.size == before.drivers.size and every i, was in before.drivers {
+    (now, car) = (@drivers[i], before.fleet.cars[i])
+    carries_on = now.goal == was.goal and now.rest <= was.rest
+    now.home == was.home
+      and (carries_on or routes.distance_from(car.lane, car.along, was.goal) <= pace.cruise)
+  }
+}
+
 pub fn Traffic.tick(edit self, town: Town, routes: Routes) {
   claim @follows_from(old self, routes.scheme)
   claim @has_got_on_since(old self, routes.scheme)
+  claim @keeps_goals_of(old self, routes)
 
   var occupancy = Occupancy(town.network), moves = List<Move>()
   for i, car in @fleet.cars {
