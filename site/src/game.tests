@@ -260,3 +260,21 @@ test "a stroke from the castle to the hamlet cuts off both, and both light up" {
   expect refusal.explanation(game.town)
     == "Refused: that would leave {shut_in} houses with no way out, and {shut_out} houses with no way in."
 }
+
+// The claims only promise a centimeter a tick, which a town that's locked solid would still meet.
+// These two towns lock if cars are made to queue more strictly.
+test "while the neighbors argue, the traffic never seizes up" {
+  set_time_limit(120s)
+  var game = Game(each(5, 12)), rng = random.new(1)
+  game.propose([west_lane], :you)
+  for _ in 0..6 {
+    earlier = copy game.traffic.trips
+    for _ in 0..3 {
+      run_for(edit game, 20)
+      asked = petition.raise(game.town, game.council, edit rng) else continue
+      game.propose(asked.lanes, :neighbor)
+    }
+
+    expect game.traffic.trips - earlier > 250
+  }
+}
