@@ -261,20 +261,73 @@ test "a stroke from the castle to the hamlet cuts off both, and both light up" {
     == "Refused: that would leave {shut_in} houses with no way out, and {shut_out} houses with no way in."
 }
 
+// What a viewer sees who looks at the cars once a second. `running` has the seconds for which each
+// pair that's hidden now has been so.
+data Watch {
+  looks: Int = 0,
+  hidden: Int = 0,
+  longest: Int = 0,
+  running: Map<(Int, Int), Int> = Map(),
+}
+
+fn Watch.keep(edit self, edit game: Game, seconds: Int) {
+  for _ in 0..seconds {
+    run_for(edit game, 1)
+    @running = Map.of(hidden_pairs(game), pair => (pair, (@running.get(pair) else 0) + 1))
+    @longest = max(@longest, @running.values().max() else 0)
+    @hidden += @running.size
+    @looks += 1
+  }
+}
+
+fn Watch.percent_hidden(self) -> F64 { 100.0 * F64(@hidden) / F64(@looks * car_count) }
+
+// The pairs of moving cars that are in one lane, and are drawn within a meter of each other.
+fn hidden_pairs(game: Game) -> List<(Int, Int)> {
+  var seen = Map<Lane, List<Int>>(), pairs = List<(Int, Int)>()
+  for one, car in game.traffic.fleet.cars {
+    if game.traffic.drivers[one].rest > 0 { continue }
+    edit others = seen.get_or_insert(car.lane, [])
+    for other in others {
+      if (game.sprites[one].at - game.sprites[other].at).length() <= 1 { pairs.push((one, other)) }
+    }
+
+    others.push(one)
+  }
+
+  pairs
+}
+
+test "for six minutes, two-way or one-way, few cars are hidden and none for long" {
+  set_time_limit(240s)
+  var two_way = Game(each(1, 2, 5, 12))
+  var one_way = copy two_way
+  expect one_way.propose([west_lane], :you) is none
+
+  var before = Watch {}, after = Watch {}
+  before.keep(edit two_way, 360)
+  expect before.percent_hidden() < 1 and before.longest <= 10
+  after.keep(edit one_way, 360)
+  expect after.percent_hidden() < 1 and after.longest <= 10
+  expect one_way.traffic.trips > two_way.traffic.trips
+}
+
 // The claims only promise a centimeter a tick, which a town that's locked solid would still meet.
 // These two towns lock if cars are made to queue more strictly.
-test "while the neighbors argue, the traffic never seizes up" {
+test "while the neighbors argue, the traffic never seizes up, and few cars are hidden" {
   set_time_limit(120s)
-  var game = Game(each(5, 12)), rng = random.new(1)
+  var game = Game(each(5, 12)), rng = random.new(1), watch = Watch {}
   game.propose([west_lane], :you)
   for _ in 0..6 {
     earlier = copy game.traffic.trips
     for _ in 0..3 {
-      run_for(edit game, 20)
+      watch.keep(edit game, 20)
       asked = petition.raise(game.town, game.council, edit rng) else continue
       game.propose(asked.lanes, :neighbor)
     }
 
     expect game.traffic.trips - earlier > 250
   }
+
+  expect watch.percent_hidden() < 2 and watch.longest <= 10
 }
