@@ -331,3 +331,23 @@ test "while the neighbors argue, the traffic never seizes up, and few cars are h
 
   expect watch.percent_hidden() < 2 and watch.longest <= 10
 }
+
+test "in any town, and after any strokes, no car stays hidden and the trips go on" (
+  seed: u16,
+  flicks: Flicks,
+) {
+  set_time_limit(240s)
+  var game = Game(seed), watch = Watch {}
+  for (pick, is_forward) in flicks {
+    watch.keep(edit game, 5)
+    game.propose([Lane { street: Int(pick) % game.town.roads.size, is_forward }], :you)
+  }
+
+  watch.keep(edit game, 20)
+  earlier = copy game.traffic.trips
+  watch.keep(edit game, 10)
+  expect watch.percent_hidden() < 2 and watch.longest <= 10
+
+  // That's one trip a minute for every two cars.
+  expect (game.traffic.trips - earlier) * 6 >= car_count / 2
+}

@@ -70,3 +70,26 @@ test "a car that's parked right at its next goal still sets off before it arrive
   traffic.tick(town, routes)
   expect traffic.trips == 1 and traffic.fleet.cars[0].along == door.along + 1
 }
+
+// Each car of a heap is this far along the lane, and going at this speed.
+type Heap = List<(u8, Speed)> where 2 <= it.size <= 6
+
+test "cars that are heaped together soon part, and follow one another" (heap: Heap) {
+  set_time_limit(120s)
+  town = Town(1)
+  (routes, castle) = (Council(town).two_way, town.door_of(town.errands[1]))
+  var traffic = Traffic {
+    fleet: Fleet(heap.map(((along, _)) => Car {
+      lane: Lane { street: 90, is_forward: true },
+      along,
+    })),
+    drivers: heap.map(((_, speed)) => Driver { home: castle, goal: castle, speed }),
+    rng: random.new(1),
+  }
+
+  for _ in 0..5 * ticks_a_second { traffic.tick(town, routes) }
+
+  // A car is 440 cm long.
+  to_go = traffic.fleet.cars.map(car => routes.distance_from(car.lane, car.along, castle)).sorted()
+  for i in 1..to_go.size { expect to_go[i] - to_go[i - 1] > 440 }
+}
