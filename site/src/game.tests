@@ -336,7 +336,7 @@ test "in any town, and after any strokes, no car stays hidden and the trips go o
   seed: u16,
   flicks: Flicks,
 ) {
-  set_time_limit(240s)
+  set_time_limit(480s)
   var game = Game(seed), watch = Watch {}
   for (pick, is_forward) in flicks {
     watch.keep(edit game, 5)

@@ -44,7 +44,7 @@ pub fn Sprite.follow(edit self, town: Town, flows: [Flow], car: Car, driver: Dri
   has_street_to_itself = flows[car.lane.street] == car.lane.flow() and not driver.is_meeting
   line = if has_street_to_itself { @luck * 4.4 - 2.2 } else { 1.3 + @luck * 0.9 }
   pose = pose_of(town, car)
-  moved = (pose.beside(if driver.rest > 0 { 3.7 } else { line }) - @at) * 0.11
+  moved = (pose.beside(if driver.file == :curb { 3.7 } else { line }) - @at) * 0.11
   @at += moved
   @heading = (@heading + moved * 0.5 + pose.heading * 0.05).normalize_or_zero()
   @lights = mix(@lights, if driver.rest > 0 { 0 } else { 1 }, 0.1)

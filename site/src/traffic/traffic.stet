@@ -4,7 +4,7 @@ import ../rules/fleet { Car, Fleet, Move, has_turned, is_lawful }
 import ../rules/network { Address }
 import ../rules/scheme { Scheme }
 import ../town/town { Town }
-import ./pace { Occupancy, Speed }
+import ./pace { File, Occupancy, Speed }
 import ./routes { Routes }
 
 pub const ticks_a_second = 60
@@ -20,6 +20,7 @@ pub data Driver {
   home: Address,
   goal: Address,
   speed: Speed = 0,
+  file: File = :middle,
   rest: Rest = 0,
   is_meeting: Bool = false,
 }
@@ -87,7 +88,7 @@ pub fn Traffic.tick(edit self, town: Town, routes: Routes) {
 
   var occupancy = Occupancy(town.network), moves = List<Move>()
   for i, car in @fleet.cars {
-    if @drivers[i].rest == 0 { occupancy.add(car) }
+    if @drivers[i].rest == 0 { occupancy.add(i, car, @drivers[i].file) }
   }
 
   for i, car in @fleet.cars {
@@ -105,7 +106,7 @@ pub fn Traffic.tick(edit self, town: Town, routes: Routes) {
     }
 
     edit driver = @drivers[i]
-    move = driver.decide(car, routes, occupancy)
+    move = driver.decide(i, car, routes, occupancy)
     if move.distance > 0
         and routes.distance_from(car.lane, car.along, driver.goal) <= move.distance {
       driver.arrive(town, edit @rng)
@@ -119,7 +120,7 @@ pub fn Traffic.tick(edit self, town: Town, routes: Routes) {
 }
 
 // The turn is chosen afresh at each tick, so a driver follows a new scheme from the next junction.
-fn Driver.decide(edit self, car: Car, routes: Routes, occupancy: Occupancy) -> Move {
+fn Driver.decide(edit self, number: Int, car: Car, routes: Routes, occupancy: Occupancy) -> Move {
   if @rest > 0 {
     @rest -= 1
     return Move { distance: 0, turn: car.lane }
@@ -128,13 +129,15 @@ fn Driver.decide(edit self, car: Car, routes: Routes, occupancy: Occupancy) -> M
   network = routes.scheme.network
   turn = routes.next_turn(network.end_of(car.lane), @goal)
   @is_meeting = occupancy.is_meeting(network, car)
-  @speed = pace.next_speed(@speed, occupancy.limit(network, car, turn), @is_meeting)
+  (file, limit) = occupancy.gaps(network, number, car, @file, turn).way_on(@file, @is_meeting)
+  (@file, @speed) = (file, pace.next_speed(@speed, limit, @is_meeting))
   Move { distance: @speed, turn }
 }
 
 fn Driver.arrive(edit self, town: Town, edit rng: Rng) {
   goal = if @goal == @home { pick_errand(town, edit rng) } else { @home }
-  self = Driver { home: @home, goal, rest: ticks_a_second + rng.below(2 * ticks_a_second) }
+  rest = ticks_a_second + rng.below(2 * ticks_a_second)
+  self = Driver { home: @home, goal, file: :curb, rest }
 }
 
 // The average speed of the cars that aren't parked, in kilometers an hour by the town's clock.

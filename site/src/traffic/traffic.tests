@@ -87,7 +87,8 @@ test "cars that are heaped together soon part, and follow one another" (heap: He
     rng: random.new(1),
   }
 
-  for _ in 0..5 * ticks_a_second { traffic.tick(town, routes) }
+  // They have to turn round at the junction, and so spend some of this creeping past one another.
+  for _ in 0..15 * ticks_a_second { traffic.tick(town, routes) }
 
   // A car is 440 cm long.
   to_go = traffic.fleet.cars.map(car => routes.distance_from(car.lane, car.along, castle)).sorted()
