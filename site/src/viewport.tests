@@ -31,3 +31,26 @@ fn shows_all_of(viewport: Viewport, town: Town) -> Bool {
 test "a phone shows the castle and the hamlet" {
   expect shows_all_of(Viewport { size: vec2(390, 844) }, Town(1))
 }
+
+type Pixels = Int where 200 <= it <= 4000
+
+test "any window shows every street of any town, on opening and after Show all" (
+  seed: u16,
+  width: Pixels,
+  height: Pixels,
+  drag: (i16, i16),
+) {
+  set_time_limit(120s)
+  town = Town(seed)
+  var viewport = Viewport {}
+  viewport.resize(vec2(F32(width), F32(height)))
+  expect shows_all_of(viewport, town)
+
+  viewport.follow(Motion { x: 0.0, y: 0.0, dx: F64(drag.0), dy: F64(drag.1), scale: 3.0 })
+  viewport.zoom_by(0.0)
+  expect shows_all_of(viewport, town)
+}
+
+test "the sixth town, which is wider than most, fits a wide window" {
+  expect shows_all_of(Viewport { size: vec2(960, 600) }, Town(6))
+}
