@@ -41,6 +41,7 @@ task play {
   run while @has_gpu == true and @screen is some(canvas)
   restart on state.seed
 
+  state.fit_town()
   var painter = Painter(state.game)
   var last_frame = await Window.next_frame(), unspent = tick_seconds / 4.0
   loop {

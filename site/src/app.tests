@@ -2,7 +2,7 @@ import random
 import shading { vec2 }
 import test_tabs { BrowserTab, TestColor, css, open_tab, wait }
 import ./looking {
-  average_detour, brightness, color_at, curb_color, flick, game_after, look_after, open_town,
+  average_detour, brightness, color_at, curb_color, flick, game_after, look_after, open_town, phone,
   steer_pen, tap, west_lane,
 }
 import ./plan/council { Council }
@@ -515,4 +515,16 @@ test "with the keyboard alone, you can stroke a street, let it go and visit a ho
   steer_pen(tab, town.houses[house].plot.center)
   tab.press("x")
   expect tab.texts(css(".household h2")) == [names.address_of(town, house)]
+}
+
+test "on a phone, the castle and the mill can be tapped on opening and after Show all" {
+  set_time_limit(480s)
+  (tab, town) = (open_town(shown: phone), Town(1))
+  for errand in town.errands[1..3] {
+    tap(tab, town.houses[errand.house].plot.center, shown: phone)
+    expect tab.texts(css(".household h2")) == [names.address_of(town, errand.house)]
+    tab.click("Zoom in")
+    tab.press("arrowleft")
+    tab.click("Show all")
+  }
 }

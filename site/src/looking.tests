@@ -7,13 +7,15 @@ import ./town/town { Town }
 import ./viewport { Viewport }
 
 // A meter is 0.8 pixels in this window.
-const window = Viewport { size: vec2(960, 600) }
+pub const window = Viewport { size: vec2(960, 600) }
+
+pub const phone = Viewport { size: vec2(390, 844) }
 
 // The page draws only when a test looks, since a GPU in software is slow.
-pub fn open_town() -> BrowserTab {
+pub fn open_town(shown: Viewport = window) -> BrowserTab {
   tab = open_blank_tab()
   tab.add_gpu()
-  tab.resize(960, 600)
+  tab.resize(shown.size.x.to_int_clamped(), shown.size.y.to_int_clamped())
   tab.set_frame_rate(10)
   tab.visit("/")
   wait(300ms)
@@ -44,21 +46,21 @@ pub fn game_after(seconds: F64) -> Game {
   game
 }
 
-pub fn point_to(tab: BrowserTab, at: Vec2) {
-  pixel = window.to_window(at)
+pub fn point_to(tab: BrowserTab, at: Vec2, shown: Viewport = window) {
+  pixel = shown.to_window(at)
   tab.point_at(css("canvas"), F64(pixel.x), F64(pixel.y))
 }
 
-pub fn tap(tab: BrowserTab, at: Vec2) {
-  point_to(tab, at)
+pub fn tap(tab: BrowserTab, at: Vec2, shown: Viewport = window) {
+  point_to(tab, at, shown: shown)
   tab.pointer_down()
   tab.pointer_up()
 }
 
-pub fn flick(tab: BrowserTab, town: Town, lane: Lane) {
-  point_to(tab, town.pose(lane, 0.2).at)
+pub fn flick(tab: BrowserTab, town: Town, lane: Lane, shown: Viewport = window) {
+  point_to(tab, town.pose(lane, 0.2).at, shown: shown)
   tab.pointer_down()
-  point_to(tab, town.pose(lane, 0.8).at)
+  point_to(tab, town.pose(lane, 0.8).at, shown: shown)
   tab.pointer_up()
 }
 

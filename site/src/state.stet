@@ -65,6 +65,8 @@ pub fn let_neighbors_argue(is_allowed: Bool) {
   (@do_neighbors_argue, @quiet_since) = (is_allowed, @game.time() - patience)
 }
 
+pub fn fit_town() { @viewport.make_room_for(@game.town) }
+
 pub fn fit_window() {
   (width, height) = Window.size()
   size = vec2(F32(max(width, 1)), F32(max(height, 1)))

@@ -1,24 +1,26 @@
 // Which part of the world the window shows.
 import shading { Camera2d, Vec2, vec2 }
 import extra/gestures { Motion }
+import ./town/town { Town }
 
-// The town and its outlying districts fit in this many meters.
-const town_size = vec2(1200, 730)
+// Most towns and their outlying districts fit in this many meters.
+const usual_town_size = vec2(1200, 730)
 
-// A tall window shows only as much as is inside the wall, so that the streets are big enough to
-// stroke.
-const walled_width: F32 = 860
+// The meters from the middle of a street to the backs of its houses.
+const street_margin: F32 = 18
 
 pub const closest_zoom: F32 = 8
 
-// `size` is the window's, in CSS pixels.
-pub data Viewport { size: Vec2 = vec2(1280, 800), center: Vec2 = Vec2.zero(), zoom: F32 = 1 }
+// `size` is the window's, in CSS pixels. All of `town_size` shows when the zoom is 1.
+pub data Viewport {
+  size: Vec2 = vec2(1280, 800),
+  town_size: Vec2 = usual_town_size,
+  center: Vec2 = Vec2.zero(),
+  zoom: F32 = 1,
+}
 
 // How many pixels a meter takes.
-pub fn Viewport.scale(self) -> F32 {
-  width = if @size.x < @size.y { walled_width } else { town_size.x }
-  min(@size.x / width, @size.y / town_size.y) * @zoom
-}
+pub fn Viewport.scale(self) -> F32 { min(@size.x / @town_size.x, @size.y / @town_size.y) * @zoom }
 
 pub fn Viewport.camera(self) -> Camera2d {
   size = @size / @scale()
@@ -30,6 +32,17 @@ pub fn Viewport.to_window(self, at: Vec2) -> Vec2 { (at - @camera().top_left) * 
 
 pub fn Viewport.resize(edit self, size: Vec2) {
   @size = size
+  @keep_town_in_sight()
+}
+
+pub fn Viewport.make_room_for(edit self, town: Town) {
+  @town_size = usual_town_size
+  for road in town.roads {
+    for point in road.path.points {
+      @town_size = @town_size.max((point.abs() + street_margin) * 2)
+    }
+  }
+
   @keep_town_in_sight()
 }
 
@@ -49,6 +62,6 @@ pub fn Viewport.zoom_by(edit self, factor: F64) {
 fn Viewport.keep_town_in_sight(edit self) {
   // The margin lets the edge of the town be dragged out from under the page's text.
   margin = min(@zoom - 1, 1) * 90
-  slack = ((town_size - @camera().size) / 2 + margin).max(Vec2.zero())
+  slack = ((@town_size - @camera().size) / 2 + margin).max(Vec2.zero())
   @center = @center.min(slack).max(slack * -1)
 }

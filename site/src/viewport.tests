@@ -1,4 +1,4 @@
-import ./town/town { Town, half_width }
+import ./town/town { half_width }
 
 test "zooming keeps the place under the pointer, and zooming out shows the whole town again" {
   var viewport = Viewport {}
@@ -28,8 +28,15 @@ fn shows_all_of(viewport: Viewport, town: Town) -> Bool {
   }))
 }
 
+fn opening(town: Town, size: Vec2) -> Viewport {
+  var viewport = Viewport {}
+  viewport.make_room_for(town)
+  viewport.resize(size)
+  viewport
+}
+
 test "a phone shows the castle and the hamlet" {
-  expect shows_all_of(Viewport { size: vec2(390, 844) }, Town(1))
+  expect shows_all_of(opening(Town(1), vec2(390, 844)), Town(1))
 }
 
 type Pixels = Int where 200 <= it <= 4000
@@ -42,8 +49,7 @@ test "any window shows every street of any town, on opening and after Show all" 
 ) {
   set_time_limit(120s)
   town = Town(seed)
-  var viewport = Viewport {}
-  viewport.resize(vec2(F32(width), F32(height)))
+  var viewport = opening(town, vec2(F32(width), F32(height)))
   expect shows_all_of(viewport, town)
 
   viewport.follow(Motion { x: 0.0, y: 0.0, dx: F64(drag.0), dy: F64(drag.1), scale: 3.0 })
@@ -52,5 +58,5 @@ test "any window shows every street of any town, on opening and after Show all" 
 }
 
 test "the sixth town, which is wider than most, fits a wide window" {
-  expect shows_all_of(Viewport { size: vec2(960, 600) }, Town(6))
+  expect shows_all_of(opening(Town(6), vec2(960, 600)), Town(6))
 }
