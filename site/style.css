@@ -46,7 +46,9 @@ main:has(.pen, :focus-visible) .pen-keys { display: block; }
 .toolbar { position: fixed; right: 8.4rem; bottom: 0.5rem; display: flex; gap: 0.3rem; }
 .toolbar button { background: #152232e8; }
 .toolbar button[aria-pressed=true] { color: #8fe0fb; border-color: #3f8fae; }
-.toasts { --toasts-inset: auto 0.5rem 3.4rem auto; max-width: min(20rem, 100vw - 1rem); }
+
+/* Notices go above the buttons and beside the legend, or on a phone above that too. */
+.toasts { --toasts-inset: auto 0.5rem 3.4rem auto; max-width: min(20rem, 100vw - 17rem); }
 
 .household {
   position: fixed;
@@ -88,4 +90,5 @@ main:has(.pen, :focus-visible) .pen-keys { display: block; }
   .toolbar { right: auto; left: 0.5rem; }
   .household { inset: auto 0.6rem 3.8rem; width: auto; }
   .legend { bottom: 4.4rem; left: 1rem; }
+  .toasts { --toasts-inset: auto 0.5rem 12.4rem auto; max-width: min(20rem, 100vw - 1rem); }
 }
