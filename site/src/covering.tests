@@ -1,8 +1,11 @@
 // What the page's notices and cards cover.
 import test_tabs { BoundingBox, BrowserTab, css, wait }
-import ./looking { flick, open_town, phone }
+import ./game { Game }
+import ./looking { average_detour, flick, open_town, phone, tap, west_lane, window }
+import ./plan/grievance { Grievance }
 import ./rules/network { Lane }
 import ./town/town { Town }
+import ./viewport { Viewport }
 
 with test_tabs
 
@@ -47,4 +50,36 @@ test "in a window of any shape, the notices cover neither the legend nor a butto
   }
 
   expect crowded == []
+}
+
+// Whether the box is within three meters of the house's walls, or of either of its routes.
+fn covers_trip(box: BoundingBox, shown: Viewport, game: Game, house: Size) -> Bool {
+  (town, grievance) = (game.town, Grievance(game.town, game.council, house))
+  var places = town.houses[house].plot.key_points()
+  for leg in grievance.now + grievance.before {
+    length = F32(town.network.length_of(leg.lane))
+    for along in leg.from..=leg.to by 100 {
+      places.push(town.pose(leg.lane, F32(along) / length).at)
+    }
+  }
+
+  side = F64(shown.scale() * 6)
+  places.map(place => shown.to_window(place - 3)).any(corner => {
+    overlap(box, BoundingBox { x: F64(corner.x), y: F64(corner.y), width: side, height: side })
+  })
+}
+
+test "the card for 16 Bell Alley covers no part of either route" {
+  set_time_limit(480s)
+  tab = open_town()
+  var twin = Game(1)
+  twin.propose([west_lane], :you)
+  flick(tab, twin.town, west_lane)
+  expect average_detour(tab) == "533 m"
+
+  tap(tab, twin.town.houses[500].plot.center)
+  expect tab.texts(css(".household h2")) == ["16 Bell Alley"]
+  expect tab.texts(css(".household p"))[0]
+    == "“To the post office and back is 1,380 m. It used to be 314 m.”"
+  expect not covers_trip(tab.bounding_box(css(".household")), window, twin, 500)
 }
