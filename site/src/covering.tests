@@ -4,6 +4,7 @@ import ./game { Game }
 import ./looking { average_detour, flick, open_town, phone, tap, west_lane, window }
 import ./plan/grievance { Grievance }
 import ./rules/network { Lane }
+import ./town/names
 import ./town/town { Town }
 import ./viewport { Viewport }
 
@@ -82,4 +83,26 @@ test "the card for 16 Bell Alley covers no part of either route" {
   expect tab.texts(css(".household p"))[0]
     == "“To the post office and back is 1,380 m. It used to be 314 m.”"
   expect not covers_trip(tab.bounding_box(css(".household")), window, twin, 500)
+}
+
+test "at either size, the card for any house leaves its trip and the buttons in sight" {
+  set_time_limit(480s)
+  shown = each(window, phone)
+  tab = open_town(shown: shown)
+  var twin = Game(1)
+  twin.propose([west_lane], :you)
+  flick(tab, twin.town, west_lane, shown: shown)
+
+  var hidden = List<Size>()
+  for house in 0..twin.town.houses.size by 53 {
+    tap(tab, twin.town.houses[house].plot.center, shown: shown)
+    expect tab.texts(css(".household h2")) == [names.address_of(twin.town, house)]
+    card = tab.bounding_box(css(".household"))
+    expect 0 <= card.x <= F64(shown.size.x) - card.width
+    expect 0 <= card.y <= F64(shown.size.y) - card.height
+    if covers_trip(card, shown, twin, house) or covers_a_button(tab, card) { hidden.push(house) }
+    tab.click("Leave this house")
+  }
+
+  expect hidden == []
 }
