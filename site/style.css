@@ -52,8 +52,6 @@ main:has(.pen, :focus-visible) .pen-keys { display: block; }
 
 .household {
   position: fixed;
-  top: 10.5rem;
-  left: 0.6rem;
   width: 17rem;
   padding: 0.8rem 1rem;
   color: #dbe4ee;
@@ -77,7 +75,6 @@ main:has(.pen, :focus-visible) .pen-keys { display: block; }
 
 @media (max-height: 500px) {
   .heading p, .legend ul { display: none; }
-  .household { top: 3.5rem; }
 }
 
 @media (max-width: 700px) and (orientation: portrait) {
@@ -88,7 +85,7 @@ main:has(.pen, :focus-visible) .pen-keys { display: block; }
   .figures dd { font-size: 1.05rem; }
   .pen-keys { top: 10.5rem; inset-inline: 1rem; }
   .toolbar { right: auto; left: 0.5rem; }
-  .household { inset: auto 0.6rem 3.8rem; width: auto; }
+  .household { width: calc(100vw - 1rem); }
   .legend { bottom: 4.4rem; left: 1rem; }
   .toasts { --toasts-inset: auto 0.5rem 12.4rem auto; max-width: min(20rem, 100vw - 1rem); }
 }

@@ -1,4 +1,5 @@
 // The buttons, and the keys that do the same things.
+import browser
 import icons { Icon }
 import shading { vec2 }
 import extra/gestures
@@ -39,6 +40,8 @@ const commands = [
 ]
 
 var listener = shortcuts.Listener()
+
+pub var toolbar: HTMLElement? = none
 
 fn obey(order: Order) {
   match order {
@@ -105,7 +108,7 @@ pub view Toolbar() {
   council = state.game.council
   zoom = state.viewport.zoom
 
-  <div class="toolbar" role="group" aria-label="Scheme">
+  <div class="toolbar" role="group" aria-label="Scheme" on.mount={@toolbar = element}>
     <button
       aria-label="Neighbors argue"
       data-tip="Let the neighbors make strokes"

@@ -1,6 +1,12 @@
 // The words and figures around the picture.
+import browser
 import icons { Icon }
+import shading { Vec2, vec2 }
+import ./controls
 import ./paint/tints { longest_detour }
+import ./paint/tour
+import ./placing { Box, Sights, place_card }
+import ./plan/grievance { Grievance }
 import ./state
 import ./town/names
 
@@ -8,8 +14,11 @@ data Figures { trips: Int = 0, speed: F64 = 0.0, creeping: Int = 0 }
 
 live is_two_way = state.game.council.plan.wishes.is_empty()
 
+// The heading, the figures and the legend.
+var panels: List<HTMLElement> = []
+
 pub view Heading() {
-  <header class="heading">
+  <header class="heading" on.mount={@panels.push(element)}>
     <h1>"An Old Town Goes One Way"</h1>
     <p>
       if @is_two_way {
@@ -43,7 +52,7 @@ pub view Dashboard() {
     }
   }
 
-  <dl class="figures">
+  <dl class="figures" on.mount={@panels.push(element)}>
     <div><dt>"Trips made"</dt><dd>{@figures.trips.with_commas()}</dd></div>
     <div><dt>"Cars creeping"</dt><dd>{@figures.creeping}</dd></div>
     <div><dt>"Average speed"</dt><dd>"{@figures.speed.to_fixed(0)} km/h"</dd></div>
@@ -54,7 +63,7 @@ pub view Dashboard() {
 }
 
 pub view Legend() {
-  <aside class="legend" aria-label="Legend">
+  <aside class="legend" aria-label="Legend" on.mount={@panels.push(element)}>
     <ul>
       <li class="yours">"Your stroke"</li>
       <li class="theirs">"A neighbor's stroke"</li>
@@ -66,11 +75,48 @@ pub view Legend() {
   </aside>
 }
 
+fn box_of(element: HTMLElement) -> Box {
+  rect = element.get_bounding_client_rect()
+  Box { top_left: vec2(F32(rect.x), F32(rect.y)), size: vec2(F32(rect.width), F32(rect.height)) }
+}
+
+fn place_for(card: HTMLElement, toolbar: HTMLElement, grievance: Grievance) -> Vec2 {
+  (shown, corner) = (state.viewport, box_of(toolbar).top_left)
+  sights = Sights {
+    // The zoom buttons are between the toolbar and the window's corner.
+    buttons: Box { top_left: corner, size: shown.size - corner },
+    trip: tour.places(state.game.town, grievance).map(at => shown.to_window(at)),
+    clearance: tour.reach * shown.scale(),
+    panels: @panels.map(panel => box_of(panel)),
+  }
+
+  place_card(box_of(card).size, shown.size, sights)
+}
+
 pub view Household() {
+  var card: HTMLElement? = none
+  var place = Vec2.zero()
+
+  // The card stays still while the map is moved, until the whole town shows again.
+  task find_place {
+    restart on state.visit, @is_two_way, state.viewport.size, state.viewport.zoom == 1
+
+    await next_draw()
+    if state.visit is some(visit) and @card is some(card) and controls.toolbar is some(toolbar) {
+      @place = place_for(card, toolbar, visit)
+    }
+  }
+
   grievance = state.visit else return
   detour = state.game.council.plan.detours[grievance.house]
 
-  <section class="household" aria-live="polite">
+  <section
+    class="household"
+    aria-live="polite"
+    style.left="{@place.x}px"
+    style.top="{@place.y}px"
+    on.mount={@card = element}
+  >
     <h2>{names.address_of(state.game.town, grievance.house)}</h2>
     <button class="ghost icon small" aria-label="Leave this house" on.click={state.call_on(none)}>
       <Icon name={icons.x}/>

@@ -11,6 +11,9 @@ import ./roofs { Roof }
 const new_way = rgb(2.4, 0.75, 0.08)
 const old_way = rgb(0.3, 0.55, 1.1)
 
+// In meters.
+pub const reach: F32 = 8
+
 // In centimeters.
 const arrow_spacing: F32 = 4500
 
@@ -37,6 +40,19 @@ pub fn add(edit marks: Marks, game: Game, grievance: Grievance) {
 
     next -= F32(leg.to - leg.from)
   }
+}
+
+// The two houses, and a place every few meters along both ways. The marks stay within `reach` of
+// these.
+pub fn places(town: Town, grievance: Grievance) -> List<Vec2> {
+  var found = [grievance.house, grievance.errand.house].flat_map(
+    house => town.houses[house].plot.key_points()
+  )
+  for leg in grievance.now + grievance.before {
+    for along in 0..=leg.to - leg.from by 400 { found.push(pose_on(town, leg, F32(along)).at) }
+  }
+
+  found
 }
 
 // The line runs `offset` meters to the right, so that the ways there and back don't hide each

@@ -1,0 +1,43 @@
+const window = vec2(960, 600)
+const card = vec2(272, 146)
+const heading = Box { top_left: vec2(24, 20), size: vec2(220, 110) }
+
+fn sights_with(trip: List<Vec2>) -> Sights {
+  buttons = Box { top_left: vec2(360, 560), size: vec2(600, 40) }
+  Sights { buttons, trip, clearance: 0, panels: [heading] }
+}
+
+// A point every ten pixels.
+fn all_over() -> List<Vec2> {
+  List.filled_by(96 * 60, i => vec2(F32(i % 96), F32(i / 96)) * 10)
+}
+
+test "a card goes on the left under the heading, if nothing's there" {
+  place = place_card(card, window, sights_with([]))
+  expect place.x == 8 and 130 <= place.y < 140
+}
+
+test "a card covers a panel sooner than the trip, but never the buttons" {
+  off_heading = all_over().filter(at => at.x > 280 or at.y > 155)
+  expect place_card(card, window, sights_with(off_heading)) == vec2(8, 8)
+
+  off_buttons = all_over().filter(at => at.x < 660 or at.y < 440)
+  place = place_card(card, window, sights_with(off_buttons))
+  expect place.x >= 660 and 400 < place.y <= 560 - card.y
+}
+
+test "where any place would hide some of the trip, a card takes the one that hides least" (
+  x: u8,
+  y: u8,
+) {
+  // Only a few points are left in a patch that's a little larger than the card.
+  corner = vec2(F32(x) * 2.5, F32(y))
+  patch = Box { top_left: corner, size: card + 30 }
+  trip = all_over().filter(at => {
+    patch.overlap(Box { top_left: at, size: vec2(1, 1) }) == 0
+      or (at.x % 50 == 0 and at.y % 50 == 0)
+  })
+
+  offset = place_card(card, window, sights_with(trip)) - corner
+  expect -10 <= offset.x <= 40 and -10 <= offset.y <= 40
+}
