@@ -83,7 +83,7 @@ main:has(.pen, :focus-visible) .pen-keys { display: block; }
   .figures { top: 7rem; inset-inline: 1rem; grid-template-columns: repeat(4, auto); justify-content: space-between; gap: 0; text-align: left; }
   .figures dt { font-size: 0.7rem; }
   .figures dd { font-size: 1.05rem; }
-  .pen-keys { top: 10.5rem; inset-inline: 1rem; }
+  .pen-keys { inset: auto 1rem 13rem; }
   .toolbar { right: auto; left: 0.5rem; }
   .household { width: calc(100vw - 1rem); }
   .legend { bottom: 4.4rem; left: 1rem; }
