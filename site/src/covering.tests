@@ -1,4 +1,4 @@
-// What the page's notices and cards cover.
+// What the page's notices and cards cover, and where their lines can break.
 import test_tabs { BoundingBox, BrowserTab, css, wait }
 import ./game { Game }
 import ./looking { average_detour, flick, open_town, phone, tap, west_lane, window }
@@ -105,4 +105,12 @@ test "at either size, the card for any house leaves its trip and the buttons in 
   }
 
   expect hidden == []
+}
+
+test "the card for 16 Bell Alley keeps each figure on a line with its unit" {
+  set_time_limit(480s)
+  (tab, town) = (open_town(), Town(1))
+  flick(tab, town, west_lane)
+  tap(tab, town.houses[500].plot.center)
+  expect tab.has_text(css(".household"), "is 1,380\u{a0}m. It used to be 314\u{a0}m.")
 }
