@@ -114,3 +114,28 @@ test "the card for 16 Bell Alley keeps each figure on a line with its unit" {
   tap(tab, town.houses[500].plot.center)
   expect tab.has_text(css(".household"), "is 1,380\u{a0}m. It used to be 314\u{a0}m.")
 }
+
+// The words on the page that follow a figure, and could be parted from it by a line's end.
+fn loose_units(tab: BrowserTab) -> List<Text> {
+  words = tab.screen().split(' ').map(word => Text(word))
+  var loose = List<Text>()
+  for i in 1..words.size {
+    follows_figure = words[i - 1].bytes.last() is some('0'..='9')
+    if follows_figure and words[i].bytes.first() is some('a'..='z') { loose.push(words[i]) }
+  }
+
+  loose
+}
+
+test "no figure anywhere on the page can be parted from its unit" {
+  set_time_limit(480s)
+  (tab, town) = (open_town(), Town(1))
+  tap(tab, town.houses[500].plot.center)
+  expect tab.has_text(css(".household"), "as it always was")
+  two_way = loose_units(tab)
+
+  flick(tab, town, west_lane)
+  flick(tab, town, Lane { street: 164, is_forward: true })
+  expect tab.has_text(css(".household"), "It used to be") and tab.has_text(css(".toast"), "houses")
+  expect two_way + loose_units(tab) == []
+}
