@@ -220,7 +220,8 @@ test "a scheme can be cleared and brought back, by button or by key" {
   expect tab.is_disabled("Undo") and tab.is_disabled("All two-way")
   flick(tab, town, west_lane)
   detour = average_detour(tab)
-  expect detour != "0 m" and tab.has_text(css(".heading"), "beat an average detour of {detour}.")
+  expect detour != "0 m"
+    and tab.texts(css(".heading"))[0].contains("beat an average detour of {detour}.")
 
   tab.click("All two-way")
   expect average_detour(tab) == "0 m" and tab.has_text(css(".heading"), "too narrow")
@@ -271,7 +272,7 @@ test "left alone, a neighbor makes a blue stroke, and your own stroke quiets the
   wait(19s)
   expect average_detour(tab) == "0 m" and tab.attribute("Neighbors argue", "aria-pressed") == "true"
   look_after(tab, 3s)
-  expect tab.has_text(css(".toast"), asked.plea) and average_detour(tab) != "0 m"
+  expect tab.texts(css(".toast"))[0].contains(asked.plea) and average_detour(tab) != "0 m"
   curb = curb_color(tab, town, asked.lanes[0].street)
   expect curb.b > 200 and curb.b > curb.g and curb.g > curb.r + 30
 

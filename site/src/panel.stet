@@ -9,6 +9,7 @@ import ./placing { Box, Sights, place_card }
 import ./plan/grievance { Grievance }
 import ./state
 import ./town/names
+import ./units { unbroken }
 
 data Figures { trips: Int = 0, speed: F64 = 0.0, creeping: Int = 0 }
 
@@ -28,7 +29,7 @@ pub view Heading() {
       } else {
         best = state.game.council.best_detour else 0
         "Stroke more streets, and try to beat an average detour of "
-        <strong>"{best.with_commas()} m"</strong>
+        <strong>{unbroken("{best.with_commas()} m")}</strong>
         ". Tap a stroke to let it go, or a house to hear from its owner."
       }
     </p>
@@ -55,9 +56,10 @@ pub view Dashboard() {
   <dl class="figures" on.mount={@panels.push(element)}>
     <div><dt>"Trips made"</dt><dd>{@figures.trips.with_commas()}</dd></div>
     <div><dt>"Cars creeping"</dt><dd>{@figures.creeping}</dd></div>
-    <div><dt>"Average speed"</dt><dd>"{@figures.speed.to_fixed(0)} km/h"</dd></div>
+    <div><dt>"Average speed"</dt><dd>{unbroken("{@figures.speed.to_fixed(0)} km/h")}</dd></div>
     <div>
-      <dt>"Average detour"</dt><dd>"{state.game.council.plan.average_detour().with_commas()} m"</dd>
+      <dt>"Average detour"</dt>
+      <dd>{unbroken("{state.game.council.plan.average_detour().with_commas()} m")}</dd>
     </div>
   </dl>
 }
@@ -71,7 +73,9 @@ pub view Legend() {
     </ul>
     <p>"Detour to an errand and back"</p>
     <div class="scale"></div>
-    <p class="ends"><span>"None"</span><span>"{longest_detour.with_commas()} m"</span></p>
+    <p class="ends">
+      <span>"None"</span><span>{unbroken("{longest_detour.with_commas()} m")}</span>
+    </p>
   </aside>
 }
 
@@ -121,8 +125,8 @@ pub view Household() {
     <button class="ghost icon small" aria-label="Leave this house" on.click={state.call_on(none)}>
       <Icon name={icons.x}/>
     </button>
-    <p>"“{grievance.complaint()}”"</p>
-    <p class="muted">"An average errand is {detour.with_commas()} m longer."</p>
+    <p>"“{unbroken(grievance.complaint())}”"</p>
+    <p class="muted">{unbroken("An average errand is {detour.with_commas()} m longer.")}</p>
     <p class="ways">
       <span class="now">"The way now"</span><span class="before">"The old way"</span>
     </p>

@@ -11,6 +11,7 @@ import ./plan/grievance { Grievance }
 import ./plan/petition
 import ./stroke { Stroke }
 import ./target
+import ./units { unbroken }
 import ./viewport { Viewport }
 
 // The seconds from one neighbor's stroke to the next.
@@ -55,8 +56,9 @@ fn hear_neighbor() {
   @quiet_since = @game.time()
   asked = petition.raise(@game.town, @game.council, edit @rng) else return
   match @game.propose(asked.lanes, :neighbor) {
-    none => toasts.show(asked.plea)
-    some(refusal) => toasts.show("{asked.plea} {refusal.explanation(@game.town)}", kind: :error)
+    none => toasts.show(unbroken(asked.plea))
+    some(refusal) =>
+      toasts.show(unbroken("{asked.plea} {refusal.explanation(@game.town)}"), kind: :error)
   }
 }
 
@@ -119,7 +121,7 @@ fn finish(ended: Stroke) {
 
   @do_neighbors_argue = false
   if @game.propose(lanes, :you) is some(refusal) {
-    toasts.show(refusal.explanation(@game.town), kind: :error)
+    toasts.show(unbroken(refusal.explanation(@game.town)), kind: :error)
   } else {
     @has_your_work = true
   }
