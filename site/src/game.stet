@@ -3,8 +3,8 @@ import shading { Vec2, smoothstep }
 import ./paint/cars { Sprite }
 import ./plan/council { Council, Plan }
 import ./plan/refusal { Refusal, suffers }
-import ./plan/wishes { Author, Wish, is_trapped_by, loosest_flows, stands }
-import ./rules/network { Lane }
+import ./plan/wishes { Author, Wish, is_trapped_by, loosest_flows, stands, traps_as_stroked }
+import ./rules/network { Flow, Lane }
 import ./town/town { Town }
 import ./traffic/traffic { Traffic, car_count, ticks_a_second }
 
@@ -115,6 +115,14 @@ pub fn Game.propose(edit self, lanes: [Lane], author: Author) -> ignorable Refus
       if is_trapped_by(@town.network, trap, earlier, lanes, author) {
         refusal.shows(@town.network, trap)
       }
+    }
+  }
+
+  // What stays dark is a largest part of the town that would still hang together.
+  claim if result is some(refusal) {
+    any flows: List<Flow> {
+      traps_as_stroked(@town.network, flows, earlier, lanes, author)
+        and refusal.spares_a_largest_part(@town.network, flows)
     }
   }
 

@@ -31,6 +31,35 @@ pub spec fn Refusal.shows(self, network: Network, trap: [Bool]) -> Bool {
   }
 }
 
+// A car could get from any of the part's junctions to any other, since no trap has just one of
+// them.
+spec fn hangs_together(network: Network, flows: [Flow], part: [Bool]) -> Bool {
+  part.size == network.junction_count and every trap: List<Bool> {
+    if is_trap(network, flows, trap) {
+      every one in 0..part.size {
+        every other in 0..part.size {
+          if part[one] and part[other] { trap[one] == trap[other] }
+        }
+      }
+    }
+  }
+}
+
+spec fn is_largest_part(network: Network, flows: [Flow], part: [Bool]) -> Bool {
+  hangs_together(network, flows, part) and every other: List<Bool> {
+    if hangs_together(network, flows, other) { other.count(it => it) <= part.count(it => it) }
+  }
+}
+
+// The streets that stay dark are just those within one largest part.
+pub spec fn Refusal.spares_a_largest_part(self, network: Network, flows: [Flow]) -> Bool {
+  any part: List<Bool> {
+    is_largest_part(network, flows, part) and every i, street in network.streets {
+      @is_stranded(i) == not (part[street.from] and part[street.to])
+    }
+  }
+}
+
 // One stroke can cut off several districts. People think of the largest part that still hangs
 // together as the town, and of all the rest as what's cut off.
 pub fn Refusal.new(network: Network, lanes: [Lane], flows: [Flow]) -> Refusal {
@@ -48,6 +77,8 @@ pub fn Refusal.new(network: Network, lanes: [Lane], flows: [Flow]) -> Refusal {
     }
   }
 
+  claim result.spares_a_largest_part(network, flows)
+
   heart = heart_of(network, flows)
   (shut_in, reached) = (cut_off_from(network, flows, heart), reached_from(network, flows, heart))
   plights = network.streets.map(street => {
@@ -60,6 +91,12 @@ pub fn Refusal.new(network: Network, lanes: [Lane], flows: [Flow]) -> Refusal {
     }
   })
 
+  spec part = part_around(network, flows, heart)
+  prove is_largest_part(network, flows, part)
+  prove every i, street in network.streets {
+    (plights[i] is not none) == not (part[street.from] and part[street.to])
+  }
+
   Refusal { lanes, plights }
 }
 
@@ -67,13 +104,50 @@ pub fn Refusal.new(network: Network, lanes: [Lane], flows: [Flow]) -> Refusal {
 fn heart_of(network: Network, flows: [Flow]) -> Size {
   require flows.size == network.streets.size
   claim result < network.junction_count
+  claim is_largest_part(network, flows, part_around(network, flows, result))
 
   junctions = List.filled_by(network.junction_count, junction => junction)
-  junctions.max_by(junction => {
-    (shut_in, reached) =
-      (cut_off_from(network, flows, junction), reached_from(network, flows, junction))
-    junctions.count(other => reached[other] and not shut_in[other])
-  }) else panic("a network has a junction")
+  heart = junctions.max_by(junction => part_around(network, flows, junction).count(it => it))
+    else panic("a network has a junction")
+
+  // Any part that hangs together is within the part around one of its junctions.
+  spec most = part_around(network, flows, heart).count(it => it)
+  prove every other: List<Bool> {
+    if hangs_together(network, flows, other) { other.count(it => it) <= most }
+  } by {
+    if hangs_together(network, flows, other) and other.find(true) is some(junction) {
+      prove junctions[junction] == junction
+      has_no_more(other, part_around(network, flows, junction))
+    }
+  }
+
+  heart
+}
+
+// The junctions that a car could get to from this one, and back from.
+fn part_around(network: Network, flows: [Flow], junction: Size) -> List<Bool> {
+  require flows.size == network.streets.size and junction < network.junction_count
+  claim hangs_together(network, flows, result) and result[junction]
+  claim every other: List<Bool> {
+    if hangs_together(network, flows, other) and other[junction] { is_within(other, result) }
+  }
+
+  (shut_in, reached) =
+    (cut_off_from(network, flows, junction), reached_from(network, flows, junction))
+  List.filled_by(network.junction_count, other => reached[other] and not shut_in[other])
+}
+
+spec fn is_within(part: [Bool], whole: [Bool]) -> Bool {
+  part.size == whole.size and every i in 0..part.size {
+    if part[i] { whole[i] }
+  }
+}
+
+proof fn has_no_more(part: [Bool], whole: [Bool]) {
+  require is_within(part, whole)
+  claim part.count(it => it) <= whole.count(it => it)
+
+  if part.size > 0 { has_no_more(part[..part.size - 1], whole[..part.size - 1]) }
 }
 
 pub fn Refusal.explanation(self, town: Town) -> Text {

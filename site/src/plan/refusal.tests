@@ -50,3 +50,12 @@ test "in any small town, what's stranded is all but a largest part that hangs to
       })
   })
 }
+
+test "a stroke onto the isle lights up the isle and its bridge, and the rest stays dark" {
+  town = Town(1)
+  refusal = refusal_of(town, [Lane { street: 164, is_forward: true }]) else panic("it's a trap")
+  expect refusal.explanation(town) == "Refused: that would leave 23 houses with no way out."
+
+  // The isle's loop is the four streets before its bridge.
+  for street in 0..town.roads.size { expect refusal.is_stranded(street) == (160 <= street <= 164) }
+}

@@ -98,6 +98,19 @@ pub fn flows_for(network: Network, wishes: [Wish]) -> List<Flow> {
   flows
 }
 
+// The flows trap just the districts that the stroke is bound to.
+pub spec fn traps_as_stroked(
+  network: Network,
+  flows: [Flow],
+  earlier: [Wish],
+  lanes: [Lane],
+  author: Author,
+) -> Bool {
+  flows.size == network.streets.size and every district: List<Bool> {
+    is_trap(network, flows, district) == is_trapped_by(network, district, earlier, lanes, author)
+  }
+}
+
 // The flows that would grant a stroke and close no other lane. What they trap, any others would.
 pub fn loosest_flows(
   network: Network,
@@ -106,10 +119,7 @@ pub fn loosest_flows(
   author: Author,
 ) -> List<Flow> {
   proved require are_distinct(earlier)
-  claim result.size == network.streets.size
-  claim every district: List<Bool> {
-    is_trap(network, result, district) == is_trapped_by(network, district, earlier, lanes, author)
-  }
+  claim traps_as_stroked(network, result, earlier, lanes, author)
 
   flows_for(network, after_stroke(earlier, lanes, author))
 }
