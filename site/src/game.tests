@@ -257,6 +257,7 @@ test "a stroke from the castle to the hamlet cuts off both, and both light up" {
 
   shut_in = game.town.houses.count(house => house.door.street > to_castle.street)
   shut_out = game.town.houses.count(house => 165 <= house.door.street <= to_castle.street)
+  expect (shut_in, shut_out) == (86, 58)
   expect refusal.explanation(game.town)
     == "Refused: that would leave {shut_in} houses with no way out, and {shut_out} houses with no way in."
 }

@@ -51,11 +51,22 @@ spec fn is_largest_part(network: Network, flows: [Flow], part: [Bool]) -> Bool {
   }
 }
 
-// The streets that stay dark are just those within one largest part.
+// No car could get to the part from one of the street's ends.
+spec fn is_shut_off(network: Network, flows: [Flow], street: Street, part: [Bool]) -> Bool {
+  any trap: List<Bool> {
+    is_trap(network, flows, trap)
+      and suffers(street, :no_way_out, trap)
+      and every junction in 0..part.size { not (part[junction] and trap[junction]) }
+  }
+}
+
+// The streets that stay dark are just those within one largest part. Each of the others has no way
+// out if it's shut off from that part, and otherwise no way in.
 pub spec fn Refusal.spares_a_largest_part(self, network: Network, flows: [Flow]) -> Bool {
   any part: List<Bool> {
     is_largest_part(network, flows, part) and every i, street in network.streets {
       @is_stranded(i) == not (part[street.from] and part[street.to])
+        and (@plights[i] == Plight.no_way_out) == is_shut_off(network, flows, street, part)
     }
   }
 }
@@ -150,12 +161,39 @@ proof fn has_no_more(part: [Bool], whole: [Bool]) {
   if part.size > 0 { has_no_more(part[..part.size - 1], whole[..part.size - 1]) }
 }
 
+// One of the things that a notice tells of.
+data Harm { plight: Plight, doors: Size }
+
+// The notice tells of each plight that a street would have, and counts just the houses that have
+// it.
+pub spec fn Refusal.is_told_by(self, town: Town, notice: Str) -> Bool {
+  any harms: List<Harm> {
+    notice == in_words(harms)
+      and (every plight: Plight {
+        harms.any(harm => harm.plight == plight) == @plights.has(plight)
+      })
+      and every harm in harms {
+        harm.doors == town.houses.count(house => @plights[house.door.street] == harm.plight)
+      }
+  }
+}
+
 pub fn Refusal.explanation(self, town: Town) -> Text {
+  claim @is_told_by(town, result)
+
   harms = Plight.all.filter(plight => @plights.has(plight)).map(plight => {
     doors = town.houses.count(house => @plights[house.door.street] == plight)
-    who = if doors == 0 { "a corner" } else { doors.with_noun("house", "houses")[..] }
-    "{who} with {plight.words}"
+    Harm { plight, doors }
   })
 
-  "Refused: that would leave {harms.join(", and ")}."
+  in_words(harms)
+}
+
+fn in_words(harms: [Harm]) -> Text {
+  phrases = harms.map(harm => {
+    who = if harm.doors == 0 { "a corner" } else { harm.doors.with_noun("house", "houses")[..] }
+    "{who} with {harm.plight.words}"
+  })
+
+  "Refused: that would leave {phrases.join(", and ")}."
 }
