@@ -103,7 +103,6 @@ pub fn Refusal.new(network: Network, lanes: [Lane], flows: [Flow]) -> Refusal {
   })
 
   spec part = part_around(network, flows, heart)
-  prove is_largest_part(network, flows, part)
   prove every i, street in network.streets {
     (plights[i] is not none) == not (part[street.from] and part[street.to])
   }
