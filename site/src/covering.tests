@@ -107,6 +107,30 @@ test "at either size, the card for any house leaves its trip and the buttons in 
   expect hidden == []
 }
 
+test "an open card finds a new place after a change of plan, Show all or a new size of window" {
+  set_time_limit(480s)
+  (tab, card) = (open_town(), css(".household"))
+  var twin = Game(1)
+  twin.propose([west_lane], :you)
+  tap(tab, twin.town.houses[100].plot.center)
+  two_way = tab.bounding_box(card)
+  flick(tab, twin.town, west_lane)
+  expect covers_trip(two_way, window, twin, 100)
+  expect not covers_trip(tab.bounding_box(card), window, twin, 100)
+
+  tab.click("Zoom in")
+  for _ in 0..5 { tab.press("arrowleft") }
+  tab.press("t")
+  tab.press("ctrl+z")
+  expect covers_trip(tab.bounding_box(card), window, twin, 100)
+  tab.click("Show all")
+  expect not covers_trip(tab.bounding_box(card), window, twin, 100)
+
+  tab.resize(390, 844)
+  wait(200ms)
+  expect tab.bounding_box(card).x == 8 and not covers_trip(tab.bounding_box(card), phone, twin, 100)
+}
+
 test "the card for 16 Bell Alley keeps each figure on a line with its unit" {
   set_time_limit(480s)
   (tab, town) = (open_town(), Town(1))
