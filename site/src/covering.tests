@@ -76,12 +76,12 @@ test "the card for 16 Bell Alley covers no part of either route" {
   var twin = Game(1)
   twin.propose([west_lane], :you)
   flick(tab, twin.town, west_lane)
-  expect average_detour(tab) == "533 m"
+  expect average_detour(tab) == "515 m"
 
   tap(tab, twin.town.houses[500].plot.center)
   expect tab.texts(css(".household h2")) == ["16 Bell Alley"]
   expect tab.texts(css(".household p"))[0]
-    == "“To the post office and back is 1,380 m. It used to be 314 m.”"
+    == "“To the pharmacy and back is 913 m. It used to be 221 m.”"
   expect not covers_trip(tab.bounding_box(css(".household")), window, twin, 500)
 }
 
@@ -136,7 +136,7 @@ test "the card for 16 Bell Alley keeps each figure on a line with its unit" {
   (tab, town) = (open_town(), Town(1))
   flick(tab, town, west_lane)
   tap(tab, town.houses[500].plot.center)
-  expect tab.has_text(css(".household"), "is 1,380\u{a0}m. It used to be 314\u{a0}m.")
+  expect tab.has_text(css(".household"), "is 913\u{a0}m. It used to be 221\u{a0}m.")
 }
 
 // The words on the page that follow a figure, and could be parted from it by a line's end.

@@ -1,34 +1,45 @@
 // Chooses the directions that nobody asked for. The scheme keeps its own rules whatever is chosen
 // here, so all that this affects is how long the detours are.
-import graph
-import ../rules/network { Flow, Lane, Network }
+import ../rules/network { Flow, Lane }
 import ../rules/scheme { Scheme }
 import ../town/town { Town }
-import ../traffic/routes
 import ./avenues
+import ./mileage { Mileage }
 
-// What it costs to drive up a closed lane, in centimeters. A proposal may need that, though a
-// scheme never does.
-const penalty: u32 = 300_000
-
-// A proposal is judged by the trips between every junction and this many of them.
-const hub_count = 8
-
-pub type Planner {
-  network: Network,
-  avenues: List<List<Lane>>,
-  outward: graph.Network,
-  inward: graph.Network,
-}
+// `ways` has each avenue in both directions, and `rank` has the number of each street's avenue.
+// `opening` is how the planner would have the town if nobody else had a say.
+pub type Planner { ways: List<List<Lane>>, rank: List<Int>, mileage: Mileage, opening: List<Flow> }
 
 pub fn Planner.new(town: Town) -> Planner {
-  outward = routes.graph_of(town.network, town.network.lanes())
-  Planner {
-    network: town.network,
-    avenues: avenues.find(town),
-    outward,
-    inward: outward.reversed(),
+  two_way = town.network.all_two_way()
+  found = avenues.find(town)
+  var rank = List.filled(town.roads.size, 0)
+  for i, avenue in found {
+    for lane in avenue { rank[lane.street] = i }
   }
+
+  // What any complete scheme leaves two-way is a sole link, which no proposal may close.
+  var sample = Scheme(town.network, two_way) catch _ { panic("a town is all one piece") }
+  sample.complete(rank, (_, _) => true)
+  choices = found.map(avenue => {
+    way = avenue.filter(lane => sample.flows[lane.street] != :both)
+    [copy way, way.map(lane => lane.reversed())]
+  })
+
+  // The longest avenues choose first, while the rest of the town is still two-way.
+  mileage = Mileage(town)
+  var draft = copy two_way
+  for ways in choices {
+    lawful =
+      ways.filter_map(way => mileage.under(along(way, draft)).map(total => (total, copy way)))
+    if lawful.min_by(choice => choice.0) is some((_, way)) { draft = along(way, draft) }
+  }
+
+  var planner = Planner { ways: choices.flat_map(ways => copy ways), rank, mileage, opening: draft }
+  var scheme = Scheme(town.network, two_way) catch _ { panic("a town is all one piece") }
+  planner.complete(edit scheme, two_way)
+  planner.opening = copy scheme.flows
+  planner
 }
 
 // Starts from the `earlier` flows, so that a stroke only turns the avenues that it's worth turning.
@@ -38,50 +49,71 @@ pub fn Planner.complete(self, edit scheme: Scheme, earlier: [Flow]) {
   claim scheme.is_complete()
 
   wishes = copy scheme.flows
-  var proposal =
-    List.filled_by(wishes.size, i => if wishes[i] == :both { earlier[i] } else { wishes[i] })
-  var rank = List.filled(wishes.size, 0)
-  for i, avenue in @avenues {
-    proposal = @best_with(avenue, wishes, proposal)
-    for lane in avenue { rank[lane.street] = i }
+  var draft = copy scheme
+  if earlier.all(flow => flow == :both) {
+    @settle(edit draft, @opening_for(wishes))
+  } else {
+    @settle(edit draft, earlier)
   }
 
-  scheme.complete(rank, (_, street) => proposal[street] == :forward)
+  @settle(edit scheme, @improved(draft.flows, wishes))
 }
 
-// Tries the avenue each way, and also as it is if that's already one-way.
-fn Planner.best_with(self, avenue: [Lane], wishes: [Flow], proposal: List<Flow>) -> List<Flow> {
-  var choices = List<List<Flow>>()
-  if avenue.all(lane => proposal[lane.street] != :both) { choices.push(copy proposal) }
-  for is_reversed in [false, true] {
-    var choice = copy proposal
-    for lane in avenue {
-      way = if is_reversed { lane.reversed() } else { lane }
-      if wishes[lane.street] == :both { choice[lane.street] = way.flow() }
+// Reversing every street leaves each round trip as long, so the wishes decide which way it all
+// goes.
+fn Planner.opening_for(self, wishes: [Flow]) -> List<Flow> {
+  mirrored = @opening.map(flow => match flow {
+    :both => Flow.both
+    :forward => Flow.backward
+    :backward => Flow.forward
+  })
+
+  if agreement(mirrored, wishes) > agreement(@opening, wishes) { mirrored } else { copy @opening }
+}
+
+fn agreement(one: [Flow], other: [Flow]) -> Int {
+  List.filled_by(one.size, i => one[i] == other[i]).count(it => it)
+}
+
+// Gives the scheme's two-way streets the proposal's directions, as far as that traps nobody.
+fn Planner.settle(self, edit scheme: Scheme, proposal: [Flow]) {
+  claim scheme.network == old scheme.network
+  claim every i, flow in old scheme.flows { flow == :both or scheme.flows[i] == flow }
+  claim scheme.is_complete()
+
+  // Taking it whole saves a search for each street.
+  whole = List.filled_by(scheme.flows.size, i => if scheme.flows[i] == :both {
+    proposal[i]
+  } else {
+    scheme.flows[i]
+  })
+
+  scheme = Scheme(scheme.network, whole) catch _ { copy scheme }
+  scheme.complete(@rank, (_, street) => proposal[street] == :forward)
+}
+
+// Turns one avenue after another, until a whole round finds none that's worth turning. A wish only
+// rules ways out, so wishing for what's already there never leaves anything new to find.
+fn Planner.improved(self, draft: [Flow], wishes: [Flow]) -> List<Flow> {
+  ways = @ways.filter(way => way.all(lane => lane.is_open(wishes)))
+  var flows: List<Flow> = copy draft
+  var least = @mileage.under(flows) else panic("a scheme has no traps")
+  var tries = 0, last_gain = 0
+  while tries < last_gain + ways.size {
+    way = ways[tries % ways.size]
+    tries += 1
+    if way.all(lane => lane.is_open(flows)) { continue }
+    if @mileage.under(along(way, flows)) is some(total) and total < least {
+      (flows, least, last_gain) = (along(way, flows), total, tries)
     }
-
-    if not choices.has(choice) { choices.push(choice) }
   }
 
-  best = choices.min_by(choice => @cost(choice)) else panic("there's always a choice")
-  copy best
+  flows
 }
 
-fn Planner.cost(self, flows: [Flow]) -> Int {
-  costs = @network.lanes()
-    .map(lane => if lane.is_open(flows) { u32(@network.length_of(lane)) } else { penalty })
-  hub_distances(@outward, costs, @network.junction_count)
-    + hub_distances(@inward, costs, @network.junction_count)
-}
-
-fn hub_distances(map: graph.Network, costs: [u32], junction_count: Size) -> Int {
-  var total = 0
-  for hub in 0..hub_count {
-    paths = map.shortest_paths([hub * junction_count / hub_count], costs)
-    for junction in 0..junction_count {
-      total += paths.cost(junction) else panic("a town is all one piece")
-    }
-  }
-
-  total
+// The flows, with each of the way's streets going along it.
+fn along(way: [Lane], flows: [Flow]) -> List<Flow> {
+  var turned: List<Flow> = copy flows
+  for lane in way { turned[lane.street] = lane.flow() }
+  turned
 }

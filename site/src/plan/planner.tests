@@ -1,4 +1,6 @@
 import ../traffic/routes { Routes }
+import ./council { Council }
+import ./wishes { flows_for }
 
 fn total_distance(town: Town, scheme: Scheme) -> Int {
   ways = Routes(scheme)
@@ -27,5 +29,50 @@ test "each street is in one avenue, whose lanes run end to end" {
     for i in 1..avenue.size {
       expect town.network.end_of(avenue[i - 1]) == town.network.start_of(avenue[i])
     }
+  }
+}
+
+const west_lane = Lane { street: 9, is_forward: true }
+
+fn against_arrow(council: Council, street: Size) -> Lane {
+  Lane { street, is_forward: council.plan.routes.scheme.flows[street] == :backward }
+}
+
+test "street 9 gives a short detour, which most strokes against an arrow don't beat" {
+  set_time_limit(240s)
+  (seed, longest, one_way_count) = each((1, 533, 169), (2, 478, 175), (3, 520, 173))
+  town = Town(seed)
+  var council = Council(town), tried = 0, better = 0
+  council.grant(town, [west_lane], :you)
+  first = copy council.plan
+  expect first.average_detour() <= longest
+
+  for street, flow in first.routes.scheme.flows {
+    if flow == :both { continue }
+    council.grant(town, [against_arrow(council, street)], :you)
+    tried += 1
+    if council.plan.average_detour() < first.average_detour() { better += 1 }
+    council.undo()
+  }
+
+  expect tried == one_way_count and better * 2 < tried
+}
+
+type Flicks = List<(u8, Bool)> where 1 <= it.size <= 4
+
+test "in any town, and after any strokes, the planner has no second thoughts" (
+  seed: u16,
+  flicks: Flicks,
+) {
+  set_time_limit(120s)
+  town = Town(seed)
+  var council = Council(town)
+  for (pick, is_forward) in flicks {
+    lane = Lane { street: Int(pick) % town.roads.size, is_forward }
+    council.grant(town, [lane], :you) catch _ { continue }
+    flows = council.plan.routes.scheme.flows
+    var again = Scheme(town.network, flows_for(town.network, council.plan.wishes))
+    Planner(town).complete(edit again, flows)
+    expect again.flows == flows
   }
 }

@@ -26,7 +26,7 @@ pub fn Routes.new(take scheme: Scheme) -> Routes {
   Routes { scheme, exits, distances }
 }
 
-pub fn graph_of(network: Network, lanes: [Lane]) -> graph.Network {
+fn graph_of(network: Network, lanes: [Lane]) -> graph.Network {
   edges = lanes.map(lane => (Int(network.start_of(lane)), Int(network.end_of(lane))))
   graph.Network.from_edges(network.junction_count, edges) else panic("lanes join junctions")
 }
