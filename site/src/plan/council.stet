@@ -5,7 +5,7 @@ import ../rules/scheme { Scheme, Trapped }
 import ../rules/traps { has_no_trap, is_trap }
 import ../town/town { Town }
 import ../traffic/routes { Routes }
-import ./planner { Planner }
+import ./planner { Earlier, Planner }
 import ./wishes {
   Author, Wish, after_stroke, are_distinct, flows_for, is_honored, is_trapped_by, stands, without,
 }
@@ -26,7 +26,7 @@ pub type Plan {
   claim are_distinct(@wishes) and is_honored(@wishes, @routes.scheme.flows)
 
 // The plan covers the town's own streets, and has a detour for each of its houses.
-pub spec fn Plan.is_for(self, town: Town) -> Bool {
+pub fn Plan.is_for(self, town: Town) -> Bool {
   @routes.scheme.network == town.network and @detours.size == town.houses.size
 }
 
@@ -85,7 +85,20 @@ pub fn Council.grant(edit self, town: Town, lanes: [Lane], author: Author) {
     is_trapped_by(town.network, district, earlier, lanes, author)
   }
 
-  @adopt(@plan_for(town, after_stroke(@plan.wishes, lanes, author)))
+  @adopt(@plan_after(town, lanes, author))
+}
+
+// The plan that granting a stroke would give. If every stroke that would then stand already follows
+// the arrows, there's nothing for the planner to do.
+pub fn Council.plan_after(self, town: Town, lanes: [Lane], author: Author) -> Plan {
+  require @plan.is_for(town)
+
+  (wishes, flows) = (after_stroke(@plan.wishes, lanes, author), @plan.routes.scheme.flows)
+  if not wishes.is_empty() and wishes.all(wish => flows[wish.lane.street] == wish.lane.flow()) {
+    return Plan { ..@plan, wishes }
+  }
+
+  @plan_for(town, wishes)
 }
 
 // Leaves a street to the planner again.
@@ -146,7 +159,10 @@ fn Council.plan_for(self, town: Town, wishes: [Wish]) -> Plan {
   }
 
   var scheme = Scheme(town.network, flows_for(town.network, wishes))
-  if not wishes.is_empty() { @planner.complete(edit scheme, @plan.routes.scheme.flows) }
+  if not wishes.is_empty() {
+    wished = flows_for(town.network, @plan.wishes)
+    @planner.complete(edit scheme, Earlier { flows: @plan.routes.scheme.flows, wishes: wished })
+  }
 
   routes = Routes(scheme)
   distances = errand_distances(town, routes)

@@ -140,3 +140,60 @@ test "undo goes back through the last hundred changes, and no further" {
 
   expect not council.can_undo()
 }
+
+fn along_arrow(council: Council, street: Size) -> Lane {
+  Lane { street, is_forward: flows_of(council)[street] == :forward }
+}
+
+// After street 9, a neighbor turns these streets.
+fn neighbors_plan(town: Town, streets: [Size]) -> Council {
+  var council = Council(town)
+  council.grant(town, [forward(9)], :you)
+  council.grant(town, streets.map(street => along_arrow(council, street).reversed()), :neighbor)
+  council
+}
+
+test "a stroke along any arrow only makes that street yours, and ends a neighbor's stroke" {
+  set_time_limit(120s)
+  town = Town(1)
+  var council = neighbors_plan(town, [40, 90, 120]), tried = 0
+  if each(false, true) { council.undo() }
+  before = copy council.plan
+  for street, flow in before.routes.scheme.flows {
+    if flow == :both { continue }
+    lane = along_arrow(council, street)
+    for _ in 0..3 {
+      council.grant(town, [lane], :you)
+      expect council.plan.routes == before.routes and council.plan.detours == before.detours
+      expect council.plan.wishes.map(wish => wish.lane)
+        == if street == 9 { [lane] } else { [forward(9), lane] }
+      expect council.plan.wishes.all(wish => wish.author == :you)
+    }
+
+    for _ in 0..3 { council.undo() }
+    expect council.plan == before
+    tried += 1
+  }
+
+  expect tried == 169
+}
+
+test "what a neighbor's ended stroke left behind isn't put right by a stroke on the isle" {
+  town = Town(1)
+  var council = neighbors_plan(town, [each(3, 20, 40, 60, 90, 120, 140)])
+  council.grant(town, [forward(9)], :you)
+  before = flows_of(council)
+  council.grant(town, [along_arrow(council, 160).reversed()], :you)
+  for street, flow in flows_of(council) {
+    expect (flow != before[street]) == (160 <= street <= 163)
+  }
+}
+
+test "a stroke against an arrow ends a neighbor's, and the planner takes those streets back" {
+  town = Town(1)
+  var council = neighbors_plan(town, [20])
+  theirs = copy council.plan
+  council.grant(town, [along_arrow(council, 160).reversed()], :you)
+  expect flows_of(council)[20] != theirs.routes.scheme.flows[20]
+  expect council.plan.average_detour() < theirs.average_detour()
+}

@@ -10,6 +10,11 @@ import ./mileage { Mileage }
 // `opening` is how the planner would have the town if nobody else had a say.
 pub type Planner { ways: List<List<Lane>>, rank: List<Int>, mileage: Mileage, opening: List<Flow> }
 
+// The plan that's being replaced. `wishes` is two-way for each street that nobody had asked for.
+pub data Earlier { flows: List<Flow>, wishes: List<Flow> }
+
+fn Earlier.is_two_way(self) -> Bool { @flows.all(flow => flow == :both) }
+
 pub fn Planner.new(town: Town) -> Planner {
   two_way = town.network.all_two_way()
   found = avenues.find(town)
@@ -37,26 +42,26 @@ pub fn Planner.new(town: Town) -> Planner {
 
   var planner = Planner { ways: choices.flat_map(ways => copy ways), rank, mileage, opening: draft }
   var scheme = Scheme(town.network, two_way) catch _ { panic("a town is all one piece") }
-  planner.complete(edit scheme, two_way)
+  planner.complete(edit scheme, Earlier { flows: two_way, wishes: two_way })
   planner.opening = copy scheme.flows
   planner
 }
 
 // Starts from the `earlier` flows, so that a stroke only turns the avenues that it's worth turning.
-pub fn Planner.complete(self, edit scheme: Scheme, earlier: [Flow]) {
+pub fn Planner.complete(self, edit scheme: Scheme, earlier: Earlier) {
   claim scheme.network == old scheme.network
   claim every i, flow in old scheme.flows { flow == :both or scheme.flows[i] == flow }
   claim scheme.is_complete()
 
   wishes = copy scheme.flows
   var draft = copy scheme
-  if earlier.all(flow => flow == :both) {
+  if earlier.is_two_way() {
     @settle(edit draft, @opening_for(wishes))
   } else {
-    @settle(edit draft, earlier)
+    @settle(edit draft, earlier.flows)
   }
 
-  @settle(edit scheme, @improved(draft.flows, wishes))
+  @settle(edit scheme, @improved(draft.flows, wishes, earlier))
 }
 
 // Reversing every street leaves each round trip as long, so the wishes decide which way it all
@@ -94,7 +99,7 @@ fn Planner.settle(self, edit scheme: Scheme, proposal: [Flow]) {
 
 // Turns one avenue after another, until a whole round finds none that's worth turning. A wish only
 // rules ways out, so wishing for what's already there never leaves anything new to find.
-fn Planner.improved(self, draft: [Flow], wishes: [Flow]) -> List<Flow> {
+fn Planner.improved(self, draft: [Flow], wishes: [Flow], earlier: Earlier) -> List<Flow> {
   ways = @ways.filter(way => way.all(lane => lane.is_open(wishes)))
   var flows: List<Flow> = copy draft
   var least = @mileage.under(flows) else panic("a scheme has no traps")
@@ -103,12 +108,23 @@ fn Planner.improved(self, draft: [Flow], wishes: [Flow]) -> List<Flow> {
     way = ways[tries % ways.size]
     tries += 1
     if way.all(lane => lane.is_open(flows)) { continue }
-    if @mileage.under(along(way, flows)) is some(total) and total < least {
+    total = @mileage.under(along(way, flows)) else continue
+    if total < least and not @is_second_thought(way, wishes, earlier) {
       (flows, least, last_gain) = (along(way, flows), total, tries)
     }
   }
 
   flows
+}
+
+// A stroke that follows the arrows ends a neighbor's without turning anything, which can leave an
+// avenue worth turning back. That's no doing of a later stroke, unless it's on that very avenue.
+fn Planner.is_second_thought(self, way: [Lane], wishes: [Flow], earlier: Earlier) -> Bool {
+  not earlier.is_two_way()
+    and way.all(lane => wishes[lane.street] == earlier.wishes[lane.street])
+    and @mileage.under(along(way, earlier.flows)) is some(turned)
+    and @mileage.under(earlier.flows) is some(kept)
+    and turned < kept
 }
 
 // The flows, with each of the way's streets going along it.

@@ -12,7 +12,7 @@ test "the planner's detours are at least a quarter shorter than a careless schem
   town = Town(each(1, 2, 3))
   two_way = Scheme(town.network, town.network.all_two_way())
   var planned = copy two_way, careless = copy two_way
-  Planner(town).complete(edit planned, two_way.flows)
+  Planner(town).complete(edit planned, Earlier { flows: two_way.flows, wishes: two_way.flows })
   careless.complete(List.filled(town.roads.size, 0), (_, street) => street % 2 == 0)
 
   usual = total_distance(town, two_way)
@@ -58,6 +58,15 @@ test "street 9 gives a short detour, which most strokes against an arrow don't b
   expect tried == one_way_count and better * 2 < tried
 }
 
+// The planner is told that every wish has changed, so that it holds nothing back.
+fn is_settled(town: Town, council: Council) -> Bool {
+  flows = council.plan.routes.scheme.flows
+  unlike = flows.map(flow => if flow == :both { Flow.forward } else { flow })
+  var again = Scheme(town.network, flows_for(town.network, council.plan.wishes))
+  Planner(town).complete(edit again, Earlier { flows, wishes: unlike })
+  again.flows == flows
+}
+
 type Flicks = List<(u8, Bool)> where 1 <= it.size <= 4
 
 test "in any town, and after any strokes, the planner has no second thoughts" (
@@ -70,9 +79,14 @@ test "in any town, and after any strokes, the planner has no second thoughts" (
   for (pick, is_forward) in flicks {
     lane = Lane { street: Int(pick) % town.roads.size, is_forward }
     council.grant(town, [lane], :you) catch _ { continue }
-    flows = council.plan.routes.scheme.flows
-    var again = Scheme(town.network, flows_for(town.network, council.plan.wishes))
-    Planner(town).complete(edit again, flows)
-    expect again.flows == flows
+    expect is_settled(town, council)
   }
+}
+
+// In this town, an avenue that's worth turning was once mistaken for a second thought.
+test "the first stroke in a town leaves nothing worth turning" {
+  town = Town(41330)
+  var council = Council(town)
+  council.grant(town, [Lane { street: 0, is_forward: false }], :you)
+  expect is_settled(town, council)
 }
