@@ -2,6 +2,7 @@
 import shading { Vec2, smoothstep }
 import ./paint/cars { Sprite }
 import ./plan/council { Council, Plan }
+import ./plan/effects { Effects }
 import ./plan/refusal { Refusal, suffers }
 import ./plan/wishes { Author, Wish, is_trapped_by, loosest_flows, stands, traps_as_stroked }
 import ./rules/network { Flow, Lane }
@@ -15,6 +16,9 @@ const refusal_seconds: F32 = 3.5
 
 // The latest change of plan, with where and when it began.
 pub data Change { before: Plan, origin: Vec2, time: F32 }
+
+// What finishing a stroke would do.
+pub type Forecast = granted(Effects) | refused(Refusal)
 
 pub type Game {
   pub readonly town: Town,
@@ -72,6 +76,19 @@ pub fn Game.tick(edit self) {
   for i, car in @traffic.fleet.cars {
     @sprites[i].follow(@town, routes.scheme.flows, car, @traffic.drivers[i])
   }
+}
+
+// What would come of proposing these directions now, as your own.
+pub fn Game.forecast(self, lanes: [Lane]) -> Forecast {
+  after = @council.plan_after(@town, lanes, :you) catch _ {
+    return :refused(@refusal_of(lanes, :you))
+  }
+
+  :granted(Effects(@council.plan, after, lanes))
+}
+
+fn Game.refusal_of(self, lanes: [Lane], author: Author) -> Refusal {
+  Refusal(@town.network, lanes, loosest_flows(@town.network, @council.plan.wishes, lanes, author))
 }
 
 // Asks the council for these directions, and returns its refusal if there's one.
@@ -134,8 +151,7 @@ pub fn Game.propose(edit self, lanes: [Lane], author: Author) -> ignorable Refus
   last = try lanes.last()
   before = copy @council.plan
   @council.grant(@town, lanes, author) catch _ {
-    flows = loosest_flows(@town.network, before.wishes, lanes, author)
-    (@refusal, @refused_at) = (Refusal(@town.network, lanes, flows), @time())
+    (@refusal, @refused_at) = (@refusal_of(lanes, author), @time())
     return copy @refusal
   }
 
