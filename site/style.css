@@ -67,6 +67,26 @@ main:has(.pen, :focus-visible) .pen-keys { display: block; }
 .ways .before { color: #9fc3ea; }
 .household button { position: absolute; top: 0.4rem; right: 0.4rem; }
 
+.report {
+  position: fixed;
+  top: 8.6rem;
+  left: 0.5rem;
+  width: 9.6rem;
+  padding: 0.4rem 0.5rem;
+  font-size: 0.75rem;
+  line-height: 1.25;
+  color: #dbe4ee;
+  background: #101c29;
+  border: 1px solid #2b3b4e;
+  border-radius: var(--radius);
+  pointer-events: none;
+  user-select: none;
+}
+.report p { margin: 0; }
+.report p + p { margin-top: 0.2rem; }
+.report p:first-of-type { color: #f7e7c6; }
+.report button { float: right; margin: -0.3rem -0.4rem 0 0; pointer-events: auto; }
+
 .no-gpu { position: fixed; inset: 45% 1rem auto; text-align: center; }
 
 @media (max-width: 900px), (max-height: 500px) {

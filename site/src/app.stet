@@ -7,7 +7,7 @@ import widgets/toasts
 import ./controls { Pen, Toolbar }
 import ./game { Game }
 import ./paint/painter { Painter }
-import ./panel { Dashboard, Heading, Household, Legend }
+import ./panel { Dashboard, Heading, Household, Legend, StrokeReport }
 import ./state
 import ./traffic/traffic { Traffic, ticks_a_second }
 
@@ -76,6 +76,7 @@ view Page() {
     ></canvas>
     <Heading/>
     <Dashboard/>
+    <StrokeReport/>
     <Legend/>
     <Household/>
     <Pen/>

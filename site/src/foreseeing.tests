@@ -1,20 +1,15 @@
 // A forecast, against what finishing the stroke then does.
 import random
 import ./game { Game }
+import ./looking { against_arrow, west_lane }
 import ./plan/council { Plan }
 import ./plan/effects { Effects }
 import ./plan/petition
 import ./rules/network { Lane }
 
-const west_lane = Lane { street: 9, is_forward: true }
-
 fn effects_of(game: Game, lane: Lane) -> Effects {
   :granted(effects) = game.forecast([lane]) else panic("it should be granted")
   effects
-}
-
-fn against_arrow(game: Game, street: Size) -> Lane {
-  Lane { street, is_forward: game.council.plan.routes.scheme.flows[street] == :backward }
 }
 
 test "from two-way, street 9 would turn 168 others, and every house would lose" {

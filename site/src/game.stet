@@ -145,7 +145,7 @@ pub fn Game.propose(edit self, lanes: [Lane], author: Author) -> ignorable Refus
 
   // Each count in its notice is of just the houses with that plight.
   claim if result is some(refusal) {
-    if refusal.explanation(@town) returns notice { refusal.is_told_by(@town, notice) }
+    if refusal.explanation(@town) returns notice { refusal.is_told_by(@town, "Refused", notice) }
   }
 
   last = try lanes.last()

@@ -57,10 +57,14 @@ pub fn tap(tab: BrowserTab, at: Vec2, shown: Viewport = window) {
   tab.pointer_up()
 }
 
-pub fn flick(tab: BrowserTab, town: Town, lane: Lane, shown: Viewport = window) {
+pub fn hold(tab: BrowserTab, town: Town, lane: Lane, shown: Viewport = window) {
   point_to(tab, town.pose(lane, 0.2).at, shown: shown)
   tab.pointer_down()
   point_to(tab, town.pose(lane, 0.8).at, shown: shown)
+}
+
+pub fn flick(tab: BrowserTab, town: Town, lane: Lane, shown: Viewport = window) {
+  hold(tab, town, lane, shown: shown)
   tab.pointer_up()
 }
 
@@ -90,3 +94,11 @@ pub fn curb_color(tab: BrowserTab, town: Town, street: Size) -> TestColor {
 pub const west_lane = Lane { street: 9, is_forward: true }
 
 pub fn average_detour(tab: BrowserTab) -> Text { tab.texts(css(".figures dd"))[3] }
+
+// The sentences about your stroke, as a screen reader would find them.
+pub fn words(tab: BrowserTab) -> List<Text> { tab.texts(css("[role=status] .report p")) }
+
+// The lane that runs against a one-way street's arrow.
+pub fn against_arrow(game: Game, street: Size) -> Lane {
+  Lane { street, is_forward: game.council.plan.routes.scheme.flows[street] == :backward }
+}

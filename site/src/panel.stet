@@ -132,3 +132,26 @@ pub view Household() {
     </p>
   </section>
 }
+
+// The status is always there, so that a screen reader hears its first words too.
+pub view StrokeReport() {
+  <div role="status" aria-label="Your stroke">
+    if state.report is some(report) {
+      <section class="report">
+        if report is not :held(_, _) {
+          <button
+            class="ghost icon small"
+            aria-label="Close the report"
+            on.click={state.close_report()}
+          >
+            <Icon name={icons.x}/>
+          </button>
+        }
+
+        for i, sentence in report.sentences(state.game.town, state.visit?.house) key i {
+          <p>{unbroken(sentence)}</p>
+        }
+      </section>
+    }
+  </div>
+}

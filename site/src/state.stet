@@ -7,8 +7,10 @@ import ./game { Game }
 import ./paint/marks { Marks }
 import ./paint/signs
 import ./paint/tour
+import ./plan/effects { Effects }
 import ./plan/grievance { Grievance }
 import ./plan/petition
+import ./report { Report }
 import ./stroke { Stroke }
 import ./target
 import ./units { unbroken }
@@ -41,11 +43,18 @@ var pointers = gestures.Pointers()
 var stroke: Stroke? = none
 pub live is_stroking = @stroke is not none
 
+// It's a forecast just while a stroke is held and covers a street.
+pub var report: Report? = none
+
 // The pen is a pointer for the keyboard. This is its place in the window, once a key has used it.
 pub var pen: Vec2? = none
 
 pub fn tick() {
+  before = @game.time()
   @game.tick()
+
+  // Nobody runs out of patience while you hold a stroke, or they'd speak the moment it was dropped.
+  if @is_stroking { @quiet_since += @game.time() - before }
   is_busy = @is_stroking or @visit is not none
   if @do_neighbors_argue and not is_busy and @game.time() >= @quiet_since + patience {
     hear_neighbor()
@@ -56,7 +65,10 @@ fn hear_neighbor() {
   @quiet_since = @game.time()
   asked = petition.raise(@game.town, @game.council, edit @rng) else return
   match @game.propose(asked.lanes, :neighbor) {
-    none => toasts.show(unbroken(asked.plea))
+    none => {
+      toasts.show(unbroken(asked.plea))
+      follow_plan()
+    }
     some(refusal) =>
       toasts.show(unbroken("{asked.plea} {refusal.explanation(@game.town)}"), kind: :error)
   }
@@ -95,18 +107,30 @@ fn place_of(event: PointerEvent) -> Vec2 { @viewport.to_world(vec2(F32(event.x),
 pub fn press(event: PointerEvent) {
   @pointers.press(event)
   @pen = none
+  drop_stroke()
   begins_stroke = @pointers.count() == 1 and event.button == 0 and not event.shift
-  @stroke = if begins_stroke { Stroke(place_of(event)) } else { none }
+  if begins_stroke { @stroke = Stroke(place_of(event)) }
 }
 
 pub fn move(event: PointerEvent) {
   motion = @pointers.move(event) else return
-  at = place_of(event)
-  if edit @stroke is some(stroke) {
-    stroke.extend(@game.town, at)
-  } else {
-    @viewport.follow(motion)
+  if @is_stroking { extend_stroke(place_of(event)) } else { @viewport.follow(motion) }
+}
+
+fn extend_stroke(to: Vec2) {
+  if edit @stroke is some(stroke) { stroke.extend(@game.town, to) }
+  weigh_stroke()
+}
+
+// A forecast takes most of a frame, so it's only made when the stroke's streets have changed.
+fn weigh_stroke() {
+  lanes = @stroke?.lanes(@game.town) else return
+  if @report is some(:held(weighed, _)) {
+    if weighed == lanes { return }
+    @report = none
   }
+
+  if not lanes.is_empty() { @report = :held(lanes, @game.forecast(lanes)) }
 }
 
 pub fn lift(event: PointerEvent) {
@@ -122,16 +146,17 @@ fn finish(ended: Stroke) {
   @do_neighbors_argue = false
   if @game.propose(lanes, :you) is some(refusal) {
     toasts.show(unbroken(refusal.explanation(@game.town)), kind: :error)
+    @report = none
   } else {
     @has_your_work = true
+    follow_plan()
+    @report = :made(Effects(@game.change.before, @game.council.plan, lanes))
   }
-
-  revisit()
 }
 
 pub fn cancel(event: PointerEvent) {
   @pointers.cancel(event)
-  @stroke = none
+  drop_stroke()
 }
 
 // The pen appears in the middle of the window, and stays inside it. It waits while a pointer is
@@ -144,8 +169,7 @@ fn shift_pen(pixels: Vec2) -> Vec2? {
 }
 
 pub fn move_pen(direction: Vec2) {
-  at = shift_pen(direction * pen_step) else return
-  if edit @stroke is some(stroke) { stroke.extend(@game.town, at) }
+  if shift_pen(direction * pen_step) is some(at) { extend_stroke(at) }
 }
 
 // Begins a stroke at the pen, or finishes the one that's begun.
@@ -158,7 +182,13 @@ pub fn tap_with_pen() {
   if not @is_stroking and shift_pen(Vec2.zero()) is some(at) { tap(at) }
 }
 
-pub fn drop_stroke() { @stroke = none }
+// Every pinch begins as a stroke, so nothing is said of one that covered no street.
+pub fn drop_stroke() {
+  @stroke = none
+  if @report is some(:held(_, _)) { @report = :dropped }
+}
+
+pub fn close_report() { @report = none }
 
 pub fn move_map(motion: gestures.Motion) { @viewport.follow(motion) }
 pub fn zoom_by(factor: F64) { @viewport.zoom_by(factor) }
@@ -166,7 +196,7 @@ pub fn zoom_by(factor: F64) { @viewport.zoom_by(factor) }
 // A tap on a stroked street lets that go, and one on a house visits it. Any other ends the visit.
 fn tap(at: Vec2) {
   match target.find(@game.town, @game.council.plan.wishes, at) {
-    :stroked_street(street) => if @game.withdraw(street) { revisit() }
+    :stroked_street(street) => if @game.withdraw(street) { follow_plan() }
     :house(house) if house != @visit?.house => call_on(house)
     else => call_on(none)
   }
@@ -176,21 +206,26 @@ pub fn call_on(house: Size?) {
   @visit = house.map(found => Grievance(@game.town, @game.council, found))
 }
 
-fn revisit() { call_on(@visit?.house) }
+// Brings the card and any forecast up to date with a new plan, and forgets an earlier stroke.
+fn follow_plan() {
+  call_on(@visit?.house)
+  @report = none
+  weigh_stroke()
+}
 
 pub fn undo() {
   @game.undo()
   @do_neighbors_argue = false
-  revisit()
+  follow_plan()
 }
 
 pub fn make_two_way() {
   @game.withdraw_all()
   @do_neighbors_argue = false
-  revisit()
+  follow_plan()
 }
 
 pub fn found_town() {
   @game = Game(@seed + 1)
-  (@visit, @stroke, @quiet_since, @has_your_work) = (none, none, 0, false)
+  (@visit, @stroke, @report, @quiet_since, @has_your_work) = (none, none, none, 0, false)
 }

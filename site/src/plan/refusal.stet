@@ -165,9 +165,9 @@ data Harm { plight: Plight, doors: Size }
 
 // The notice tells of each plight that a street would have, and counts just the houses that have
 // it.
-pub spec fn Refusal.is_told_by(self, town: Town, notice: Str) -> Bool {
+pub spec fn Refusal.is_told_by(self, town: Town, verdict: Str, notice: Str) -> Bool {
   any harms: List<Harm> {
-    notice == in_words(harms)
+    notice == in_words(verdict, harms)
       and (every plight: Plight {
         harms.any(harm => harm.plight == plight) == @plights.has(plight)
       })
@@ -177,22 +177,22 @@ pub spec fn Refusal.is_told_by(self, town: Town, notice: Str) -> Bool {
   }
 }
 
-pub fn Refusal.explanation(self, town: Town) -> Text {
-  claim @is_told_by(town, result)
+pub fn Refusal.explanation(self, town: Town, verdict: Str = "Refused") -> Text {
+  claim @is_told_by(town, verdict, result)
 
   harms = Plight.all.filter(plight => @plights.has(plight)).map(plight => {
     doors = town.houses.count(house => @plights[house.door.street] == plight)
     Harm { plight, doors }
   })
 
-  in_words(harms)
+  in_words(verdict, harms)
 }
 
-fn in_words(harms: [Harm]) -> Text {
+fn in_words(verdict: Str, harms: [Harm]) -> Text {
   phrases = harms.map(harm => {
     who = if harm.doors == 0 { "a corner" } else { harm.doors.with_noun("house", "houses")[..] }
     "{who} with {harm.plight.words}"
   })
 
-  "Refused: that would leave {phrases.join(", and ")}."
+  "{verdict}: that would leave {phrases.join(", and ")}."
 }

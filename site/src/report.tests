@@ -1,0 +1,52 @@
+import ./game { Game }
+import ./looking { against_arrow, west_lane }
+
+fn after_street_9() -> Game {
+  var game = Game(1)
+  game.propose([west_lane], :you)
+  game
+}
+
+test "a forecast and a finished stroke tell the same things, in different tenses" {
+  game = after_street_9()
+  lanes = [against_arrow(game, 3)]
+  :granted(effects) = game.forecast(lanes) else panic("it should be granted")
+  expect Report.held(lanes, :granted(effects)).sentences(game.town, 500) == [
+    "The average detour would go from 515 m to 523 m.",
+    "4 other streets would turn.",
+    "473 houses would gain, and 581 would lose.",
+    "2 Lantern Walk would lose most, by 291 m.",
+    "At 16 Bell Alley, the detour would go from 333 m to 538 m.",
+  ]
+
+  expect Report.made(effects).sentences(game.town, none) == [
+    "The average detour went from 515 m to 523 m.",
+    "4 other streets turned.",
+    "473 houses gained, and 581 lost.",
+    "2 Lantern Walk lost most, by 291 m.",
+  ]
+}
+
+test "a stroke that changes nothing names nobody but the house that's being visited" {
+  game = after_street_9()
+  expect Report.held([west_lane], game.forecast([west_lane])).sentences(game.town, 500) == [
+    "The average detour would stay at 515 m.",
+    "No other street would turn.",
+    "No house would gain, and none would lose.",
+    "At 16 Bell Alley, the detour would stay at 333 m.",
+  ]
+}
+
+test "a stroke that would be refused gives the refusal's counts" {
+  game = Game(1)
+  lanes = [Lane { street: 170, is_forward: false }, Lane { street: 177, is_forward: true }]
+  expect Report.held(lanes, game.forecast(lanes)).sentences(game.town, 500) == [
+    "Would be refused: that would leave 86 houses with no way out, and 58 houses with no way in.",
+  ]
+}
+
+test counted {
+  0, "house"    => "No house"
+  1, "house"    => "1 house"
+  1268, "house" => "1,268 houses"
+}

@@ -1,0 +1,234 @@
+// Holding a stroke on the page, and then finishing it or dropping it.
+import random
+import test_tabs { BrowserTab, css, wait }
+import ./game { Game }
+import ./looking {
+  against_arrow, average_detour, color_at, flick, game_after, hold, look_after, open_town, phone,
+  point_to, steer_pen, tap, west_lane, words,
+}
+import ./plan/avenues
+import ./plan/petition
+import ./report { Report }
+import ./rules/network { Lane }
+import ./town/town { Town }
+
+with test_tabs
+
+const from_two_way: List<Text> = [
+  "The average detour would go from 0 m to 515 m.",
+  "168 other streets would turn.",
+  "No house would gain, and 1,268 would lose.",
+  "1 Maiden Lane would lose most, by 902 m.",
+]
+
+const dropped: List<Text> = ["Stroke dropped. It changed nothing."]
+
+const onto_isle = Lane { street: 164, is_forward: true }
+
+fn open_quiet_town() -> BrowserTab {
+  tab = open_town()
+  tab.press("a")
+  tab
+}
+
+fn words_for(game: Game, lanes: [Lane], visited: Size? = none) -> List<Text> {
+  Report.held(lanes, game.forecast(lanes)).sentences(game.town, visited)
+}
+
+test "a stroke that's held for 30 seconds and dropped leaves everything as it would have been" {
+  set_time_limit(480s)
+  twin = game_after(31.2)
+  var sights = List<(List<Text>, List<Int>)>()
+
+  // A test's first tab comes out a shade off from all its later ones, whatever is done in them.
+  open_town().close()
+  for is_touched in [false, true] {
+    tab = open_quiet_town()
+    if is_touched { hold(tab, twin.town, west_lane) }
+    wait(30s)
+    if is_touched {
+      expect words(tab) == from_two_way and average_detour(tab) == "0 m"
+      tab.press("escape")
+      tab.pointer_up()
+      expect words(tab) == dropped
+    }
+
+    look_after(tab, 1s)
+    expect tab.is_disabled("Undo") and tab.is_disabled("All two-way")
+    reds = twin.sprites[..40].map(car => Int(color_at(tab, car.at - car.heading * 2.2).r))
+    expect reds.count(red => red > 170) > 20
+    sights.push((tab.texts(css(".heading p, .figures dd")), reds))
+    tab.close()
+  }
+
+  expect sights[0] == sights[1]
+}
+
+test "a finished stroke gives the detour that was forecast, and its words stay until Undo" {
+  set_time_limit(480s)
+  (tab, town) = (open_quiet_town(), Town(1))
+  expect words(tab) == []
+  hold(tab, town, west_lane)
+  expect words(tab) == from_two_way
+  tab.pointer_up()
+  wait(6s)
+  expect average_detour(tab) == "515 m"
+  expect words(tab) == [
+    "The average detour went from 0 m to 515 m.",
+    "168 other streets turned.",
+    "No house gained, and 1,268 lost.",
+    "1 Maiden Lane lost most, by 902 m.",
+  ]
+
+  tap(tab, town.houses[500].plot.center)
+  expect words(tab)[4] == "At 16 Bell Alley, the detour went from 0 m to 333 m."
+  tab.click("Undo")
+  expect words(tab) == []
+}
+
+test "a stroke's words go with any change of plan, another stroke or their button, but not a pinch" {
+  set_time_limit(480s)
+  (tab, town, canvas) = (open_quiet_town(), Town(1), css("canvas"))
+  for ending in ["clear", "tap", "neighbor", "refusal", "button", "new town"] {
+    flick(tab, town, west_lane)
+    told = words(tab)
+    tab.finger_down(canvas, 380.0, 300.0, finger: 1)
+    tab.finger_down(canvas, 580.0, 300.0, finger: 2)
+    tab.finger_up(1)
+    tab.finger_up(2)
+    tab.press("escape")
+    expect words(tab) == told and told[1].ends_with(" turned.")
+
+    match ending {
+      "clear" => tab.press("t")
+      "tap" => tap(tab, town.pose(west_lane, 0.5).at)
+      "neighbor" => tab.press("a")
+      "refusal" => flick(tab, town, onto_isle)
+      "button" => tab.click("Close the report")
+      else => {
+        tab.press("n")
+        tab.click("Leave")
+      }
+    }
+
+    wait(200ms)
+    expect words(tab) == []
+  }
+}
+
+test "stroking street 9 again and again changes nothing, and each Undo takes one back" {
+  set_time_limit(480s)
+  (tab, town) = (open_quiet_town(), Town(1))
+  flick(tab, town, west_lane)
+  for _ in 0..3 {
+    hold(tab, town, west_lane)
+    expect words(tab) == [
+      "The average detour would stay at 515 m.",
+      "No other street would turn.",
+      "No house would gain, and none would lose.",
+    ]
+
+    tab.pointer_up()
+    expect average_detour(tab) == "515 m"
+  }
+
+  for _ in 0..3 { tab.click("Undo") }
+  expect average_detour(tab) == "515 m"
+  tab.click("Undo")
+  expect average_detour(tab) == "0 m"
+}
+
+test "the forecast follows a stroke as it grows and as it's taken back" {
+  set_time_limit(480s)
+  tab = open_quiet_town()
+  var twin = Game(1)
+  twin.propose([west_lane], :you)
+  flick(tab, twin.town, west_lane)
+  (first, second) = (avenues.find(twin.town)[0][2], avenues.find(twin.town)[0][3])
+  way = if first.is_open(twin.council.plan.routes.scheme.flows) {
+    [second.reversed(), first.reversed()]
+  } else {
+    [first, second]
+  }
+
+  hold(tab, twin.town, way[0])
+  expect words(tab) == words_for(twin, way[..1])
+  for share in [F32(0), 0.4, 0.8] { point_to(tab, twin.town.pose(way[1], share).at) }
+  expect words(tab) == words_for(twin, way) and words(tab) != words_for(twin, way[..1])
+  for share in [F32(0.4), 0] { point_to(tab, twin.town.pose(way[1], share).at) }
+  expect words(tab) == words_for(twin, way[..1])
+}
+
+test "a stroke that's held onto the isle is only warned of, until it's finished" {
+  set_time_limit(480s)
+  (tab, town) = (open_quiet_town(), Town(1))
+  hold(tab, town, onto_isle)
+  wait(10s)
+  expect words(tab) == ["Would be refused: that would leave 23 houses with no way out."]
+  expect tab.count(css(".toast")) == 0
+
+  point_to(tab, town.pose(onto_isle, 0.2).at)
+  expect words(tab) == []
+  tab.pointer_up()
+  expect words(tab) == [] and tab.count(css(".toast")) == 0
+
+  flick(tab, town, onto_isle)
+  expect tab.texts(css(".toast"))[0]
+    .contains("Refused: that would leave 23 houses with no way out.")
+  expect words(tab) == [] and tab.is_disabled("Undo")
+}
+
+test "the pen's forecast tells of the house that's being visited, and follows an Undo" {
+  set_time_limit(480s)
+  (tab, backward) = (open_quiet_town(), west_lane.reversed())
+  var twin = Game(1)
+  flick(tab, twin.town, west_lane)
+  tap(tab, twin.town.houses[500].plot.center)
+  (card, place) = (tab.texts(css(".household")), tab.bounding_box(css(".household")))
+
+  steer_pen(tab, twin.town.pose(backward, 0.2).at)
+  tab.press("s")
+  steer_pen(tab, twin.town.pose(backward, 0.8).at)
+  expect words(tab)[4] == "At 16 Bell Alley, the detour would go from 333 m to 343 m."
+  expect tab.texts(css(".household")) == card and tab.bounding_box(css(".household")) == place
+
+  tab.press(each("ctrl+z", "t"))
+  expect words(tab) == words_for(twin, [backward], visited: 500)
+  expect words(tab)[1] == "168 other streets would turn."
+  tab.press("s")
+  twin.propose([backward], :you)
+  expect average_detour(tab) == "{twin.council.plan.average_detour()} m"
+  expect tab.texts(css(".household .muted"))
+    == ["An average errand is {twin.council.plan.detours[500]} m longer."]
+}
+
+test "the neighbors wait while a stroke is held, and theirs stands when a second finger drops it" {
+  set_time_limit(480s)
+  (tab, canvas) = (open_town(shown: phone), css("canvas"))
+  var twin = Game(1), rng = random.new(1)
+  asked = petition.raise(twin.town, twin.council, edit rng) else panic("somebody has a wish")
+  twin.propose(asked.lanes, :neighbor)
+  wait(21s)
+  theirs = "{twin.council.plan.average_detour()} m"
+  expect average_detour(tab) == theirs
+
+  lane = against_arrow(twin, 9)
+  [from, to] = [F32(0.1), 0.9].map(share => phone.to_window(twin.town.pose(lane, share).at))
+    else panic("there are two")
+  tab.finger_down(canvas, F64(from.x), F64(from.y), finger: 1)
+  tab.finger_move(canvas, F64(to.x), F64(to.y), finger: 1)
+  for _ in 0..6 {
+    wait(5s)
+    expect words(tab) == words_for(twin, [lane])
+    expect average_detour(tab) == theirs and tab.count(css(".toast")) == 0
+  }
+
+  tab.finger_down(canvas, 300.0, 600.0, finger: 2)
+  tab.finger_up(1)
+  tab.finger_up(2)
+  wait(17s)
+  expect words(tab) == dropped and average_detour(tab) == theirs and tab.count(css(".toast")) == 0
+  expect tab.attribute("Neighbors argue", "aria-pressed") == "true"
+  wait(3s)
+  expect tab.has_text(css(".toast"), "wants the old way")
+}
