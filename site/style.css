@@ -31,10 +31,18 @@ canvas { position: fixed; inset: 0; width: 100%; height: 100%; touch-action: non
 .legend p { margin: 0; }
 .legend ul { margin: 0 0 0.5rem; padding: 0; list-style: none; }
 .legend li { margin: 0; }
-.legend li::before { content: ""; display: inline-block; width: 1.3rem; height: 0.55rem; margin-right: 0.5rem; border-block: 2px solid var(--ink); }
+.legend :is(li, .turns, .gains, .loses)::before { content: ""; display: inline-block; width: 1.3rem; height: 0.55rem; margin-right: 0.5rem; border-block: 2px solid var(--ink); }
 .legend .yours { --ink: #4af0c0; }
 .legend .theirs { --ink: #63d4f8; }
 .legend .sole { --ink: #d8cf55; }
+.legend .turns { --ink: #f0f0f8; }
+.legend .gains { --ink: #2a9638; }
+.legend .loses { --ink: #c2b22a; }
+.legend :is(p.gains, p.loses)::before { background: var(--ink); }
+
+/* It's as tall for a forecast as for detours, so that the legend stays still. */
+.legend .roofs { height: 3.3rem; }
+.legend :is(.turns, .gains, .loses) { line-height: 1.1rem; }
 .legend .scale { height: 0.55rem; margin: 0.2rem 0; border-radius: 1rem; background: linear-gradient(90deg, #485c73, #246b78, #37578b, #6f4688, #a43d68, #c7683b); }
 .legend .ends { display: flex; justify-content: space-between; }
 

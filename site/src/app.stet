@@ -57,7 +57,7 @@ task play {
 
     graphics.resize_to_display(canvas)
     state.fit_window()
-    painter.draw(canvas, state.viewport.camera(), state.game, state.overlay())
+    painter.draw(canvas, state.viewport.camera(), state.game, state.roofs(), state.overlay())
   }
 }
 

@@ -6,6 +6,7 @@ import ./controls
 import ./paint/tints { longest_detour }
 import ./paint/tour
 import ./placing { Box, Sights, place_card }
+import ./plan/effects { least_change }
 import ./plan/grievance { Grievance }
 import ./state
 import ./town/names
@@ -71,11 +72,19 @@ pub view Legend() {
       <li class="theirs">"A neighbor's stroke"</li>
       <li class="sole">"The only link, so kept two-way"</li>
     </ul>
-    <p>"Detour to an errand and back"</p>
-    <div class="scale"></div>
-    <p class="ends">
-      <span>"None"</span><span>{unbroken("{longest_detour.with_commas()} m")}</span>
-    </p>
+    <div class="roofs">
+      if state.report is some(:held(_, :granted(_))) {
+        <p class="turns">"A street that would turn"</p>
+        <p class="gains">{unbroken("A house that gains {least_change} m or more")}</p>
+        <p class="loses">{unbroken("A house that loses {least_change} m or more")}</p>
+      } else {
+        <p>"Detour to an errand and back"</p>
+        <div class="scale"></div>
+        <p class="ends">
+          <span>"None"</span><span>{unbroken("{longest_detour.with_commas()} m")}</span>
+        </p>
+      }
+    </div>
   </aside>
 }
 

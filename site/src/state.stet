@@ -5,12 +5,15 @@ import extra/gestures
 import widgets/toasts
 import ./game { Game }
 import ./paint/marks { Marks }
+import ./paint/roofs { Roof }
 import ./paint/signs
+import ./paint/tints
 import ./paint/tour
 import ./plan/effects { Effects }
 import ./plan/grievance { Grievance }
 import ./plan/petition
 import ./report { Report }
+import ./rules/network { Lane }
 import ./stroke { Stroke }
 import ./target
 import ./units { unbroken }
@@ -87,13 +90,32 @@ pub fn fit_window() {
   if size != @viewport.size { @viewport.resize(size) }
 }
 
+pub fn roofs() -> List<Roof> {
+  some(:held(_, :granted(effects))) = @report else return tints.roofs_of(@game)
+  tints.forecast_roofs(@game.town, effects)
+}
+
+// A forecast takes the place of any refusal that's still fading.
 pub fn overlay() -> Marks {
   var marks = Marks {}
-  signs.add_scheme(edit marks, @game)
+  covered: List<Lane> = match @report {
+    some(:held(lanes, :granted(effects))) => lanes + effects.turned
+    some(:held(lanes, :refused(_))) => lanes
+    else => @game.refusal?.lanes else []
+  }
+
+  signs.add_scheme(edit marks, @game, covered)
   if @visit is some(grievance) { tour.add(edit marks, @game, grievance) }
-  signs.add_refusal(edit marks, @game)
+  match @report {
+    some(:held(lanes, :granted(effects))) => signs.add_forecast(edit marks, @game, lanes, effects)
+    some(:held(_, :refused(refusal))) => signs.add_refusal(edit marks, @game, refusal, 1)
+    else => if @game.refusal is some(refusal) {
+      signs.add_refusal(edit marks, @game, refusal, @game.alarm())
+    }
+  }
+
   if @stroke is some(stroke) {
-    signs.add_stroke(edit marks, @game, stroke)
+    signs.add_stroke(edit marks, stroke)
   } else if @game.council.best_detour is none {
     signs.add_hint(edit marks, @game)
   }

@@ -1,12 +1,14 @@
 // Holding a stroke on the page, and then finishing it or dropping it.
 import random
-import test_tabs { BrowserTab, css, wait }
+import shading { vec2 }
+import test_tabs { BrowserTab, TestColor, css, wait }
 import ./game { Game }
 import ./looking {
-  against_arrow, average_detour, color_at, flick, game_after, hold, look_after, open_town, phone,
-  point_to, steer_pen, tap, west_lane, words,
+  against_arrow, average_detour, brightness, color_at, curb_color, flick, game_after, hold,
+  look_after, open_town, phone, point_to, steer_pen, tap, west_lane, words,
 }
 import ./plan/avenues
+import ./plan/effects { Effects }
 import ./plan/petition
 import ./report { Report }
 import ./rules/network { Lane }
@@ -162,13 +164,20 @@ test "the forecast follows a stroke as it grows and as it's taken back" {
 test "a stroke that's held onto the isle is only warned of, until it's finished" {
   set_time_limit(480s)
   (tab, town) = (open_quiet_town(), Town(1))
+  (islander, townsman) = (town.houses[town.errands[0].house].plot, town.houses[0].plot)
+  usual = brightness(color_at(tab, townsman.center))
   hold(tab, town, onto_isle)
-  wait(10s)
+  look_after(tab, 10s)
   expect words(tab) == ["Would be refused: that would leave 23 houses with no way out."]
   expect tab.count(css(".toast")) == 0
+  expect brightness(color_at(tab, islander.center)) > 560
+  expect brightness(color_at(tab, townsman.center)) < usual * 2 / 3
+  expect curb_color(tab, town, 164).r > curb_color(tab, town, 164).g + 60
 
   point_to(tab, town.pose(onto_isle, 0.2).at)
-  expect words(tab) == []
+  look_after(tab, 200ms)
+  expect words(tab) == [] and brightness(color_at(tab, islander.center)) < 400
+  expect brightness(color_at(tab, townsman.center)) > usual - 20
   tab.pointer_up()
   expect words(tab) == [] and tab.count(css(".toast")) == 0
 
@@ -231,4 +240,86 @@ test "the neighbors wait while a stroke is held, and theirs stands when a second
   expect tab.attribute("Neighbors argue", "aria-pressed") == "true"
   wait(3s)
   expect tab.has_text(css(".toast"), "wants the old way")
+}
+
+fn is_green(color: TestColor) -> Bool { color.g > color.r + 40 and color.g > color.b + 40 }
+
+fn is_yellow(color: TestColor) -> Bool {
+  color.g > color.b + 60 and color.g <= color.r < color.g + 35
+}
+
+// The colors of the first ten roofs whose detours would rise by an amount in this range. Each is
+// looked at on the side that has no window.
+fn roofs_rising(
+  tab: BrowserTab,
+  town: Town,
+  effects: Effects,
+  from: Int,
+  to: Int,
+) -> List<TestColor> {
+  houses = List.filled_by(town.houses.size, i => i).filter(i => from <= effects.rise(i) <= to)
+  houses[..10].map(house => color_at(tab, town.houses[house].plot.to_world(vec2(0, 1))))
+}
+
+test "roofs and the legend show who would gain and lose, until the stroke is finished" {
+  set_time_limit(480s)
+  tab = open_quiet_town()
+  var twin = Game(1)
+  twin.propose([west_lane], :you)
+  (town, lane) = (twin.town, against_arrow(twin, 3))
+  :granted(effects) = twin.forecast([lane]) else panic("it should be granted")
+  flick(tab, town, west_lane)
+  legend = tab.bounding_box(css(".legend"))
+  hold(tab, town, lane)
+  look_after(tab, 3s)
+  expect roofs_rising(tab, town, effects, -20, -10).all(is_green)
+  expect roofs_rising(tab, town, effects, 10, 20).all(is_yellow)
+  expect roofs_rising(tab, town, effects, -9, 9).all(it => not is_green(it) and not is_yellow(it))
+  expect tab.bounding_box(css(".legend")) == legend
+    and tab.texts(css(".legend p")) == [
+      "A street that would turn",
+      "A house that gains 10 m or more",
+      "A house that loses 10 m or more",
+    ]
+
+  tab.pointer_up()
+  look_after(tab, 200ms)
+  expect roofs_rising(tab, town, effects, -20, -10).all(it => not is_green(it))
+  expect roofs_rising(tab, town, effects, 10, 20).all(it => not is_yellow(it))
+  expect tab.texts(css(".legend p"))[0] == "Detour to an errand and back"
+}
+
+// A car's headlights can whiten one curb, but not both.
+fn has_white_curbs(tab: BrowserTab, town: Town, street: Size) -> Bool {
+  pose = town.roads[street].path.pose(0.35)
+  [F32(-4.7), 4.7]
+    .map(side => color_at(tab, pose.beside(side)))
+    .all(it => it.r > 150 and it.b > 150)
+}
+
+// An arrow is wide at its tail and narrow at its tip.
+fn has_arrow_along(tab: BrowserTab, town: Town, lane: Lane) -> Bool {
+  pose = town.pose(lane, 0.5)
+  (side, ahead) = (pose.beside(2.4), pose.heading * 2.4)
+  color_at(tab, side - ahead).b > color_at(tab, side + ahead).b + 20
+}
+
+test "against the isle's ring, just the ring's other streets are marked, with their new arrows" {
+  set_time_limit(480s)
+  tab = open_quiet_town()
+  var twin = Game(1)
+  twin.propose([west_lane], :you)
+  flick(tab, twin.town, west_lane)
+  hold(tab, twin.town, against_arrow(twin, 160))
+  look_after(tab, 3s)
+  expect words(tab) == [
+    "The average detour would stay at 515 m.",
+    "3 other streets would turn.",
+    "No house would gain, and none would lose.",
+  ]
+
+  others = List.filled_by(twin.town.roads.size, street => street).filter(street => street != 160)
+  marked = others.filter(street => has_white_curbs(tab, twin.town, street))
+  expect marked == [161, 162, 163]
+  expect marked.all(street => has_arrow_along(tab, twin.town, against_arrow(twin, street)))
 }

@@ -9,9 +9,8 @@ import ./cars
 import ./film
 import ./ground
 import ./marks { Marks }
-import ./roofs
+import ./roofs { Roof }
 import ./sight { Sight }
-import ./tints
 import ./trails { Trails }
 
 pub type Painter { survey: Texture, fixtures: gpu.Buffer<Fixture>, trails: Trails }
@@ -30,6 +29,7 @@ pub fn Painter.draw(
   canvas: HTMLCanvasElement,
   camera: Camera2d,
   game: Game,
+  houses: [Roof],
   overlay: Marks,
 ) {
   @trails.expose(game.sprites, game.time())
@@ -43,7 +43,7 @@ pub fn Painter.draw(
     })
 
     cars.draw(edit pass, gpu.Buffer.of(game.sprites), sight)
-    roofs.draw(edit pass, gpu.Buffer.of(tints.roofs_of(game)), @fixtures, @survey, sight)
+    roofs.draw(edit pass, gpu.Buffer.of(houses), @fixtures, @survey, sight)
     overlay.draw(edit pass, sight)
   })
 

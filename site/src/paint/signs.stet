@@ -2,6 +2,8 @@
 import math { pi }
 import shading { Rgb, direction, fract, mix, rgb, sin, smoothstep }
 import ../game { Game }
+import ../plan/effects { Effects }
+import ../plan/refusal { Refusal }
 import ../plan/wishes { Author }
 import ../rules/network { Flow, Lane }
 import ../stroke { Stroke }
@@ -12,6 +14,7 @@ import ./roofs { Roof }
 
 const planned = rgb(0.62, 0.74, 0.92)
 const sole_link = rgb(1.2, 1.05, 0.1)
+const turning = rgb(2.2, 2.2, 2.6)
 const refused = rgb(2.6, 0.08, 0.06)
 const stranded = rgb(1.25, 1.05, 0.6)
 
@@ -20,10 +23,14 @@ table ink(author: Author) -> Rgb {
   :neighbor => rgb(0.1, 0.9, 2.2)
 }
 
-pub fn add_scheme(edit marks: Marks, game: Game) {
+// The streets of the `covered` lanes are left bare, for a refusal's marks or a forecast's.
+pub fn add_scheme(edit marks: Marks, game: Game, covered: [Lane]) {
   plan = game.council.plan
+  var is_covered = List.filled(game.town.roads.size, false)
+  for lane in covered { is_covered[lane.street] = true }
+
   for street, flow in plan.routes.scheme.flows {
-    if is_refused(game, street) or plan.wishes.any(wish => wish.lane.street == street) { continue }
+    if is_covered[street] or plan.wishes.any(wish => wish.lane.street == street) { continue }
     if flow != :both {
       add_one_way(edit marks, game, Lane { street, is_forward: flow == :forward })
     } else if not plan.wishes.is_empty() {
@@ -32,14 +39,9 @@ pub fn add_scheme(edit marks: Marks, game: Game) {
   }
 
   for wish in plan.wishes {
-    if is_refused(game, wish.lane.street) { continue }
+    if is_covered[wish.lane.street] { continue }
     add_wish(edit marks, game.town, wish.lane, ink(wish.author), game.time())
   }
-}
-
-// While a refused stroke shows, its streets have no other marks.
-fn is_refused(game: Game, street: Size) -> Bool {
-  game.refusal is some(refusal) and refusal.lanes.any(lane => lane.street == street)
 }
 
 // As a change reaches a street, its curbs flash and its arrow appears or swings around.
@@ -92,19 +94,28 @@ fn add_curbs(edit marks: Marks, town: Town, lane: Lane, color: Rgb) {
   }
 }
 
-// The stroke that's being drawn, and the streets that it would ask for if it ended now.
-pub fn add_stroke(edit marks: Marks, game: Game, stroke: Stroke) {
+// The stroke that's being drawn.
+pub fn add_stroke(edit marks: Marks, stroke: Stroke) {
   marks.add_line(stroke.points, 1, rgb(1, 1.3, 1.1))
-  for lane in stroke.lanes(game.town) {
+}
+
+// The streets that a held stroke would ask for, and the others that it would turn.
+pub fn add_forecast(edit marks: Marks, game: Game, lanes: [Lane], effects: Effects) {
+  for lane in effects.turned {
+    add_curbs(edit marks, game.town, lane, turning * 0.4)
+    marks.arrows.push(Arrow { pose: game.town.pose(lane, 0.5), size: 6.5, color: turning })
+  }
+
+  for lane in lanes {
     add_wish(edit marks, game.town, lane, ink(:you), game.time())
   }
 }
 
 // The districts that a refused stroke would have cut off light up, and the rest of the town dims.
-pub fn add_refusal(edit marks: Marks, game: Game) {
-  refusal = game.refusal else return
-  marks.dimming = max(marks.dimming, game.alarm() * 0.75)
-  tint = stranded * (game.alarm() * (0.85 + sin(game.time() * 7) * 0.15))
+// `alarm` is how brightly, from 0 to 1.
+pub fn add_refusal(edit marks: Marks, game: Game, refusal: Refusal, alarm: F32) {
+  marks.dimming = max(marks.dimming, alarm * 0.75)
+  tint = stranded * (alarm * (0.85 + sin(game.time() * 7) * 0.15))
   for house in game.town.houses {
     if refusal.is_stranded(house.door.street) { marks.lit.push(Roof { plot: house.plot, tint }) }
   }
@@ -114,7 +125,7 @@ pub fn add_refusal(edit marks: Marks, game: Game) {
   }
 
   for lane in refusal.lanes {
-    add_wish(edit marks, game.town, lane, refused * game.alarm(), game.time())
+    add_wish(edit marks, game.town, lane, refused * alarm, game.time())
   }
 }
 

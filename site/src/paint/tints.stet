@@ -1,6 +1,9 @@
-// The color of each roof, which says how far out of their way its owner now drives.
-import shading { Rgb, mix, rgb }
+// The color of each roof, which says how far out of their way its owner now drives, or
+// what a held stroke would do to that.
+import shading { Rgb, gray, mix, rgb }
 import ../game { Game }
+import ../plan/effects { Effects, Fortune, fortune_of }
+import ../town/town { Town }
 import ./roofs { Roof }
 
 // A detour of this many meters gets the last color.
@@ -27,5 +30,19 @@ pub fn roofs_of(game: Game) -> List<Roof> {
     plot = game.town.houses[i].plot
     (before, now) = (game.change.before.detours[i], game.council.plan.detours[i])
     Roof { plot, tint: tint(mix(F32(before), F32(now), game.progress_at(plot.center))) }
+  })
+}
+
+// None of these is on the detour's scale, and they differ in brightness as well as hue. The legend
+// in style.css shows the first two.
+table forecast_tint(fortune: Fortune) -> Rgb {
+  :gains   => rgb(0.012, 0.24, 0.025)
+  :loses   => rgb(0.48, 0.39, 0.01)
+  :neither => gray(0.035)
+}
+
+pub fn forecast_roofs(town: Town, effects: Effects) -> List<Roof> {
+  List.filled_by(town.houses.size, i => {
+    Roof { plot: town.houses[i].plot, tint: forecast_tint(fortune_of(effects.rise(i))) }
   })
 }
