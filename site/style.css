@@ -75,14 +75,13 @@ main:has(.pen, :focus-visible) .pen-keys { display: block; }
 .ways .before { color: #9fc3ea; }
 .household button { position: absolute; top: 0.4rem; right: 0.4rem; }
 
+/* At 960 by 600, the gaps around the town only just hold it. */
 .report {
   position: fixed;
-  top: 8.6rem;
-  left: 0.5rem;
-  width: 9.6rem;
-  padding: 0.4rem 0.5rem;
-  font-size: 0.75rem;
-  line-height: 1.25;
+  width: 13.4em;
+  padding: 0.35em 0.5em;
+  font-size: clamp(0.75rem, min(1.25vw, 2vh), 1rem);
+  line-height: 1.15;
   color: #dbe4ee;
   background: #101c29;
   border: 1px solid #2b3b4e;
@@ -91,7 +90,7 @@ main:has(.pen, :focus-visible) .pen-keys { display: block; }
   user-select: none;
 }
 .report p { margin: 0; }
-.report p + p { margin-top: 0.2rem; }
+.report p + p { margin-top: 0.2em; }
 .report p:first-of-type { color: #f7e7c6; }
 .report button { float: right; margin: -0.3rem -0.4rem 0 0; pointer-events: auto; }
 
@@ -113,7 +112,8 @@ main:has(.pen, :focus-visible) .pen-keys { display: block; }
   .figures dd { font-size: 1.05rem; }
   .pen-keys { inset: auto 1rem 13rem; }
   .toolbar { right: auto; left: 0.5rem; }
-  .household { width: calc(100vw - 1rem); }
+  .household, .report { width: calc(100vw - 1rem); }
+  .report { font-size: 0.85rem; }
   .legend { bottom: 4.4rem; left: 1rem; }
   .toasts { --toasts-inset: auto 0.5rem 12.4rem auto; max-width: min(20rem, 100vw - 1rem); }
 }

@@ -76,6 +76,7 @@ view Page() {
     ></canvas>
     <Heading/>
     <Dashboard/>
+    // It's drawn under what follows, in case a tiny window has no room for it.
     <StrokeReport/>
     <Legend/>
     <Household/>

@@ -1,7 +1,10 @@
-// What the page's notices and cards cover, and where their lines can break.
+// What the page's notices, cards and reports cover, and where their lines can break.
+import shading { vec2 }
 import test_tabs { BoundingBox, BrowserTab, css, wait }
 import ./game { Game }
-import ./looking { average_detour, flick, open_town, phone, tap, west_lane, window }
+import ./looking {
+  average_detour, covers_a_street, flick, hold, open_town, overlap, phone, point_to, tap, west_lane, window, words,
+}
 import ./plan/grievance { Grievance }
 import ./rules/network { Lane }
 import ./town/names
@@ -13,11 +16,6 @@ with test_tabs
 const buttons: List<Text> = [
   "Neighbors argue", "Undo", "All two-way", "New town", "Zoom in", "Zoom out", "Show all",
 ]
-
-fn overlap(one: BoundingBox, other: BoundingBox) -> Bool {
-  max(one.x, other.x) < min(one.x + one.width, other.x + other.width)
-    and max(one.y, other.y) < min(one.y + one.height, other.y + other.height)
-}
 
 fn covers_a_button(tab: BrowserTab, box: BoundingBox) -> Bool {
   buttons.any(button => overlap(box, tab.bounding_box(button)))
@@ -162,4 +160,88 @@ test "no figure anywhere on the page can be parted from its unit" {
   flick(tab, town, Lane { street: 164, is_forward: true })
   expect tab.has_text(css(".household"), "It used to be") and tab.has_text(css(".toast"), "houses")
   expect two_way + loose_units(tab) == []
+}
+
+fn is_report_in_the_way(tab: BrowserTab) -> Bool {
+  report = tab.bounding_box(css(".report"))
+  others =
+    [css(".legend"), css(".toasts:has(.toast)"), css(".household")].filter(it => tab.count(it) > 0)
+  covers_a_button(tab, report) or others.any(other => overlap(report, tab.bounding_box(other)))
+}
+
+fn expect_report_clear(tab: BrowserTab, shown: Viewport, town: Town) {
+  wait(200ms)
+  report = tab.bounding_box(css(".report"))
+  expect 0 <= report.x <= F64(shown.size.x) - report.width
+  expect 0 <= report.y <= F64(shown.size.y) - report.height
+  expect not is_report_in_the_way(tab) and not covers_a_street(report, shown, town)
+}
+
+test "at either size, a stroke's words cover no street, button, legend, notice or card" {
+  set_time_limit(480s)
+  var shown = each(window, phone)
+  tab = open_town(shown: shown)
+  for seed in 1..=3 {
+    town = Town(seed)
+    shown.make_room_for(town)
+    hold(tab, town, west_lane, shown: shown)
+    expect_report_clear(tab, shown, town)
+    tab.pointer_up()
+    expect_report_clear(tab, shown, town)
+
+    // The notices pile up, and each card then takes a place of its own.
+    bridge = town.roads.find_last_where(road => road.is_bridge) else panic("there's an isle")
+    for house in [seed * 150, seed * 150 + 500] {
+      flick(tab, town, Lane { street: bridge, is_forward: true }, shown: shown)
+      hold(tab, town, west_lane.reversed(), shown: shown)
+      expect_report_clear(tab, shown, town)
+      tab.pointer_up()
+      tap(tab, town.houses[house].plot.center, shown: shown)
+      expect words(tab).size >= 4 and tab.count(css(".toast")) > 0
+      expect_report_clear(tab, shown, town)
+      tab.click("Leave this house")
+    }
+
+    wait(6s)
+    tab.press("n")
+    tab.click("Leave")
+    wait(200ms)
+  }
+}
+
+test "in a window of any shape, a stroke's words cover no button, legend, notice or card" {
+  set_time_limit(480s)
+  (tab, town) = (open_town(), Town(1))
+  flick(tab, town, Lane { street: 164, is_forward: true })
+  flick(tab, town, west_lane)
+  tap(tab, town.houses[500].plot.center)
+
+  var crowded = List<(Int, Int)>()
+  for (width, height) in [
+    (320, 700), (480, 844), (700, 501), (844, 390), (901, 600), (1920, 1080),
+  ] {
+    tab.resize(width, height)
+    wait(300ms)
+    if is_report_in_the_way(tab) { crowded.push((width, height)) }
+  }
+
+  expect crowded == [] and tab.count(css(".toast")) == 1
+}
+
+test "a stroke can begin under the words and pass beneath their button, and they stay still" {
+  set_time_limit(480s)
+  (tab, town) = (open_town(), Town(1))
+  flick(tab, town, west_lane)
+  wait(200ms)
+  (report, button) = (tab.bounding_box(css(".report")), tab.bounding_box("Close the report"))
+  point_to(tab, window.to_world(vec2(F32(report.x + 20.0), F32(report.y + 60.0))))
+  tab.pointer_down()
+  point_to(tab, window.to_world(vec2(F32(button.x + 10.0), F32(button.y + 10.0))))
+  expect words(tab)[1] == "168 other streets turned."
+
+  for share in [F32(0.2), 0.8] { point_to(tab, town.pose(west_lane, share).at) }
+  wait(200ms)
+  moved = tab.bounding_box(css(".report"))
+  expect words(tab)[0].lower_ascii().contains("would")
+    and (moved.x, moved.y) == (report.x, report.y)
 }

@@ -1,6 +1,6 @@
 // Helpers for the tests that open the page and look at its picture.
 import shading { Vec2, sign, vec2 }
-import test_tabs { BrowserTab, TestColor, css, open_blank_tab, wait }
+import test_tabs { BoundingBox, BrowserTab, TestColor, css, open_blank_tab, wait }
 import ./game { Game }
 import ./rules/network { Lane }
 import ./town/town { Town }
@@ -101,4 +101,18 @@ pub fn words(tab: BrowserTab) -> List<Text> { tab.texts(css("[role=status] .repo
 // The lane that runs against a one-way street's arrow.
 pub fn against_arrow(game: Game, street: Size) -> Lane {
   Lane { street, is_forward: game.council.plan.routes.scheme.flows[street] == :backward }
+}
+
+pub fn overlap(one: BoundingBox, other: BoundingBox) -> Bool {
+  max(one.x, other.x) < min(one.x + one.width, other.x + other.width)
+    and max(one.y, other.y) < min(one.y + one.height, other.y + other.height)
+}
+
+// Whether the box reaches the curb of any street.
+pub fn covers_a_street(box: BoundingBox, shown: Viewport, town: Town) -> Bool {
+  side = F64(shown.scale() * 8)
+  town.roads.any(road => List.filled_by(41, i => road.path.pose(F32(i) / 40).at).any(at => {
+    corner = shown.to_window(at - 4)
+    overlap(box, BoundingBox { x: F64(corner.x), y: F64(corner.y), width: side, height: side })
+  }))
 }

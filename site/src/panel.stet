@@ -1,16 +1,19 @@
 // The words and figures around the picture.
 import browser
+import page
 import icons { Icon }
 import shading { Vec2, vec2 }
 import ./controls
 import ./paint/tints { longest_detour }
 import ./paint/tour
-import ./placing { Box, Sights, place_card }
+import ./placing { Box, Sights, is_well_placed, place_card }
 import ./plan/effects { least_change }
 import ./plan/grievance { Grievance }
 import ./state
 import ./town/names
+import ./town/town { half_width }
 import ./units { unbroken }
+import ./viewport { Viewport }
 
 data Figures { trips: Int = 0, speed: F64 = 0.0, creeping: Int = 0 }
 
@@ -93,12 +96,17 @@ fn box_of(element: HTMLElement) -> Box {
   Box { top_left: vec2(F32(rect.x), F32(rect.y)), size: vec2(F32(rect.width), F32(rect.height)) }
 }
 
+// The zoom buttons are between the toolbar and the window's corner.
+fn buttons_beside(toolbar: HTMLElement) -> Box {
+  corner = box_of(toolbar).top_left
+  Box { top_left: corner, size: state.viewport.size - corner }
+}
+
 fn place_for(card: HTMLElement, toolbar: HTMLElement, grievance: Grievance) -> Vec2 {
-  (shown, corner) = (state.viewport, box_of(toolbar).top_left)
+  shown = state.viewport
   sights = Sights {
-    // The zoom buttons are between the toolbar and the window's corner.
-    buttons: Box { top_left: corner, size: shown.size - corner },
-    trip: tour.places(state.game.town, grievance).map(at => shown.to_window(at)),
+    barred: [buttons_beside(toolbar)],
+    points: tour.places(state.game.town, grievance).map(at => shown.to_window(at)),
     clearance: tour.reach * shown.scale(),
     panels: @panels.map(panel => box_of(panel)),
   }
@@ -142,11 +150,67 @@ pub view Household() {
   </section>
 }
 
+// The boxes of whichever of these are showing.
+fn boxes_of(selectors: [Str]) -> List<Box> {
+  selectors.filter_map(selector => page.rect(selector)).map(rect => Box {
+    top_left: vec2(F32(rect.x), F32(rect.y)),
+    size: vec2(F32(rect.width), F32(rect.height)),
+  })
+}
+
+// All that a report's place depends on. Streets can only be kept clear while the whole town shows.
+data Layout { size: Vec2, barred: List<Box>, panels: List<Box>, whole_town: Viewport? }
+
+fn report_layout() -> Layout? {
+  Layout {
+    size: (try boxes_of([".report"]).first()).size,
+    barred: [buttons_beside(try controls.toolbar)] + boxes_of([".legend", ".toasts", ".household"]),
+    panels: boxes_of([".heading", ".figures", ".pen-keys"]),
+    whole_town: if state.viewport.zoom == 1 { state.viewport } else { none },
+  }
+}
+
+// A report stays where it is for as long as that will do, so that it's easy to keep reading.
+fn next_place(place: Vec2?, layout: Layout) -> Vec2 {
+  shown = state.viewport
+  streets = if layout.whole_town is none { [] } else { state.game.town.street_points() }
+  sights = Sights {
+    barred: layout.barred,
+    points: streets.map(at => shown.to_window(at)),
+    clearance: (half_width + 2) * shown.scale(),
+    panels: layout.panels,
+  }
+
+  if place is some(top_left) and is_well_placed(Box { top_left, size: layout.size }, shown.size, sights) {
+    return top_left
+  }
+
+  place_card(layout.size, shown.size, sights)
+}
+
 // The status is always there, so that a screen reader hears its first words too.
 pub view StrokeReport() {
+  var place: Vec2? = none
+
+  // Notices and cards come and go by themselves, so this looks at the page on each frame.
+  task find_place {
+    run while state.report is not none
+
+    await next_draw()
+    var settled: Layout? = none
+    loop {
+      if report_layout() is some(layout) and layout != settled {
+        (@place, settled) = (next_place(@place, layout), layout)
+      }
+
+      _ = await Window.next_frame()
+    }
+  }
+
   <div role="status" aria-label="Your stroke">
     if state.report is some(report) {
-      <section class="report">
+      corner = @place else Vec2.zero()
+      <section class="report" style.left="{corner.x}px" style.top="{corner.y}px">
         if report is not :held(_, _) {
           <button
             class="ghost icon small"

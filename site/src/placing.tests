@@ -4,7 +4,7 @@ const heading = Box { top_left: vec2(24, 20), size: vec2(220, 110) }
 
 fn sights_with(trip: List<Vec2>) -> Sights {
   buttons = Box { top_left: vec2(360, 560), size: vec2(600, 40) }
-  Sights { buttons, trip, clearance: 0, panels: [heading] }
+  Sights { barred: [buttons], points: trip, clearance: 0, panels: [heading] }
 }
 
 // A point every ten pixels.

@@ -25,7 +25,7 @@ pub fn Report.sentences(self, town: Town, visited: Size?) -> List<Text> {
 fn tell(effects: Effects, town: Town, visited: Size?, tense: Tense) -> List<Text> {
   (before, after) = (effects.before, effects.after)
   var sentences: List<Text> = [
-    "The average detour {change(before.average_detour(), after.average_detour(), tense)}.",
+    "Average detour {change(before.average_detour(), after.average_detour(), tense)}.",
     "{counted(effects.turned.size, "other street")} {tense.turns}.",
     "{fortunes(effects, tense)}.",
   ]
@@ -37,7 +37,7 @@ fn tell(effects: Effects, town: Town, visited: Size?, tense: Tense) -> List<Text
 
   if visited is some(house) {
     detour = change(before.detours[house], after.detours[house], tense)
-    sentences.push("At {names.address_of(town, house)}, the detour {detour}.")
+    sentences.push("{names.address_of(town, house)}'s detour {detour}.")
   }
 
   sentences

@@ -12,15 +12,15 @@ test "a forecast and a finished stroke tell the same things, in different tenses
   lanes = [against_arrow(game, 3)]
   :granted(effects) = game.forecast(lanes) else panic("it should be granted")
   expect Report.held(lanes, :granted(effects)).sentences(game.town, 500) == [
-    "The average detour would go from 515 m to 523 m.",
+    "Average detour would go from 515 m to 523 m.",
     "4 other streets would turn.",
     "473 houses would gain, and 581 would lose.",
     "2 Lantern Walk would lose most, by 291 m.",
-    "At 16 Bell Alley, the detour would go from 333 m to 538 m.",
+    "16 Bell Alley's detour would go from 333 m to 538 m.",
   ]
 
   expect Report.made(effects).sentences(game.town, none) == [
-    "The average detour went from 515 m to 523 m.",
+    "Average detour went from 515 m to 523 m.",
     "4 other streets turned.",
     "473 houses gained, and 581 lost.",
     "2 Lantern Walk lost most, by 291 m.",
@@ -30,10 +30,10 @@ test "a forecast and a finished stroke tell the same things, in different tenses
 test "a stroke that changes nothing names nobody but the house that's being visited" {
   game = after_street_9()
   expect Report.held([west_lane], game.forecast([west_lane])).sentences(game.town, 500) == [
-    "The average detour would stay at 515 m.",
+    "Average detour would stay at 515 m.",
     "No other street would turn.",
     "No house would gain, and none would lose.",
-    "At 16 Bell Alley, the detour would stay at 333 m.",
+    "16 Bell Alley's detour would stay at 333 m.",
   ]
 }
 

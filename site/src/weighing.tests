@@ -4,8 +4,8 @@ import shading { vec2 }
 import test_tabs { BrowserTab, TestColor, css, wait }
 import ./game { Game }
 import ./looking {
-  against_arrow, average_detour, brightness, color_at, curb_color, flick, game_after, hold,
-  look_after, open_town, phone, point_to, steer_pen, tap, west_lane, words,
+  against_arrow, average_detour, brightness, color_at, covers_a_street, curb_color, flick,
+  game_after, hold, look_after, open_town, phone, point_to, steer_pen, tap, west_lane, words,
 }
 import ./plan/avenues
 import ./plan/effects { Effects }
@@ -17,7 +17,7 @@ import ./town/town { Town }
 with test_tabs
 
 const from_two_way: List<Text> = [
-  "The average detour would go from 0 m to 515 m.",
+  "Average detour would go from 0 m to 515 m.",
   "168 other streets would turn.",
   "No house would gain, and 1,268 would lose.",
   "1 Maiden Lane would lose most, by 902 m.",
@@ -76,14 +76,14 @@ test "a finished stroke gives the detour that was forecast, and its words stay u
   wait(6s)
   expect average_detour(tab) == "515 m"
   expect words(tab) == [
-    "The average detour went from 0 m to 515 m.",
+    "Average detour went from 0 m to 515 m.",
     "168 other streets turned.",
     "No house gained, and 1,268 lost.",
     "1 Maiden Lane lost most, by 902 m.",
   ]
 
   tap(tab, town.houses[500].plot.center)
-  expect words(tab)[4] == "At 16 Bell Alley, the detour went from 0 m to 333 m."
+  expect words(tab)[4] == "16 Bell Alley's detour went from 0 m to 333 m."
   tab.click("Undo")
   expect words(tab) == []
 }
@@ -125,7 +125,7 @@ test "stroking street 9 again and again changes nothing, and each Undo takes one
   for _ in 0..3 {
     hold(tab, town, west_lane)
     expect words(tab) == [
-      "The average detour would stay at 515 m.",
+      "Average detour would stay at 515 m.",
       "No other street would turn.",
       "No house would gain, and none would lose.",
     ]
@@ -198,7 +198,7 @@ test "the pen's forecast tells of the house that's being visited, and follows an
   steer_pen(tab, twin.town.pose(backward, 0.2).at)
   tab.press("s")
   steer_pen(tab, twin.town.pose(backward, 0.8).at)
-  expect words(tab)[4] == "At 16 Bell Alley, the detour would go from 333 m to 343 m."
+  expect words(tab)[4] == "16 Bell Alley's detour would go from 333 m to 343 m."
   expect tab.texts(css(".household")) == card and tab.bounding_box(css(".household")) == place
 
   tab.press(each("ctrl+z", "t"))
@@ -229,6 +229,7 @@ test "the neighbors wait while a stroke is held, and theirs stands when a second
   for _ in 0..6 {
     wait(5s)
     expect words(tab) == words_for(twin, [lane])
+    expect not covers_a_street(tab.bounding_box(css(".report")), phone, twin.town)
     expect average_detour(tab) == theirs and tab.count(css(".toast")) == 0
   }
 
@@ -313,7 +314,7 @@ test "against the isle's ring, just the ring's other streets are marked, with th
   hold(tab, twin.town, against_arrow(twin, 160))
   look_after(tab, 3s)
   expect words(tab) == [
-    "The average detour would stay at 515 m.",
+    "Average detour would stay at 515 m.",
     "3 other streets would turn.",
     "No house would gain, and none would lose.",
   ]

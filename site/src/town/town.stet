@@ -61,6 +61,14 @@ fn paving_of(roads: [Road]) -> List<Capsule> {
 
 pub fn Town.paving(self) -> List<Capsule> { paving_of(@roads) }
 
+// A place every four meters or less, along the middle of each street.
+pub fn Town.street_points(self) -> List<Vec2> {
+  @roads.flat_map(road => {
+    count = (road.path.length() / 4).to_int_clamped() + 1
+    List.filled_by(count + 1, i => road.path.pose(F32(i) / F32(count)).at)
+  })
+}
+
 // Each street has a lamp or two, on alternate sides.
 pub fn Town.lamps(self) -> List<Vec2> {
   @roads.flat_map(road => {
