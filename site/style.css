@@ -75,6 +75,9 @@ main:has(.pen, :focus-visible) .pen-keys { display: block; }
 .ways .before { color: #9fc3ea; }
 .household button { position: absolute; top: 0.4rem; right: 0.4rem; }
 
+.errand { position: fixed; height: 12px; margin: -15px 0 0 -1px; border-left: 2px solid #ffc860; pointer-events: none; user-select: none; }
+.errand span { position: absolute; bottom: 100%; padding: 0 0.4rem; font-size: 0.78rem; font-weight: 600; white-space: nowrap; color: #1d1505; background: #ffc860; border-radius: 0.25rem; }
+
 /* At 960 by 600, the gaps around the town only just hold it. */
 .report {
   position: fixed;

@@ -7,7 +7,7 @@ import widgets/toasts
 import ./controls { Pen, Toolbar }
 import ./game { Game }
 import ./paint/painter { Painter }
-import ./panel { Dashboard, Heading, Household, Legend, StrokeReport }
+import ./panel { Dashboard, ErrandLabel, Heading, Household, Legend, StrokeReport }
 import ./state
 import ./traffic/traffic { Traffic, ticks_a_second }
 
@@ -78,6 +78,7 @@ view Page() {
     <Dashboard/>
     // It's drawn under what follows, in case a tiny window has no room for it.
     <StrokeReport/>
+    <ErrandLabel/>
     <Legend/>
     <Household/>
     <Pen/>

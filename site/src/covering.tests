@@ -3,7 +3,8 @@ import shading { vec2 }
 import test_tabs { BoundingBox, BrowserTab, css, wait }
 import ./game { Game }
 import ./looking {
-  average_detour, covers_a_street, flick, hold, open_town, overlap, phone, point_to, tap, west_lane, window, words,
+  average_detour, covers_a_street, flick, hold, open_town, overlap, phone, point_to, tap, west_lane,
+  window, words,
 }
 import ./plan/grievance { Grievance }
 import ./rules/network { Lane }
@@ -83,7 +84,7 @@ test "the card for 16 Bell Alley covers no part of either route" {
   expect not covers_trip(tab.bounding_box(css(".household")), window, twin, 500)
 }
 
-test "at either size, the card for any house leaves its trip and the buttons in sight" {
+test "at either size, the card for any house leaves its trip, its errand and the buttons in sight" {
   set_time_limit(480s)
   shown = each(window, phone)
   tab = open_town(shown: shown)
@@ -99,6 +100,8 @@ test "at either size, the card for any house leaves its trip and the buttons in 
     expect 0 <= card.x <= F64(shown.size.x) - card.width
     expect 0 <= card.y <= F64(shown.size.y) - card.height
     if covers_trip(card, shown, twin, house) or covers_a_button(tab, card) { hidden.push(house) }
+    label = tab.bounding_box(css(".errand span"))
+    expect 0 <= label.x <= F64(shown.size.x) - label.width and not overlap(card, label)
     tab.click("Leave this house")
   }
 
@@ -244,4 +247,30 @@ test "a stroke can begin under the words and pass beneath their button, and they
   moved = tab.bounding_box(css(".report"))
   expect words(tab)[0].lower_ascii().contains("would")
     and (moved.x, moved.y) == (report.x, report.y)
+}
+
+// Whether the label is just above the house.
+fn labels(tab: BrowserTab, shown: Viewport, town: Town, house: Size) -> Bool {
+  (label, at) =
+    (tab.bounding_box(css(".errand span")), shown.to_window(town.houses[house].plot.center))
+  label.x < F64(at.x) < label.x + label.width and 0 < F64(at.y) - label.y - label.height < 20
+}
+
+test "an open card's errand is named on the map, wherever that's moved and whatever the plan" {
+  set_time_limit(480s)
+  (tab, town, label) = (open_town(), Town(1), css(".errand"))
+  pharmacy = town.errands.first_where(it => it.name == "pharmacy") else panic("there's one")
+  flick(tab, town, west_lane)
+  tap(tab, town.houses[500].plot.center)
+  expect tab.texts(label) == ["pharmacy"] and labels(tab, window, town, pharmacy.house)
+
+  var zoomed = window
+  zoomed.zoom_by(2.0)
+  tab.click("Zoom in")
+  expect labels(tab, zoomed, town, pharmacy.house)
+
+  tab.press("t")
+  expect tab.texts(label) == ["mill"] and tab.has_text(css(".household"), "To the mill")
+  tab.click("Leave this house")
+  expect tab.count(label) == 0
 }

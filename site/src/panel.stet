@@ -106,12 +106,24 @@ fn place_for(card: HTMLElement, toolbar: HTMLElement, grievance: Grievance) -> V
   shown = state.viewport
   sights = Sights {
     barred: [buttons_beside(toolbar)],
-    points: tour.places(state.game.town, grievance).map(at => shown.to_window(at)),
+    points: tour.places(state.game.town, grievance).map(at => shown.to_window(at))
+      + boxes_of([".errand span"]).flat_map(label => label.corners()),
     clearance: tour.reach * shown.scale(),
     panels: @panels.map(panel => box_of(panel)),
   }
 
   place_card(box_of(card).size, shown.size, sights)
+}
+
+// The nearer the errand is to a side of the window, the more its name leans away from that side.
+pub view ErrandLabel() {
+  grievance = state.visit else return
+  at = state.viewport.to_window(state.game.town.houses[grievance.errand.house].plot.center)
+  lean = (at.x / state.viewport.size.x).clamp(0, 1) * -100
+
+  <div class="errand" style.left="{at.x}px" style.top="{at.y}px">
+    <span style.translate="{lean}%">{grievance.errand.name}</span>
+  </div>
 }
 
 pub view Household() {
@@ -165,7 +177,7 @@ fn report_layout() -> Layout? {
   Layout {
     size: (try boxes_of([".report"]).first()).size,
     barred: [buttons_beside(try controls.toolbar)] + boxes_of([".legend", ".toasts", ".household"]),
-    panels: boxes_of([".heading", ".figures", ".pen-keys"]),
+    panels: boxes_of([".heading", ".figures", ".pen-keys", ".errand span"]),
     whole_town: if state.viewport.zoom == 1 { state.viewport } else { none },
   }
 }

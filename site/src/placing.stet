@@ -11,6 +11,10 @@ pub data Box { top_left: Vec2, size: Vec2 }
 
 fn Box.bottom_right(self) -> Vec2 { @top_left + @size }
 
+pub fn Box.corners(self) -> List<Vec2> {
+  List.filled_by(4, i => @top_left + @size * vec2(F32(i % 2), F32(i / 2)))
+}
+
 fn Box.overlap(self, other: Box) -> F32 {
   span =
     (@bottom_right().min(other.bottom_right()) - @top_left.max(other.top_left)).max(Vec2.zero())
