@@ -148,6 +148,23 @@ pub fn Game.propose(edit self, lanes: [Lane], author: Author) -> ignorable Refus
     if refusal.explanation(@town) returns notice { refusal.is_told_by(@town, "Refused", notice) }
   }
 
+  // Finishing a stroke gives exactly what its forecast showed.
+  claim if author == :you and not lanes.is_empty() and (old self).forecast(lanes) returns foreseen {
+    match foreseen {
+      :refused(refusal) => result == refusal
+      :granted(effects) =>
+        result is none and effects.follow_from((old @council).plan, @council.plan, lanes)
+    }
+  }
+
+  // A stroke that follows the arrows is granted, and changes no direction and no detour.
+  spec in_force = (old @council).plan
+  claim if in_force.has_arrows_along(lanes) {
+    result is none
+      and identical(@council.plan.routes, in_force.routes)
+      and @council.plan.detours == in_force.detours
+  }
+
   last = try lanes.last()
   before = copy @council.plan
   @council.grant(@town, lanes, author) catch _ {

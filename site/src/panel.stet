@@ -1,7 +1,7 @@
 // The words and figures around the picture.
 import browser
-import page
 import icons { Icon }
+import page
 import shading { Vec2, vec2 }
 import ./controls
 import ./paint/tints { longest_detour }
@@ -193,7 +193,8 @@ fn next_place(place: Vec2?, layout: Layout) -> Vec2 {
     panels: layout.panels,
   }
 
-  if place is some(top_left) and is_well_placed(Box { top_left, size: layout.size }, shown.size, sights) {
+  if place is some(top_left)
+      and is_well_placed(Box { top_left, size: layout.size }, shown.size, sights) {
     return top_left
   }
 

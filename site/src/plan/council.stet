@@ -7,7 +7,8 @@ import ../town/town { Town }
 import ../traffic/routes { Routes }
 import ./planner { Earlier, Planner }
 import ./wishes {
-  Author, Wish, after_stroke, are_distinct, flows_for, is_honored, is_trapped_by, stands, without,
+  Author, Wish, after_stroke, are_distinct, flows_for, is_honored, is_last_pass, is_trapped_by,
+  stands, without,
 }
 
 const undo_steps = 100
@@ -28,6 +29,12 @@ pub type Plan {
 // The plan covers the town's own streets, and has a detour for each of its houses.
 pub fn Plan.is_for(self, town: Town) -> Bool {
   @routes.scheme.network == town.network and @detours.size == town.houses.size
+}
+
+// There's a stroke, and each of its streets is already one-way in that direction.
+pub spec fn Plan.has_arrows_along(self, lanes: [Lane]) -> Bool {
+  not lanes.is_empty()
+    and every lane in lanes { @routes.scheme.flows.get(lane.street) == lane.flow() }
 }
 
 pub fn Plan.average_detour(self) -> Int { @detours.sum() / @detours.size }
@@ -92,8 +99,24 @@ pub fn Council.grant(edit self, town: Town, lanes: [Lane], author: Author) {
 // the arrows, there's nothing for the planner to do.
 pub fn Council.plan_after(self, town: Town, lanes: [Lane], author: Author) -> Plan {
   require @plan.is_for(town)
+  claim if @plan.has_arrows_along(lanes) {
+    succeeds and identical(result.routes, @plan.routes) and result.detours == @plan.detours
+  }
 
   (wishes, flows) = (after_stroke(@plan.wishes, lanes, author), @plan.routes.scheme.flows)
+
+  // The stroke's last street is always somebody's wish afterward.
+  proof if lanes.last() is some(lane) {
+    prove is_last_pass(lane, lanes)
+    prove wishes.has(Wish { lane, author }) or any wish in @plan.wishes { wishes.has(wish) }
+  }
+
+  prove if @plan.has_arrows_along(lanes) {
+    every wish in wishes {
+      wishes.has(wish) and flows[wish.lane.street] == wish.lane.flow()
+    }
+  }
+
   if not wishes.is_empty() and wishes.all(wish => flows[wish.lane.street] == wish.lane.flow()) {
     return Plan { ..@plan, wishes }
   }

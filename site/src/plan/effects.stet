@@ -17,12 +17,38 @@ pub data Effects {
   worst_hit: Size?,
 }
 
-pub fn Effects.new(before: Plan, after: Plan, stroked: [Lane]) -> Effects {
+// The streets, the counts and the named house are just those that the two plans give.
+pub spec fn Effects.follow_from(self, before: Plan, after: Plan, stroked: [Lane]) -> Bool {
   (was, now) = (before.routes.scheme.flows, after.routes.scheme.flows)
-  turned = List
-    .filled_by(now.size, street => Lane { street, is_forward: now[street] == :forward })
-    .filter(lane => now[lane.street] != was[lane.street])
-    .filter(lane => stroked.all(other => other.street != lane.street))
+  streets = range_list(0, now.size).filter(
+    street => now[street] != was[street] and every lane in stroked { lane.street != street }
+  )
+  losses = range_list(0, after.detours.size).map(i => after.detours[i] - before.detours[i])
+
+  identical(@before, before)
+    and identical(@after, after)
+    and @turned.map(lane => Int(lane.street)) == streets
+    and (every lane in @turned { lane.is_open(now) })
+    and @gainers == losses.count(loss => loss <= -10)
+    and @losers == losses.count(loss => loss >= 10)
+    and match @worst_hit {
+      none => @losers == 0
+      some(worst) => worst < losses.size and losses[worst] >= 10 and every house, loss in losses {
+        loss < losses[worst] or (loss == losses[worst] and house >= worst)
+      }
+    }
+}
+
+pub fn Effects.new(before: Plan, after: Plan, stroked: [Lane]) -> Effects {
+  claim result.follow_from(before, after, stroked)
+
+  (was, now) = (before.routes.scheme.flows, after.routes.scheme.flows)
+  var turned = List<Lane>()
+  for street, flow in now {
+    if flow != was[street] and stroked.all(lane => lane.street != street) {
+      turned.push(Lane { street, is_forward: flow == :forward })
+    }
+  }
 
   rises = List.filled_by(after.detours.size, house => after.detours[house] - before.detours[house])
   worst_hit = if rises.max() is some(most) and fortune_of(most) == :loses {
