@@ -14,11 +14,13 @@ import ./wishes {
 const undo_steps = 100
 
 // A house's detour is how many more meters its owner drives than when the town was two-way, to an
-// errand and back, on average over all the errands.
+// errand and back, on average over all the errands. `left_alone` has the numbers of the avenues
+// that the planner is to keep as they are.
 pub type Plan {
   pub readonly wishes: List<Wish>,
   pub readonly routes: Routes,
   pub readonly detours: List<Int>,
+  left_alone: List<Int> = [],
 }
   claim @wishes.is_empty() or @routes.scheme.is_complete()
   claim if @wishes.is_empty() {
@@ -117,11 +119,31 @@ pub fn Council.plan_after(self, town: Town, lanes: [Lane], author: Author) -> Pl
     }
   }
 
+  left_alone = @still_left_alone(lanes.map(lane => lane.street))
   if not wishes.is_empty() and wishes.all(wish => flows[wish.lane.street] == wish.lane.flow()) {
-    return Plan { ..@plan, wishes }
+    freed = @second_thoughts(flows_for(town.network, wishes), left_alone)
+    return Plan { ..@plan, wishes, left_alone: left_alone + freed }
   }
 
-  @plan_for(town, wishes)
+  @plan_for(town, wishes, left_alone)
+}
+
+// An avenue is the planner's again once any of its streets is stroked or let go.
+fn Council.still_left_alone(self, touched: [Size]) -> List<Int> {
+  @plan.left_alone.filter(avenue => touched.all(street => @planner.avenue_of(street) != avenue))
+}
+
+// A stroke that follows the arrows turns nothing, so an avenue that it frees, as by ending a
+// neighbor's stroke, may be worth turning. That mustn't be taken for the doing of a later stroke.
+fn Council.second_thoughts(self, wished: [Flow], left_alone: [Int]) -> List<Int> {
+  (flows, ended) = (@plan.routes.scheme.flows, @plan.wishes.filter(it => it.author == :neighbor))
+  var found = List<Int>()
+  for avenue in @plan.left_alone + ended.map(wish => @planner.avenue_of(wish.lane.street)) {
+    if left_alone.has(avenue) or found.has(avenue) { continue }
+    if @planner.is_worth_turning(avenue, flows, wished) { found.push(avenue) }
+  }
+
+  found
 }
 
 // Leaves a street to the planner again.
@@ -130,14 +152,15 @@ pub fn Council.withdraw(edit self, town: Town, street: Size) {
   claim @plan.is_for(town) and @can_go_back_to(old @plan)
 
   kept = without(@plan.wishes, street)
-  @adopt(@plan_for(town, kept) catch _ { panic("fewer wishes can't trap anyone") })
+  left_alone = if kept.is_empty() { [] } else { @still_left_alone([street]) }
+  @adopt(@plan_for(town, kept, left_alone) catch _ { panic("fewer wishes can't trap anyone") })
 }
 
 pub fn Council.withdraw_all(edit self, town: Town) {
   claim @plan.wishes.is_empty()
   claim @plan.is_for(town) and @can_go_back_to(old @plan)
 
-  @adopt(@plan_for(town, []) catch _ { panic("a town is all one piece") })
+  @adopt(@plan_for(town, [], []) catch _ { panic("a town is all one piece") })
 }
 
 pub fn Council.can_undo(self) -> Bool { @history.can_undo() }
@@ -169,7 +192,7 @@ fn Council.adopt(edit self, take plan: Plan) {
 }
 
 // The town stays two-way until somebody wishes otherwise.
-fn Council.plan_for(self, town: Town, wishes: [Wish]) -> Plan {
+fn Council.plan_for(self, town: Town, wishes: [Wish], left_alone: [Int]) -> Plan {
   proved require are_distinct(wishes)
   claim succeeds == has_no_trap(town.network, flows_for(town.network, wishes))
   claim if succeeds { result.wishes == wishes and result.is_for(town) }
@@ -183,8 +206,7 @@ fn Council.plan_for(self, town: Town, wishes: [Wish]) -> Plan {
 
   var scheme = Scheme(town.network, flows_for(town.network, wishes))
   if not wishes.is_empty() {
-    wished = flows_for(town.network, @plan.wishes)
-    @planner.complete(edit scheme, Earlier { flows: @plan.routes.scheme.flows, wishes: wished })
+    @planner.complete(edit scheme, Earlier { flows: @plan.routes.scheme.flows, left_alone })
   }
 
   routes = Routes(scheme)
@@ -193,7 +215,7 @@ fn Council.plan_for(self, town: Town, wishes: [Wish]) -> Plan {
     distances.size,
     i => (distances[i] - @usual_distances[i]) / town.errands.size / 100,
   )
-  Plan { wishes, routes, detours }
+  Plan { wishes, routes, detours, left_alone }
 }
 
 // For each house, the centimeters that it takes to run every errand once.

@@ -10,8 +10,8 @@ import ./mileage { Mileage }
 // `opening` is how the planner would have the town if nobody else had a say.
 pub type Planner { ways: List<List<Lane>>, rank: List<Int>, mileage: Mileage, opening: List<Flow> }
 
-// The plan that's being replaced. `wishes` is two-way for each street that nobody had asked for.
-pub data Earlier { flows: List<Flow>, wishes: List<Flow> }
+// The plan that's being replaced, and the numbers of the avenues that are to stay as it had them.
+pub data Earlier { flows: List<Flow>, left_alone: List<Int> = [] }
 
 fn Earlier.is_two_way(self) -> Bool { @flows.all(flow => flow == :both) }
 
@@ -42,7 +42,7 @@ pub fn Planner.new(town: Town) -> Planner {
 
   var planner = Planner { ways: choices.flat_map(ways => copy ways), rank, mileage, opening: draft }
   var scheme = Scheme(town.network, two_way) catch _ { panic("a town is all one piece") }
-  planner.complete(edit scheme, Earlier { flows: two_way, wishes: two_way })
+  planner.complete(edit scheme, Earlier { flows: two_way })
   planner.opening = copy scheme.flows
   planner
 }
@@ -58,10 +58,10 @@ pub fn Planner.complete(self, edit scheme: Scheme, earlier: Earlier) {
   if earlier.is_two_way() {
     @settle(edit draft, @opening_for(wishes))
   } else {
-    @settle(edit draft, earlier.flows)
+    @settle(edit draft, earlier.flows, first: earlier.left_alone)
   }
 
-  @settle(edit scheme, @improved(draft.flows, wishes, earlier))
+  @settle(edit scheme, @improved(draft.flows, wishes, earlier.left_alone))
 }
 
 // Reversing every street leaves each round trip as long, so the wishes decide which way it all
@@ -80,8 +80,9 @@ fn agreement(one: [Flow], other: [Flow]) -> Int {
   List.filled_by(one.size, i => one[i] == other[i]).count(it => it)
 }
 
-// Gives the scheme's two-way streets the proposal's directions, as far as that traps nobody.
-fn Planner.settle(self, edit scheme: Scheme, proposal: [Flow]) {
+// Gives the scheme's two-way streets the proposal's directions, as far as that traps nobody. The
+// `first` avenues get theirs before any other.
+fn Planner.settle(self, edit scheme: Scheme, proposal: [Flow], first: [Int] = []) {
   claim scheme.network == old scheme.network
   claim every i, flow in old scheme.flows { flow == :both or scheme.flows[i] == flow }
   claim scheme.is_complete()
@@ -94,13 +95,16 @@ fn Planner.settle(self, edit scheme: Scheme, proposal: [Flow]) {
   })
 
   scheme = Scheme(scheme.network, whole) catch _ { copy scheme }
-  scheme.complete(@rank, (_, street) => proposal[street] == :forward)
+  rank = @rank.map(avenue => if first.has(avenue) { -1 } else { avenue })
+  scheme.complete(rank, (_, street) => proposal[street] == :forward)
 }
 
 // Turns one avenue after another, until a whole round finds none that's worth turning. A wish only
 // rules ways out, so wishing for what's already there never leaves anything new to find.
-fn Planner.improved(self, draft: [Flow], wishes: [Flow], earlier: Earlier) -> List<Flow> {
-  ways = @ways.filter(way => way.all(lane => lane.is_open(wishes)))
+fn Planner.improved(self, draft: [Flow], wishes: [Flow], left_alone: [Int]) -> List<Flow> {
+  ways = @ways.filter(
+    way => way.all(lane => lane.is_open(wishes) and not left_alone.has(@rank[lane.street]))
+  )
   var flows: List<Flow> = copy draft
   var least = @mileage.under(flows) else panic("a scheme has no traps")
   var tries = 0, last_gain = 0
@@ -109,7 +113,7 @@ fn Planner.improved(self, draft: [Flow], wishes: [Flow], earlier: Earlier) -> Li
     tries += 1
     if way.all(lane => lane.is_open(flows)) { continue }
     total = @mileage.under(along(way, flows)) else continue
-    if total < least and not @is_second_thought(way, wishes, earlier) {
+    if total < least {
       (flows, least, last_gain) = (along(way, flows), total, tries)
     }
   }
@@ -117,14 +121,16 @@ fn Planner.improved(self, draft: [Flow], wishes: [Flow], earlier: Earlier) -> Li
   flows
 }
 
-// A stroke that follows the arrows ends a neighbor's without turning anything, which can leave an
-// avenue worth turning back. That's no doing of a later stroke, unless it's on that very avenue.
-fn Planner.is_second_thought(self, way: [Lane], wishes: [Flow], earlier: Earlier) -> Bool {
-  not earlier.is_two_way()
-    and way.all(lane => wishes[lane.street] == earlier.wishes[lane.street])
-    and @mileage.under(along(way, earlier.flows)) is some(turned)
-    and @mileage.under(earlier.flows) is some(kept)
-    and turned < kept
+pub fn Planner.avenue_of(self, street: Size) -> Int { @rank[street] }
+
+// Whether the avenue could go some other way that the wishes allow, and shorten the trips.
+pub fn Planner.is_worth_turning(self, avenue: Int, flows: [Flow], wishes: [Flow]) -> Bool {
+  kept = @mileage.under(flows) else panic("a scheme has no traps")
+  @ways.any(way => {
+    way.all(lane => @rank[lane.street] == avenue and lane.is_open(wishes))
+      and @mileage.under(along(way, flows)) is some(turned)
+      and turned < kept
+  })
 }
 
 // The flows, with each of the way's streets going along it.

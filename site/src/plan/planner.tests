@@ -1,5 +1,8 @@
+import random
+import ../rules/samples { is_connected }
 import ../traffic/routes { Routes }
 import ./council { Council }
+import ./petition
 import ./wishes { flows_for }
 
 fn total_distance(town: Town, scheme: Scheme) -> Int {
@@ -12,7 +15,7 @@ test "the planner's detours are at least a quarter shorter than a careless schem
   town = Town(each(1, 2, 3))
   two_way = Scheme(town.network, town.network.all_two_way())
   var planned = copy two_way, careless = copy two_way
-  Planner(town).complete(edit planned, Earlier { flows: two_way.flows, wishes: two_way.flows })
+  Planner(town).complete(edit planned, Earlier { flows: two_way.flows })
   careless.complete(List.filled(town.roads.size, 0), (_, street) => street % 2 == 0)
 
   usual = total_distance(town, two_way)
@@ -58,12 +61,11 @@ test "street 9 gives a short detour, which most strokes against an arrow don't b
   expect tried == one_way_count and better * 2 < tried
 }
 
-// The planner is told that every wish has changed, so that it holds nothing back.
+// The planner is told of no avenue to leave alone, so that it holds nothing back.
 fn is_settled(town: Town, council: Council) -> Bool {
   flows = council.plan.routes.scheme.flows
-  unlike = flows.map(flow => if flow == :both { Flow.forward } else { flow })
   var again = Scheme(town.network, flows_for(town.network, council.plan.wishes))
-  Planner(town).complete(edit again, Earlier { flows, wishes: unlike })
+  Planner(town).complete(edit again, Earlier { flows })
   again.flows == flows
 }
 
@@ -88,5 +90,68 @@ test "the first stroke in a town leaves nothing worth turning" {
   town = Town(41330)
   var council = Council(town)
   council.grant(town, [Lane { street: 0, is_forward: false }], :you)
+  expect is_settled(town, council)
+}
+
+// Each way of turning an avenue that your strokes allow, and that would shorten the trips.
+fn ways_worth_turning(town: Town, council: Council) -> List<List<Lane>> {
+  (planner, flows) = (Planner(town), council.plan.routes.scheme.flows)
+  kept = planner.mileage.under(flows) else panic("a scheme has no traps")
+  planner.ways.filter(way => {
+    way.all(lane => council.plan.wishes.all(wish => wish.lane != lane.reversed()))
+      and planner.mileage.under(along(way, flows)) is some(turned)
+      and turned < kept
+  })
+}
+
+test "an avenue that a neighbor left worth turning stays as it is, unless that would trap anyone" {
+  set_time_limit(240s)
+  town = Town(each(1, 2))
+  var rng = random.new(1), tried = 0
+  for _ in 0..20 {
+    var council = Council(town)
+    council.grant(town, [west_lane], :you)
+    asked = petition.raise(town, council, edit rng) else continue
+    council.grant(town, asked.lanes, :neighbor) catch _ { continue }
+    council.grant(town, [west_lane], :you)
+    streets = ways_worth_turning(town, council).flat_map(way => way.map(lane => lane.street))
+    kept = streets.map(street => against_arrow(council, street).reversed())
+    for _ in 0..5 {
+      street = rng.below(town.roads.size)
+      if streets.is_empty() or streets.has(street) { continue }
+      council.grant(town, [against_arrow(council, street)], :you) catch _ { continue }
+      tried += 1
+      if kept.all(lane => lane.is_open(council.plan.routes.scheme.flows)) { continue }
+      expect not is_connected(
+        town.network,
+        along(kept, flows_for(town.network, council.plan.wishes)),
+      )
+      break
+    }
+  }
+
+  expect tried > 40
+}
+
+test "such an avenue is the planner's again once it's stroked, or the town has gone two-way" {
+  town = Town(1)
+  var council = Council(town)
+  council.grant(town, [west_lane], :you)
+  council.grant(town, [against_arrow(council, 20)], :neighbor)
+  council.grant(town, [west_lane], :you)
+  council.grant(town, [against_arrow(council, 160)], :you)
+  expect not is_settled(town, council)
+
+  match each("stroke", "let go", "clear", "let all go") {
+    "stroke" => council.grant(town, [against_arrow(council, 20)], :you)
+    "let go" => {
+      council.grant(town, [against_arrow(council, 20).reversed()], :you)
+      council.withdraw(town, 20)
+    }
+    "clear" => council.withdraw_all(town)
+    else => for street in [9, 160] { council.withdraw(town, street) }
+  }
+
+  council.grant(town, [against_arrow(council, 3)], :you)
   expect is_settled(town, council)
 }
