@@ -3,6 +3,7 @@ import shading { Vec2, smoothstep }
 import ./paint/cars { Sprite }
 import ./plan/council { Council, Plan }
 import ./plan/effects { Effects }
+import ./plan/grievance { Grievance }
 import ./plan/refusal { Refusal, suffers }
 import ./plan/wishes { Author, Wish, is_trapped_by, loosest_flows, stands, traps_as_stroked }
 import ./rules/network { Flow, Lane }
@@ -174,6 +175,11 @@ pub fn Game.propose(edit self, lanes: [Lane], author: Author) -> ignorable Refus
 
   @begin_change(before, @town.pose(last, 0.5).at)
   none
+}
+
+// Asks for a household's old way to its errand, as a stroke of your own.
+pub fn Game.take_side(edit self, grievance: Grievance) -> Refusal? {
+  @propose(grievance.demands(@town), :you)
 }
 
 // Gives up the wish for a street. Returns false if there's none.

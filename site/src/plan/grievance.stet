@@ -1,12 +1,14 @@
 // What one household has to complain about: the errand that the plan has lengthened most.
-import ../rules/network { Address }
+import ../rules/network { Address, Lane }
+import ../rules/scheme { is_sole_link }
 import ../town/errands { Errand }
 import ../town/town { Town }
 import ../traffic/routes { Leg, Routes }
 import ./council { Council }
 
-// `now` and `before` both go from the house to the errand and back.
-pub data Grievance { house: Size, errand: Errand, now: List<Leg>, before: List<Leg> }
+// `now` and `before` both go from the house to the errand and back. `way_there` is the first part
+// of `before`, as far as the errand.
+pub data Grievance { house: Size, errand: Errand, now: List<Leg>, before: List<Leg>, way_there: List<Leg> }
 
 pub fn Grievance.new(town: Town, council: Council, house: Size) -> Grievance {
   (home, now, before) = (town.houses[house].door, council.plan.routes, council.two_way)
@@ -21,11 +23,18 @@ pub fn Grievance.new(town: Town, council: Council, house: Size) -> Grievance {
     errand,
     now: there_and_back(now, home, door),
     before: there_and_back(before, home, door),
+    way_there: before.legs(home, door),
   }
 }
 
 fn there_and_back(routes: Routes, home: Address, door: Address) -> List<Leg> {
   routes.legs(home, door) + routes.legs(door, home)
+}
+
+// The stroke that would give the household its old way there. The only link to a district can't be
+// one-way, and needn't be, since it's always open.
+pub fn Grievance.demands(self, town: Town) -> List<Lane> {
+  @way_there.map(leg => leg.lane).filter(lane => not is_sole_link(town.network, lane.street))
 }
 
 fn meters(legs: [Leg]) -> Int { legs.sum(leg => leg.to - leg.from) / 100 }

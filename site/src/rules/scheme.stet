@@ -42,6 +42,13 @@ pub proof fn only_links_stay_two_way(scheme: Scheme, street: Size, district: [Bo
   prove not is_trap(scheme.network, scheme.flows, rest)
 }
 
+// Whether the street is the only link to a district, in a town that's all one piece.
+pub fn is_sole_link(network: Network, street: Size) -> Bool {
+  var trial = Scheme(network, network.all_two_way()) catch _ { panic("a town is all one piece") }
+  trial.orient(Lane { street, is_forward: true })
+  trial.flows[street] == :both
+}
+
 // Makes every two-way street one-way, unless it's the only link to a district. Streets are taken in
 // order of `rank`, and each goes the way that `prefers_forward` asks if that traps nobody.
 pub fn Scheme.complete(edit self, rank: [Int], prefers_forward: pure fn([Flow], Size) -> Bool) {
