@@ -73,7 +73,8 @@ main:has(.pen, :focus-visible) .pen-keys { display: block; }
 .ways span::before { content: ""; display: inline-block; width: 1.2rem; margin-right: 0.4rem; vertical-align: middle; border-top: 3px solid; }
 .ways .now { color: #ffc860; }
 .ways .before { color: #9fc3ea; }
-.household button { position: absolute; top: 0.4rem; right: 0.4rem; }
+.household .icon { position: absolute; top: 0.4rem; right: 0.4rem; }
+.household .take-side { width: 100%; margin-top: 0.5rem; color: #5ff0bb; }
 
 .errand { position: fixed; height: 12px; margin: -15px 0 0 -1px; border-left: 2px solid #ffc860; pointer-events: none; user-select: none; }
 .errand span { position: absolute; bottom: 100%; padding: 0 0.4rem; font-size: 0.78rem; font-weight: 600; white-space: nowrap; color: #1d1505; background: #ffc860; border-radius: 0.25rem; }

@@ -16,6 +16,7 @@ table Order   | repeats: Bool {
   two_way     | false
   new_town    | false
   neighbors   | false
+  take_side   | false
   pen_left    | true
   pen_right   | true
   pen_up      | true
@@ -30,6 +31,7 @@ const commands = [
   Command { id: Order.two_way, label: "All two-way", keys: "t" },
   Command { id: Order.new_town, label: "New town", keys: "n" },
   Command { id: Order.neighbors, label: "Neighbors argue", keys: "a" },
+  Command { id: Order.take_side, label: "Take their side", keys: "w" },
   Command { id: Order.pen_left, label: "Move the pen left", keys: "shift+left" },
   Command { id: Order.pen_right, label: "Move the pen right", keys: "shift+right" },
   Command { id: Order.pen_up, label: "Move the pen up", keys: "shift+up" },
@@ -49,6 +51,7 @@ fn obey(order: Order) {
     :two_way => state.make_two_way()
     :new_town => leave_town()
     :neighbors => state.let_neighbors_argue(not state.do_neighbors_argue)
+    :take_side => state.take_side()
     :pen_left => state.move_pen(vec2(-1, 0))
     :pen_right => state.move_pen(vec2(1, 0))
     :pen_up => state.move_pen(vec2(0, -1))

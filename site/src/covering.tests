@@ -3,7 +3,7 @@ import shading { vec2 }
 import test_tabs { BoundingBox, BrowserTab, css, wait }
 import ./game { Game }
 import ./looking {
-  average_detour, covers_a_street, flick, hold, open_town, overlap, phone, point_to, tap, west_lane,
+  average_detour, covers_a_button, covers_a_street, flick, hold, open_town, overlap, phone, point_to, tap, west_lane,
   window, words,
 }
 import ./plan/grievance { Grievance }
@@ -13,14 +13,6 @@ import ./town/town { Town }
 import ./viewport { Viewport }
 
 with test_tabs
-
-const buttons: List<Text> = [
-  "Neighbors argue", "Undo", "All two-way", "New town", "Zoom in", "Zoom out", "Show all",
-]
-
-fn covers_a_button(tab: BrowserTab, box: BoundingBox) -> Bool {
-  buttons.any(button => overlap(box, tab.bounding_box(button)))
-}
 
 test "on a phone, the first neighbor's notice covers neither the legend nor a button" {
   set_time_limit(480s)

@@ -12,14 +12,21 @@ pub const window = Viewport { size: vec2(960, 600) }
 pub const phone = Viewport { size: vec2(390, 844) }
 
 // The page draws only when a test looks, since a GPU in software is slow.
-pub fn open_town(shown: Viewport = window) -> BrowserTab {
+pub fn open_town(shown: Viewport = window, has_touch: Bool = false) -> BrowserTab {
   tab = open_blank_tab()
+  if has_touch { tab.add_touch_screen() }
   tab.add_gpu()
   tab.resize(shown.size.x.to_int_clamped(), shown.size.y.to_int_clamped())
   tab.set_frame_rate(10)
   tab.visit("/")
   wait(300ms)
   tab.set_gpu_drawing(false)
+  tab
+}
+
+pub fn open_quiet_town() -> BrowserTab {
+  tab = open_town()
+  tab.press("a")
   tab
 }
 
@@ -106,6 +113,14 @@ pub fn against_arrow(game: Game, street: Size) -> Lane {
 pub fn overlap(one: BoundingBox, other: BoundingBox) -> Bool {
   max(one.x, other.x) < min(one.x + one.width, other.x + other.width)
     and max(one.y, other.y) < min(one.y + one.height, other.y + other.height)
+}
+
+const buttons: List<Text> = [
+  "Neighbors argue", "Undo", "All two-way", "New town", "Zoom in", "Zoom out", "Show all",
+]
+
+pub fn covers_a_button(tab: BrowserTab, box: BoundingBox) -> Bool {
+  buttons.any(button => overlap(box, tab.bounding_box(button)))
 }
 
 // Whether the box reaches the curb of any street.

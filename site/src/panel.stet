@@ -159,6 +159,15 @@ pub view Household() {
     <p class="ways">
       <span class="now">"The way now"</span><span class="before">"The old way"</span>
     </p>
+    <button
+      class="take-side small"
+      data-tip="Make the old way there one-way"
+      data-tip-keys="W"
+      aria-disabled={state.is_stroking}
+      on.click={state.take_side()}
+    >
+      "Take their side"
+    </button>
   </section>
 }
 

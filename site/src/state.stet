@@ -12,6 +12,7 @@ import ./paint/tour
 import ./plan/effects { Effects }
 import ./plan/grievance { Grievance }
 import ./plan/petition
+import ./plan/refusal { Refusal }
 import ./report { Report }
 import ./rules/network { Lane }
 import ./stroke { Stroke }
@@ -39,7 +40,7 @@ pub var do_neighbors_argue = true
 var quiet_since: F32 = 0
 var rng = random.new(1)
 
-// Whether you've made a stroke in this town, even one that only Undo could bring back.
+// Whether you've made a stroke or taken a side in this town, even one that only Undo could bring back.
 pub var has_your_work = false
 
 var pointers = gestures.Pointers()
@@ -163,10 +164,19 @@ pub fn lift(event: PointerEvent) {
 
 fn finish(ended: Stroke) {
   lanes = ended.lanes(@game.town)
-  if lanes.is_empty() { return }
+  if not lanes.is_empty() { follow_verdict(lanes, @game.propose(lanes, :you)) }
+}
 
+pub fn take_side() {
+  grievance = @visit else return
+  lanes = grievance.demands(@game.town)
+  if not @is_stroking and not lanes.is_empty() { follow_verdict(lanes, @game.take_side(grievance)) }
+}
+
+// Tells what came of asking for these lanes as your own.
+fn follow_verdict(lanes: [Lane], verdict: Refusal?) {
   @do_neighbors_argue = false
-  if @game.propose(lanes, :you) is some(refusal) {
+  if verdict is some(refusal) {
     toasts.show(unbroken(refusal.explanation(@game.town)), kind: :error)
     @report = none
   } else {

@@ -5,7 +5,8 @@ import test_tabs { BrowserTab, TestColor, css, wait }
 import ./game { Game }
 import ./looking {
   against_arrow, average_detour, brightness, color_at, covers_a_street, curb_color, flick,
-  game_after, hold, look_after, open_town, phone, point_to, steer_pen, tap, west_lane, words,
+  game_after, hold, look_after, open_quiet_town, open_town, phone, point_to, steer_pen, tap,
+  west_lane, words,
 }
 import ./plan/avenues
 import ./plan/effects { Effects }
@@ -26,12 +27,6 @@ const from_two_way: List<Text> = [
 const dropped: List<Text> = ["Stroke dropped. It changed nothing."]
 
 const onto_isle = Lane { street: 164, is_forward: true }
-
-fn open_quiet_town() -> BrowserTab {
-  tab = open_town()
-  tab.press("a")
-  tab
-}
 
 fn words_for(game: Game, lanes: [Lane], visited: Size? = none) -> List<Text> {
   Report.held(lanes, game.forecast(lanes)).sentences(game.town, visited)
