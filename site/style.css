@@ -77,7 +77,12 @@ main:has(.pen, :focus-visible) .pen-keys { display: block; }
 .household .take-side { width: 100%; margin-top: 0.5rem; color: #5ff0bb; }
 
 .errand { position: fixed; height: 12px; margin: -15px 0 0 -1px; border-left: 2px solid #ffc860; pointer-events: none; user-select: none; }
-.errand span { position: absolute; bottom: 100%; padding: 0 0.4rem; font-size: 0.78rem; font-weight: 600; white-space: nowrap; color: #1d1505; background: #ffc860; border-radius: 0.25rem; }
+:is(.errand, .worst-hit) span { position: absolute; padding: 0 0.4rem; font-size: 0.78rem; font-weight: 600; white-space: nowrap; color: #1d1505; border-radius: 0.25rem; }
+.errand span { bottom: 100%; background: #ffc860; }
+
+.worst-hit { position: fixed; aspect-ratio: 1; translate: -50% -50%; border-radius: 50%; box-shadow: inset 0 0 0 3px #ff7ad9, 0 0 0 2px #0b141e; pointer-events: none; user-select: none; }
+.worst-hit span { top: 100%; left: 50%; background: #ff7ad9; }
+.worst-hit .above { top: auto; bottom: 100%; }
 
 /* At 960 by 600, the gaps around the town only just hold it. */
 .report {

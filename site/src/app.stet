@@ -7,7 +7,7 @@ import widgets/toasts
 import ./controls { Pen, Toolbar }
 import ./game { Game }
 import ./paint/painter { Painter }
-import ./panel { Dashboard, ErrandLabel, Heading, Household, Legend, StrokeReport }
+import ./panel { Dashboard, ErrandLabel, Heading, Household, Legend, StrokeReport, WorstHit }
 import ./state
 import ./traffic/traffic { Traffic, ticks_a_second }
 
@@ -86,6 +86,7 @@ view Page() {
     <StrokeReport/>
     <ErrandLabel/>
     <Legend/>
+    <WorstHit/>
     <Household/>
     <Pen/>
     <Toolbar/>

@@ -3,8 +3,8 @@ import shading { vec2 }
 import test_tabs { BoundingBox, BrowserTab, css, wait }
 import ./game { Game }
 import ./looking {
-  average_detour, covers_a_button, covers_a_street, flick, hold, open_town, overlap, phone, point_to, tap, west_lane,
-  window, words,
+  against_arrow, average_detour, covers_a_button, covers_a_street, flick, hold, open_town, overlap,
+  phone, point_to, tap, west_lane, window, words,
 }
 import ./plan/grievance { Grievance }
 import ./rules/network { Lane }
@@ -265,4 +265,60 @@ test "an open card's errand is named on the map, wherever that's moved and whate
   expect tab.texts(label) == ["mill"] and tab.has_text(css(".household"), "To the mill")
   tab.click("Leave this house")
   expect tab.count(label) == 0
+}
+
+fn is_mark_in_sight(tab: BrowserTab, shown: Viewport) -> Bool {
+  wait(200ms)
+  (ring, label) = (tab.bounding_box(css(".worst-hit")), tab.bounding_box(css(".worst-hit span")))
+  covers = [css(".household"), css(".report")].map(it => tab.bounding_box(it))
+  0 <= label.x <= F64(shown.size.x) - label.width
+    and not overlap(label, tab.bounding_box(css(".errand span")))
+    and covers.all(box => not overlap(box, ring) and not overlap(box, label))
+}
+
+test "at either size, once a side is taken, the card and the words leave the mark in sight" {
+  set_time_limit(480s)
+  shown = each(window, phone)
+  (tab, town) = (open_town(shown: shown), Town(1))
+  flick(tab, town, west_lane, shown: shown)
+
+  var hidden = List<Size>(), marked = 0
+  for house in 500..town.houses.size by 53 {
+    tap(tab, town.houses[house].plot.center, shown: shown)
+    tab.click("Take their side")
+    expect_report_clear(tab, shown, town)
+    if tab.count(css(".worst-hit")) > 0 {
+      marked += 1
+      if not is_mark_in_sight(tab, shown) { hidden.push(house) }
+    }
+
+    tab.click("Leave this house")
+    tab.click("Undo")
+  }
+
+  expect hidden == [] and marked >= 10
+}
+
+test "an open card makes way for the house that a held stroke names" {
+  set_time_limit(480s)
+  tab = open_town()
+  var twin = Game(1)
+  twin.propose([west_lane], :you)
+  flick(tab, twin.town, west_lane)
+  tap(tab, twin.town.houses[500].plot.center)
+  tab.click("Close the report")
+  card = tab.bounding_box(css(".household"))
+  is_under_card = twin.town.houses.map(house => {
+    at = window.to_window(house.plot.center)
+    overlap(card, BoundingBox { x: F64(at.x), y: F64(at.y), width: 1.0, height: 1.0 })
+  })
+
+  lane = List.filled_by(160, street => against_arrow(twin, street)).first_where(lane => {
+    twin.forecast([lane]) is :granted(effects)
+      and effects.worst_hit is some(house)
+      and is_under_card[house]
+  }) else panic("some stroke names a house that's under the card")
+
+  hold(tab, twin.town, lane)
+  expect is_mark_in_sight(tab, window)
 }

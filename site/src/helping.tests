@@ -4,9 +4,10 @@ import test_tabs { BrowserTab, css, wait }
 import ./game { Game }
 import ./looking {
   against_arrow, average_detour, covers_a_button, covers_a_street, curb_color, flick, look_after,
-  open_quiet_town, open_town, overlap, phone, steer_pen, tap, west_lane, words,
+  open_quiet_town, open_town, overlap, phone, steer_pen, tap, west_lane, window, words,
 }
 import ./rules/network { Lane }
+import ./town/names
 import ./town/town { Town }
 import ./viewport { Viewport }
 
@@ -24,6 +25,15 @@ const for_bell_alley: List<Text> = [
 ]
 
 fn complaint(tab: BrowserTab) -> Text { tab.texts(css(".household p"))[0] }
+
+// The address of the house that's in the middle of the ring, if there's a ring.
+fn marked(tab: BrowserTab, town: Town, shown: Viewport = window) -> Text? {
+  if tab.count(css(".worst-hit")) == 0 { return none }
+  ring = tab.bounding_box(css(".worst-hit"))
+  expect ring.width == ring.height >= 20 and tab.texts(css(".worst-hit")) == ["Loses most"]
+  middle = vec2(F32(ring.x + ring.width / 2.0), F32(ring.y + ring.height / 2.0))
+  names.address_of(town, town.house_near(shown.to_world(middle), 0) else panic("it's on no house"))
+}
 
 // Which of these streets have your green along their curbs.
 fn shown_as_yours(tab: BrowserTab, town: Town, streets: [Size]) -> List<Size> {
@@ -44,12 +54,14 @@ test "the button takes 16 Bell Alley's side, and one Undo takes that back" {
   tab.click("Take their side")
   expect words(tab) == for_bell_alley and average_detour(tab) == "528 m"
   expect tab.texts(css(".household h2")) == ["16 Bell Alley"] and complaint(tab) == of_the_bank
+  expect marked(tab, town) == names.address_of(town, 447)
   tab.click("Leave this house")
   expect shown_as_yours(tab, town, [9, 29, 61, 70, 71]) == [9, 29, 61, 71]
 
   tap(tab, town.houses[500].plot.center)
   tab.click("Undo")
   expect words(tab) == [] and average_detour(tab) == "515 m" and complaint(tab) == of_the_pharmacy
+  expect marked(tab, town) is none
   tab.click("Leave this house")
   expect shown_as_yours(tab, town, [9, 29, 61, 70, 71]) == [9]
 }
@@ -114,10 +126,11 @@ test "W does nothing with no card, and neither it nor the button does while a st
   tab.pointer_down()
   tab.pointer_up()
   expect words(tab) == forecast and average_detour(tab) == "515 m"
-  expect complaint(tab) == of_the_pharmacy
+  expect complaint(tab) == of_the_pharmacy and marked(tab, town) == "2 Lantern Walk"
 
   // There's still just one stroke to undo.
   tab.press("escape")
+  expect marked(tab, town) is none
   expect tab.attribute("Take their side", "aria-disabled") != "true"
   tab.click("Undo")
   expect tab.is_disabled("Undo")
@@ -132,6 +145,28 @@ test "a side that would trap a district is refused with a notice, and the card s
   expect tab.texts(css(".toast"))[0].contains("Refused: that would leave 6 houses with no way in.")
   expect words(tab) == [] and average_detour(tab) == "515 m"
   expect complaint(tab) == "“To the tavern and back is 1,455 m. It used to be 626 m.”"
+}
+
+test "the house that loses most is marked wherever the map is moved, until the words are closed" {
+  set_time_limit(480s)
+  (tab, town) = (open_quiet_town(), Town(1))
+  flick(tab, town, west_lane)
+  expect marked(tab, town) == "1 Maiden Lane"
+  tap(tab, town.houses[500].plot.center)
+  tab.press("w")
+  wait(10s)
+
+  // A tap goes through the mark.
+  tap(tab, town.houses[447].plot.center)
+  expect tab.texts(css(".household h2")) == ["1 Goose Row"] and marked(tab, town) == "1 Goose Row"
+  tab.click("Leave this house")
+
+  var zoomed = window
+  zoomed.zoom_by(2.0)
+  tab.click("Zoom in")
+  expect marked(tab, town, shown: zoomed) == "1 Goose Row"
+  tab.click("Close the report")
+  expect marked(tab, town) is none
 }
 
 fn touch(tab: BrowserTab, pixels: [Vec2]) {
@@ -160,6 +195,7 @@ test "on a phone, a finger can take a side, and nothing is in the way" {
   tab.tap("Take their side")
   wait(200ms)
   expect words(tab) == for_bell_alley and complaint(tab) == of_the_bank
+  expect marked(tab, town, shown: phone) == "1 Goose Row"
   expect_card_usable(tab, town)
 }
 

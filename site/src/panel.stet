@@ -102,6 +102,8 @@ fn buttons_beside(toolbar: HTMLElement) -> Box {
   Box { top_left: corner, size: state.viewport.size - corner }
 }
 
+fn worst_hit_boxes() -> List<Box> { boxes_of([".worst-hit", ".worst-hit span"]) }
+
 fn place_for(card: HTMLElement, toolbar: HTMLElement, grievance: Grievance) -> Vec2 {
   shown = state.viewport
   sights = Sights {
@@ -109,20 +111,43 @@ fn place_for(card: HTMLElement, toolbar: HTMLElement, grievance: Grievance) -> V
     points: tour.places(state.game.town, grievance).map(at => shown.to_window(at))
       + boxes_of([".errand span"]).flat_map(label => label.corners()),
     clearance: tour.reach * shown.scale(),
+    marks: worst_hit_boxes(),
     panels: @panels.map(panel => box_of(panel)),
   }
 
   place_card(box_of(card).size, shown.size, sights)
 }
 
-// The nearer the errand is to a side of the window, the more its name leans away from that side.
+fn window_place_of(house: Size) -> Vec2 {
+  state.viewport.to_window(state.game.town.houses[house].plot.center)
+}
+
+// The nearer a label is to a side of the window, the more it leans away from that side.
+fn lean_at(at: Vec2) -> F32 { (at.x / state.viewport.size.x).clamp(0, 1) * -100 }
+
 pub view ErrandLabel() {
   grievance = state.visit else return
-  at = state.viewport.to_window(state.game.town.houses[grievance.errand.house].plot.center)
-  lean = (at.x / state.viewport.size.x).clamp(0, 1) * -100
+  at = window_place_of(grievance.errand.house)
 
   <div class="errand" style.left="{at.x}px" style.top="{at.y}px">
-    <span style.translate="{lean}%">{grievance.errand.name}</span>
+    <span style.translate="{lean_at(at)}%">{grievance.errand.name}</span>
+  </div>
+}
+
+// How many pixels the errand's label reaches above its house, in style.css.
+const errand_label_height: F32 = 34
+
+// The ring goes round the whole house, and is large enough to find however small that's drawn. Its
+// label is on the side away from the errand's.
+pub view WorstHit() {
+  house = state.worst_hit else return
+  at = window_place_of(house)
+  radius = max(state.game.town.houses[house].plot.half.length() * state.viewport.scale() + 3, 10)
+  is_over_errand = state.visit is some(visit)
+    and at.y - radius < window_place_of(visit.errand.house).y - errand_label_height
+
+  <div class="worst-hit" style.left="{at.x}px" style.top="{at.y}px" style.width="{radius * 2}px">
+    <span class.above={is_over_errand} style.translate="{lean_at(at)}%">"Loses most"</span>
   </div>
 }
 
@@ -130,13 +155,27 @@ pub view Household() {
   var card: HTMLElement? = none
   var place = Vec2.zero()
 
+  fn move_card() {
+    if state.visit is some(visit) and @card is some(card) and controls.toolbar is some(toolbar) {
+      @place = place_for(card, toolbar, visit)
+    }
+  }
+
   // The card stays still while the map is moved, until the whole town shows again.
   task find_place {
     restart on state.visit, @is_two_way, state.viewport.size, state.viewport.zoom == 1
 
     await next_draw()
-    if state.visit is some(visit) and @card is some(card) and controls.toolbar is some(toolbar) {
-      @place = place_for(card, toolbar, visit)
+    move_card()
+  }
+
+  // It only moves for a newly marked house if it's in the way.
+  task make_way {
+    restart on state.worst_hit
+
+    await next_draw()
+    if @card is some(card) and worst_hit_boxes().any(mark => mark.overlap(box_of(card)) > 0) {
+      move_card()
     }
   }
 
@@ -180,12 +219,13 @@ fn boxes_of(selectors: [Str]) -> List<Box> {
 }
 
 // All that a report's place depends on. Streets can only be kept clear while the whole town shows.
-data Layout { size: Vec2, barred: List<Box>, panels: List<Box>, whole_town: Viewport? }
+data Layout { size: Vec2, barred: List<Box>, marks: List<Box>, panels: List<Box>, whole_town: Viewport? }
 
 fn report_layout() -> Layout? {
   Layout {
     size: (try boxes_of([".report"]).first()).size,
     barred: [buttons_beside(try controls.toolbar)] + boxes_of([".legend", ".toasts", ".household"]),
+    marks: worst_hit_boxes(),
     panels: boxes_of([".heading", ".figures", ".pen-keys", ".errand span"]),
     whole_town: if state.viewport.zoom == 1 { state.viewport } else { none },
   }
@@ -199,6 +239,7 @@ fn next_place(place: Vec2?, layout: Layout) -> Vec2 {
     barred: layout.barred,
     points: streets.map(at => shown.to_window(at)),
     clearance: (half_width + 2) * shown.scale(),
+    marks: layout.marks,
     panels: layout.panels,
   }
 

@@ -26,6 +26,16 @@ test "a card covers a panel sooner than the trip, but never the buttons" {
   expect place.x >= 660 and 400 < place.y <= 560 - card.y
 }
 
+test "a card covers a panel sooner than a mark, and a mark sooner than the trip" {
+  mark = Box { top_left: vec2(100, 200), size: vec2(20, 20) }
+  off_corner = all_over().filter(at => at.x > 280 or at.y > 300)
+  expect place_card(card, window, Sights { ..sights_with(off_corner), marks: [mark] }).y
+    < 200 - card.y
+
+  off_mark = all_over().filter(at => at.x > 280 or at.y < 140 or at.y > 300)
+  expect 130 <= place_card(card, window, Sights { ..sights_with(off_mark), marks: [mark] }).y < 170
+}
+
 test "where any place would hide some of the trip, a card takes the one that hides least" (
   x: u8,
   y: u8,

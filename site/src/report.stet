@@ -22,6 +22,14 @@ pub fn Report.sentences(self, town: Town, visited: Size?) -> List<Text> {
   }
 }
 
+// The house that the sentences name as losing most.
+pub fn Report.worst_hit(self) -> Size? {
+  match self {
+    :held(_, :granted(effects)) | :made(effects) => effects.worst_hit
+    :held(_, :refused(_)) | :dropped => none
+  }
+}
+
 fn tell(effects: Effects, town: Town, visited: Size?, tense: Tense) -> List<Text> {
   (before, after) = (effects.before, effects.after)
   var sentences: List<Text> = [

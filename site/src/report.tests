@@ -45,6 +45,21 @@ test "a stroke that would be refused gives the refusal's counts" {
   ]
 }
 
+test "the house that's marked is the one that the sentences name, if they name one" {
+  game = after_street_9()
+  lanes = [against_arrow(game, 3)]
+  :granted(effects) = game.forecast(lanes) else panic("it should be granted")
+  for report in [Report.held(lanes, :granted(effects)), Report.made(effects)] {
+    expect report.worst_hit().map(house => names.address_of(game.town, house)) == "2 Lantern Walk"
+  }
+
+  for lane in [west_lane, Lane { street: 164, is_forward: true }] {
+    expect Report.held([lane], game.forecast([lane])).worst_hit() is none
+  }
+
+  expect Report.dropped.worst_hit() is none
+}
+
 test counted {
   0, "house"    => "No house"
   1, "house"    => "1 house"

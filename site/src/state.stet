@@ -49,6 +49,7 @@ pub live is_stroking = @stroke is not none
 
 // It's a forecast just while a stroke is held and covers a street.
 pub var report: Report? = none
+pub live worst_hit = @report?.worst_hit()
 
 // The pen is a pointer for the keyboard. This is its place in the window, once a key has used it.
 pub var pen: Vec2? = none
