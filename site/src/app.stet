@@ -18,9 +18,14 @@ claim never uses Game.new except [state.first_game, state.found_town]
 claim never uses Traffic.new except [Game.new]
 claim never uses Traffic.tick except [Game.tick]
 
-// A stroke only reaches the game as the pointer or the pen lifts, as you take a household's side, or
-// from a neighbor at a tick.
-claim never uses Game.propose except [state.lift, state.stroke_with_pen, state.take_side, state.tick]
+// A stroke only reaches the game as the pointer or the pen lifts, as you take a household's side,
+// or from a neighbor at a tick.
+claim never uses Game.propose except [
+  state.lift,
+  state.stroke_with_pen,
+  state.take_side,
+  state.tick,
+]
 
 const tick_seconds = 1.0 / F64(ticks_a_second)
 const longest_frame = 0.21

@@ -5,9 +5,13 @@ import ./plan/council { Council, Plan }
 import ./plan/effects { Effects }
 import ./plan/grievance { Grievance }
 import ./plan/refusal { Refusal, suffers }
-import ./plan/wishes { Author, Wish, is_trapped_by, loosest_flows, stands, traps_as_stroked }
+import ./plan/wishes {
+  Author, Wish, is_trapped_by, loosest_flows, only_pass_is_last, stands, traps_as_stroked,
+}
 import ./rules/network { Flow, Lane }
+import ./rules/scheme { sole_links_stay_two_way }
 import ./town/town { Town }
+import ./traffic/routes { no_open_way_is_shorter }
 import ./traffic/traffic { Traffic, car_count, ticks_a_second }
 
 // A new plan holds everywhere at once, but it's shown spreading at this many meters a second.
@@ -179,7 +183,59 @@ pub fn Game.propose(edit self, lanes: [Lane], author: Author) -> ignorable Refus
 
 // Asks for a household's old way to its errand, as a stroke of your own.
 pub fn Game.take_side(edit self, grievance: Grievance) -> Refusal? {
-  @propose(grievance.demands(@town), :you)
+  spec earlier = (old @council).plan.wishes
+  spec way = grievance.way_there
+  require @council.plan.is_for(@town)
+  claim @has_cars_of(old self)
+
+  // It's a stroke like any other, so it's only refused if it was bound to trap a district.
+  claim if grievance.demands(@town) returns lanes and not lanes.is_empty() {
+    if result is none {
+      @has_left_plan_of(old self) and every wish: Wish {
+        @council.plan.wishes.has(wish) == stands(wish, earlier, lanes, :you)
+      }
+    } else {
+      identical(@council, old @council)
+        and any trap: List<Bool> { is_trapped_by(@town.network, trap, earlier, lanes, :you) }
+    }
+  }
+
+  // All of the old way is then open, and the household's drive is no longer than that.
+  claim if result is none and grievance.has_a_way(@town) {
+    (home, door) = (@town.houses[grievance.house].door, @town.door_of(grievance.errand))
+    (every leg in way { leg.lane.is_open(@council.plan.routes.scheme.flows) })
+      and if @council.plan.routes.set_off(home, door) returns (_, drive) {
+        drive <= way.sum(leg => leg.to - leg.from)
+      }
+  }
+
+  demands = grievance.demands(@town)
+  verdict = @propose(demands, :you)
+  proof if verdict is none and grievance.has_a_way(@town) {
+    routes = @council.plan.routes
+    prove routes.scheme.network == @town.network
+    prove every leg in way { leg.lane.is_open(routes.scheme.flows) } by {
+      if demands.has(leg.lane) {
+        prove every lane in demands {
+          demands.has(lane) and (lane.street != leg.lane.street or lane == leg.lane)
+        }
+
+        only_pass_is_last(leg.lane, demands)
+        prove @council.plan.wishes.has(Wish { lane: leg.lane, author: :you })
+      } else {
+        sole_links_stay_two_way(routes.scheme, leg.lane.street)
+      }
+    }
+
+    no_open_way_is_shorter(
+      routes,
+      way,
+      @town.houses[grievance.house].door,
+      @town.door_of(grievance.errand),
+    )
+  }
+
+  verdict
 }
 
 // Gives up the wish for a street. Returns false if there's none.

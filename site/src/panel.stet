@@ -219,7 +219,13 @@ fn boxes_of(selectors: [Str]) -> List<Box> {
 }
 
 // All that a report's place depends on. Streets can only be kept clear while the whole town shows.
-data Layout { size: Vec2, barred: List<Box>, marks: List<Box>, panels: List<Box>, whole_town: Viewport? }
+data Layout {
+  size: Vec2,
+  barred: List<Box>,
+  marks: List<Box>,
+  panels: List<Box>,
+  whole_town: Viewport?,
+}
 
 fn report_layout() -> Layout? {
   Layout {

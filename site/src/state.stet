@@ -40,7 +40,8 @@ pub var do_neighbors_argue = true
 var quiet_since: F32 = 0
 var rng = random.new(1)
 
-// Whether you've made a stroke or taken a side in this town, even one that only Undo could bring back.
+// Whether you've made a stroke or taken a side in this town, even one that only Undo could bring
+// back.
 pub var has_your_work = false
 
 var pointers = gestures.Pointers()

@@ -1,14 +1,21 @@
 // What one household has to complain about: the errand that the plan has lengthened most.
+import ../rules/links { is_only_link }
 import ../rules/network { Address, Lane }
 import ../rules/scheme { is_sole_link }
 import ../town/errands { Errand }
 import ../town/town { Town }
-import ../traffic/routes { Leg, Routes }
+import ../traffic/routes { Leg, Routes, leads }
 import ./council { Council }
 
 // `now` and `before` both go from the house to the errand and back. `way_there` is the first part
 // of `before`, as far as the errand.
-pub data Grievance { house: Size, errand: Errand, now: List<Leg>, before: List<Leg>, way_there: List<Leg> }
+pub data Grievance {
+  house: Size,
+  errand: Errand,
+  now: List<Leg>,
+  before: List<Leg>,
+  way_there: List<Leg>,
+}
 
 pub fn Grievance.new(town: Town, council: Council, house: Size) -> Grievance {
   (home, now, before) = (town.houses[house].door, council.plan.routes, council.two_way)
@@ -31,9 +38,26 @@ fn there_and_back(routes: Routes, home: Address, door: Address) -> List<Leg> {
   routes.legs(home, door) + routes.legs(door, home)
 }
 
+// The old way runs from the house's door to the errand's, and never along a street both ways.
+pub spec fn Grievance.has_a_way(self, town: Town) -> Bool {
+  @house < town.houses.size
+    and @errand.house < town.houses.size
+    and leads(town.network, @way_there, town.houses[@house].door, town.door_of(@errand))
+    and every one in @way_there {
+      every other in @way_there {
+        one.lane.street != other.lane.street or one.lane == other.lane
+      }
+    }
+}
+
 // The stroke that would give the household its old way there. The only link to a district can't be
 // one-way, and needn't be, since it's always open.
 pub fn Grievance.demands(self, town: Town) -> List<Lane> {
+  claim every lane: Lane {
+    result.has(lane)
+      == (@way_there.any(leg => leg.lane == lane) and not is_only_link(town.network, lane.street))
+  }
+
   @way_there.map(leg => leg.lane).filter(lane => not is_sole_link(town.network, lane.street))
 }
 

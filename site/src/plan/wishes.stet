@@ -41,6 +41,14 @@ pub spec fn is_last_pass(lane: Lane, lanes: [Lane]) -> Bool {
   }
 }
 
+// A stroke that only runs one way along a street has that for its last pass.
+pub proof fn only_pass_is_last(lane: Lane, lanes: [Lane]) {
+  require lanes.has(lane) and every other in lanes { other.street != lane.street or other == lane }
+  claim is_last_pass(lane, lanes)
+
+  if lanes[lanes.size - 1] != lane { only_pass_is_last(lane, lanes[..lanes.size - 1]) }
+}
+
 // The flows obey the stroke, and whichever of your earlier strokes it leaves standing.
 pub spec fn grants(flows: [Flow], earlier: [Wish], lanes: [Lane], author: Author) -> Bool {
   every wish: Wish {
