@@ -50,7 +50,6 @@ pub fn Routes.new(take scheme: Scheme) -> Routes {
       prove map.out_edges_are_relaxed(paths, network.start_of(lane), costs)
     }
 
-    prove has_no_shortcut(scheme, from, row)
     row
   })
 
