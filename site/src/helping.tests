@@ -1,10 +1,10 @@
 // Taking a household's side, on the page.
-import shading { Vec2, vec2 }
+import shading { vec2 }
 import test_tabs { BrowserTab, css, wait }
 import ./game { Game }
 import ./looking {
   against_arrow, average_detour, covers_a_button, covers_a_street, curb_color, flick, look_after,
-  open_quiet_town, open_town, overlap, phone, steer_pen, tap, west_lane, window, words,
+  open_quiet_town, open_town, overlap, phone, steer_pen, tap, touch, west_lane, window, words,
 }
 import ./rules/network { Lane }
 import ./town/names
@@ -167,13 +167,6 @@ test "the house that loses most is marked wherever the map is moved, until the w
   expect marked(tab, town, shown: zoomed) == "1 Goose Row"
   tab.click("Close the report")
   expect marked(tab, town) is none
-}
-
-fn touch(tab: BrowserTab, pixels: [Vec2]) {
-  tab.finger_down(css("canvas"), F64(pixels[0].x), F64(pixels[0].y))
-  for pixel in pixels[1..] { tab.finger_move(css("canvas"), F64(pixel.x), F64(pixel.y)) }
-  tab.finger_up()
-  wait(200ms)
 }
 
 fn expect_card_usable(tab: BrowserTab, town: Town) {

@@ -75,6 +75,24 @@ pub fn flick(tab: BrowserTab, town: Town, lane: Lane, shown: Viewport = window) 
   tab.pointer_up()
 }
 
+// Presses the mouse at the first of these pixels, and lets go at the last.
+pub fn drag(tab: BrowserTab, pixels: [Vec2]) {
+  for i, pixel in pixels {
+    tab.point_at(css("canvas"), F64(pixel.x), F64(pixel.y))
+    if i == 0 { tab.pointer_down() }
+  }
+
+  tab.pointer_up()
+}
+
+// The same with a finger.
+pub fn touch(tab: BrowserTab, pixels: [Vec2]) {
+  tab.finger_down(css("canvas"), F64(pixels[0].x), F64(pixels[0].y))
+  for pixel in pixels[1..] { tab.finger_move(css("canvas"), F64(pixel.x), F64(pixel.y)) }
+  tab.finger_up()
+  wait(200ms)
+}
+
 // Moves the keyboard's pen as near to a place as its steps of six pixels allow.
 pub fn steer_pen(tab: BrowserTab, at: Vec2) {
   if tab.count(css(".pen")) == 0 { tab.press("shift+left") }

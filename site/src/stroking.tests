@@ -1,0 +1,61 @@
+// Which strokes on the page are made, and which change nothing.
+import shading { vec2 }
+import test_tabs { BrowserTab, css }
+import ./game { Game }
+import ./looking {
+  average_detour, drag, open_quiet_town, open_town, phone, touch, west_lane, window, words,
+}
+import ./plan/effects { Effects }
+import ./report { Report }
+import ./rules/network { Lane }
+
+with test_tabs
+
+fn is_untouched(tab: BrowserTab) -> Bool {
+  average_detour(tab) == "0 m" and tab.is_disabled("Undo") and tab.count(css(".toast")) == 0
+}
+
+// What's said of just these lanes, as the first town's first stroke.
+fn words_after(lanes: [Lane]) -> List<Text> {
+  var twin = Game(1)
+  twin.propose(lanes, :you)
+  Report.made(Effects(twin.change.before, twin.council.plan, lanes)).sentences(twin.town, none)
+}
+
+test "a stroke along streets 9 and 3 keeps just what the mouse hasn't come back along" {
+  set_time_limit(480s)
+  tab = open_quiet_town()
+  (start, corner, end) = (vec2(353, 394), vec2(386, 367), vec2(407, 332))
+  drag(tab, [start, corner, end, corner, start])
+  expect is_untouched(tab) and words(tab) == []
+
+  drag(tab, [start, corner, end, corner])
+  expect average_detour(tab) == "515 m" and words(tab) == words_after([west_lane.reversed()])
+}
+
+test "on a phone, a finger that comes back to near where it began changes nothing" {
+  set_time_limit(480s)
+  tab = open_town(shown: phone, has_touch: true)
+  tab.press("a")
+  (start, end) = (vec2(155, 450), vec2(145, 459))
+  for lift in [start, vec2(157, 448), vec2(154, 451), vec2(158, 447)] {
+    touch(tab, [start, end, lift])
+    expect is_untouched(tab)
+  }
+
+  touch(tab, [start, end])
+  expect words(tab) == words_after([west_lane])
+}
+
+test "a short flick counts, and so does a loop that ends where it began" {
+  set_time_limit(480s)
+  (tab, town) = (open_quiet_town(), Game(1).town)
+  drag(tab, [vec2(374, 376), vec2(365, 384)])
+  expect average_detour(tab) == "515 m" and words(tab) == words_after([west_lane])
+  tab.click("Undo")
+
+  ring = List.filled_by(4, i => Lane { street: 160 + i, is_forward: true })
+  places = ring.flat_map(lane => List.filled_by(4, i => town.pose(lane, F32(i) / 4).at))
+  drag(tab, (places + [places[0]]).map(at => window.to_window(at)))
+  expect average_detour(tab) == "515 m" and words(tab) == words_after(ring)
+}
