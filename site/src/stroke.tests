@@ -57,3 +57,67 @@ test "any street can be stroked with the keyboard, whose steps go only across or
     expect stroke_through(town, points) == [lane]
   }
 }
+
+type Moves = List<(i8, i8)> where 1 <= it.size <= 12
+
+// The places that a pointer passes. Each of its moves is a whole number of pixels of this size.
+fn wander(start: Vec2, moves: Moves, pixel: F32) -> List<Vec2> {
+  var places: List<Vec2> = [start]
+  for (x, y) in moves {
+    places.push(places[places.size - 1] + vec2(F32(x), F32(y)) * pixel)
+  }
+
+  places
+}
+
+// The same line, by a pointer that's heard from this many times as often.
+fn in_pieces(places: [Vec2], count: Size) -> List<Vec2> {
+  List.filled_by((places.size - 1) * count + 1, i => {
+    places[i / count].mix(places[i.ceil_div(count)], F32(i % count) / F32(count))
+  })
+}
+
+test "a stroke that's retraced exactly asks for nothing, at any speed" (pick: u8, moves: Moves) {
+  set_time_limit(120s)
+  town = Town(1)
+  start = town.roads[Int(pick) % town.roads.size].path.pose(0.5).at
+  for pixel in [F32(0.1), 1.25, 3] {
+    out = wander(start, moves, pixel)
+    for (going, coming) in [(1, 1), (1, 7), (3, 1)] {
+      expect stroke_through(town, in_pieces(out, going) + in_pieces(out, coming).reversed()) == []
+    }
+  }
+}
+
+test "a stroke keeps just its street, whatever is added and retraced" (pick: u8, moves: Moves) {
+  set_time_limit(120s)
+  town = Town(1)
+  lane = town.network.lanes()[pick]
+  for pixel in [F32(0.1), 1.25, 3] {
+    added = wander(town.pose(lane, 0.9).at, moves, pixel)
+    expect stroke_through(town, [town.pose(lane, 0.1).at] + added + added.reversed()) == [lane]
+  }
+}
+
+// Nine meters are three pixels on a phone.
+test "along any street, a stroke that comes back to within nine meters asks for nothing" {
+  set_time_limit(120s)
+  town = Town(1)
+  for lane in town.network.lanes() {
+    (start, end) = (town.pose(lane, 0.2), town.pose(lane, 0.8).at)
+    for miss in [F32(-9), -6, 6, 9] {
+      expect stroke_through(town, [start.at, end, start.beside(1) + start.heading * miss]) == []
+    }
+  }
+}
+
+test "a short flick may slip back by five meters, however it came to its street" {
+  town = Town(1)
+  start = town.pose(Lane { street: 52, is_forward: true }, 0.3)
+  approach = each(List<Vec2>(), [start.beside(60)])
+  end = start.at + start.heading * 24
+  for (slip, count) in [(F32(0), 1), (4.9, 1), (5.1, 0)] {
+    points = approach + [start.at, end, end - start.heading * slip]
+    expect stroke_through(town, in_pieces(points, each(1, 10))).size == count
+  }
+}

@@ -47,6 +47,20 @@ test "on a phone, a finger that comes back to near where it began changes nothin
   expect words(tab) == words_after([west_lane])
 }
 
+// The first few pixels of a press may still be a tap's, and on a phone they're a street long.
+test "on a phone, a finger that retraces a bend at the start of its stroke changes nothing" {
+  set_time_limit(480s)
+  (tab, town) = (open_town(shown: phone, has_touch: true), Game(1).town)
+  tab.press("a")
+  for street in 0..town.roads.size by 15 {
+    pose = town.pose(Lane { street, is_forward: true }, 0.1)
+    start = phone.to_window(pose.at)
+    bend = start + pose.heading * 7
+    touch(tab, [start, bend, bend + pose.heading.perpendicular() * 14, bend, start])
+    expect is_untouched(tab)
+  }
+}
+
 test "a short flick counts, and so does a loop that ends where it began" {
   set_time_limit(480s)
   (tab, town) = (open_quiet_town(), Game(1).town)
