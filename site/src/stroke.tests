@@ -89,6 +89,15 @@ test "a stroke that's retraced exactly asks for nothing, at any speed" (pick: u8
   }
 }
 
+test "a long way across town that's retraced leaves no street over" {
+  town = Town(1)
+  start = town.roads[97].path.pose(0.5).at
+  for pixel in [F32(1.25), 3] {
+    out = wander(start, [(111, -98), (1, 0)], pixel)
+    expect stroke_through(town, out + out.reversed()) == []
+  }
+}
+
 test "a stroke keeps just its street, whatever is added and retraced" (pick: u8, moves: Moves) {
   set_time_limit(120s)
   town = Town(1)
@@ -114,10 +123,12 @@ test "along any street, a stroke that comes back to within nine meters asks for 
 test "a short flick may slip back by five meters, however it came to its street" {
   town = Town(1)
   start = town.pose(Lane { street: 52, is_forward: true }, 0.3)
-  approach = each(List<Vec2>(), [start.beside(60)])
+  approach = each(List<Vec2>(), [start.beside(20)])
   end = start.at + start.heading * 24
   for (slip, count) in [(F32(0), 1), (4.9, 1), (5.1, 0)] {
     points = approach + [start.at, end, end - start.heading * slip]
-    expect stroke_through(town, in_pieces(points, each(1, 10))).size == count
+    for pieces in [1, 10] {
+      expect stroke_through(town, in_pieces(points, pieces)).size == count
+    }
   }
 }

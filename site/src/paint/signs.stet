@@ -96,7 +96,7 @@ fn add_curbs(edit marks: Marks, town: Town, lane: Lane, color: Rgb) {
 
 // The stroke that's being drawn.
 pub fn add_stroke(edit marks: Marks, stroke: Stroke) {
-  marks.add_line(stroke.points, 1, rgb(1, 1.3, 1.1))
+  marks.add_line(stroke.points(), 1, rgb(1, 1.3, 1.1))
 }
 
 // The streets that a held stroke would ask for, and the others that it would turn.
