@@ -3,11 +3,13 @@ import shading { vec2 }
 import test_tabs { BrowserTab, css }
 import ./game { Game }
 import ./looking {
-  average_detour, drag, open_quiet_town, open_town, phone, touch, west_lane, window, words,
+  average_detour, drag, open_quiet_town, open_town, phone, point_to, steer_pen, tap, touch,
+  west_lane, window, words,
 }
 import ./plan/effects { Effects }
 import ./report { Report }
 import ./rules/network { Lane }
+import ./town/town { Town }
 
 with test_tabs
 
@@ -50,7 +52,7 @@ test "on a phone, a finger that comes back to near where it began changes nothin
 // The first few pixels of a press may still be a tap's, and on a phone they're a street long.
 test "on a phone, a finger that retraces a bend at the start of its stroke changes nothing" {
   set_time_limit(480s)
-  (tab, town) = (open_town(shown: phone, has_touch: true), Game(1).town)
+  (tab, town) = (open_town(shown: phone, has_touch: true), Town(1))
   tab.press("a")
   for street in 0..town.roads.size by 15 {
     pose = town.pose(Lane { street, is_forward: true }, 0.1)
@@ -63,7 +65,7 @@ test "on a phone, a finger that retraces a bend at the start of its stroke chang
 
 test "a short flick counts, and so does a loop that ends where it began" {
   set_time_limit(480s)
-  (tab, town) = (open_quiet_town(), Game(1).town)
+  (tab, town) = (open_quiet_town(), Town(1))
   drag(tab, [vec2(374, 376), vec2(365, 384)])
   expect average_detour(tab) == "515 m" and words(tab) == words_after([west_lane])
   tab.click("Undo")
@@ -72,4 +74,44 @@ test "a short flick counts, and so does a loop that ends where it began" {
   places = ring.flat_map(lane => List.filled_by(4, i => town.pose(lane, F32(i) / 4).at))
   drag(tab, (places + [places[0]]).map(at => window.to_window(at)))
   expect average_detour(tab) == "515 m" and words(tab) == words_after(ring)
+}
+
+fn hold_with_pen(tab: BrowserTab, town: Town) {
+  steer_pen(tab, town.pose(west_lane, 0.2).at)
+  tab.press("s")
+  steer_pen(tab, town.pose(west_lane, 0.8).at)
+}
+
+fn is_still_held(tab: BrowserTab) -> Bool {
+  is_untouched(tab) and words(tab).first() == "Average detour would go from 0 m to 515 m."
+}
+
+fn slide_mouse_off(tab: BrowserTab, target: Str) {
+  tab.point_at(target, 10.0, 10.0)
+  tab.pointer_down()
+  tab.point_at(css("canvas"), 600.0, 300.0)
+  tab.pointer_up()
+}
+
+test "the mouse doesn't finish the pen's stroke by sliding off a card or a button" {
+  set_time_limit(480s)
+  (tab, town) = (open_quiet_town(), Town(1))
+  tap(tab, town.houses[500].plot.center)
+  hold_with_pen(tab, town)
+  slide_mouse_off(tab, css(".household h2"))
+  expect is_still_held(tab)
+  tab.press("s")
+  expect average_detour(tab) == "515 m"
+
+  tab.click("Undo")
+  tab.click("Leave this house")
+  hold_with_pen(tab, town)
+  slide_mouse_off(tab, "New town")
+  expect is_still_held(tab)
+
+  // A press on the map drops it.
+  point_to(tab, vec2(200, 340))
+  tab.pointer_down()
+  tab.pointer_up()
+  expect is_untouched(tab) and words(tab) == ["Stroke dropped. It changed nothing."]
 }
