@@ -3,7 +3,7 @@ import shading { vec2 }
 import test_tabs { BrowserTab, css }
 import ./game { Game }
 import ./looking {
-  average_detour, drag, open_quiet_town, open_town, phone, point_to, steer_pen, tap, touch,
+  average_detour, drag, hold, open_quiet_town, open_town, phone, point_to, steer_pen, tap, touch,
   west_lane, window, words,
 }
 import ./plan/effects { Effects }
@@ -114,4 +114,49 @@ test "the mouse doesn't finish the pen's stroke by sliding off a card or a butto
   tab.pointer_down()
   tab.pointer_up()
   expect is_untouched(tab) and words(tab) == ["Stroke dropped. It changed nothing."]
+}
+
+type Hand = pen | mouse | finger
+
+// Another hand presses on the target, wanders over the map and lets go there, or tries its keys.
+fn interfere(tab: BrowserTab, hand: Hand, target: Str) {
+  match hand {
+    :pen => for key in ["shift+up", "s", "x", "w"] { tab.press(key) }
+    :mouse => slide_mouse_off(tab, target)
+    :finger => {
+      tab.finger_down(target, 10.0, 10.0, finger: 2)
+      tab.finger_move(css("canvas"), 600.0, 300.0, finger: 2)
+      tab.finger_up(2)
+    }
+  }
+}
+
+test "whatever other hands do off the map, a stroke is held until its own hand finishes it" {
+  set_time_limit(480s)
+  (tab, town, holder) = (open_quiet_town(), Town(1), each(Hand.pen, :mouse, :finger))
+  tap(tab, town.houses[500].plot.center)
+  match holder {
+    :pen => hold_with_pen(tab, town)
+    :mouse => hold(tab, town, west_lane)
+    :finger => {
+      tab.finger_down(css("canvas"), 374.0, 376.0)
+      tab.finger_move(css("canvas"), 360.0, 388.0)
+    }
+  }
+
+  forecast = words(tab)
+  for other in Hand.all.filter(hand => hand != holder or hand == :finger) {
+    for target in [css(".household h2"), "Take their side", "New town", "Zoom in"] {
+      interfere(tab, other, target)
+      expect is_still_held(tab) and words(tab) == forecast
+    }
+  }
+
+  match holder {
+    :pen => tab.press("s")
+    :mouse => tab.pointer_up()
+    :finger => tab.finger_up()
+  }
+
+  expect average_detour(tab) == "515 m"
 }
