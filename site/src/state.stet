@@ -44,9 +44,13 @@ var rng = random.new(1)
 // back.
 pub var has_your_work = false
 
+// A stroke belongs to the hand that began it, which is the pen or the pointer with this id.
+type Hand = pen | pointer(Int)
+data Held { stroke: Stroke, hand: Hand }
+
 var pointers = gestures.Pointers()
-var stroke: Stroke? = none
-pub live is_stroking = @stroke is not none
+var held: Held? = none
+pub live is_stroking = @held is not none
 
 // It's a forecast just while a stroke is held and covers a street.
 pub var report: Report? = none
@@ -117,8 +121,8 @@ pub fn overlay() -> Marks {
     }
   }
 
-  if @stroke is some(stroke) {
-    signs.add_stroke(edit marks, stroke)
+  if @held is some(held) {
+    signs.add_stroke(edit marks, held.stroke)
   } else if @game.council.best_detour is none {
     signs.add_hint(edit marks, @game)
   }
@@ -134,7 +138,7 @@ pub fn press(event: PointerEvent) {
   @pen = none
   drop_stroke()
   begins_stroke = @pointers.count() == 1 and event.button == 0 and not event.shift
-  if begins_stroke { @stroke = Stroke(place_of(event)) }
+  if begins_stroke { @held = Held { stroke: Stroke(place_of(event)), hand: :pointer(event.id) } }
 }
 
 pub fn move(event: PointerEvent) {
@@ -143,13 +147,13 @@ pub fn move(event: PointerEvent) {
 }
 
 fn extend_stroke(to: Vec2) {
-  if edit @stroke is some(stroke) { stroke.extend(@game.town, to) }
+  if edit @held is some(held) { held.stroke.extend(@game.town, to) }
   weigh_stroke()
 }
 
 // A forecast takes most of a frame, so it's only made when the stroke's streets have changed.
 fn weigh_stroke() {
-  lanes = @stroke?.lanes(@game.town) else return
+  lanes = @held?.stroke.lanes(@game.town) else return
   if @report is some(:held(weighed, _)) {
     if weighed == lanes { return }
     @report = none
@@ -158,9 +162,17 @@ fn weigh_stroke() {
   if not lanes.is_empty() { @report = :held(lanes, @game.forecast(lanes)) }
 }
 
+fn is_held_by(hand: Hand) -> Bool { @held?.hand == hand }
+
+// The stroke that this hand was holding, if any.
+fn let_go(hand: Hand) -> Stroke? {
+  if is_held_by(hand) { @held.take()?.stroke } else { none }
+}
+
+// A pointer that was pressed on a card or a button may lift over the map too.
 pub fn lift(event: PointerEvent) {
   is_tap = @pointers.lift(event)
-  ended = @stroke.take() else return
+  ended = let_go(:pointer(event.id)) else return
   if is_tap { tap(place_of(event)) } else { finish(ended) }
 }
 
@@ -190,7 +202,7 @@ fn follow_verdict(lanes: [Lane], verdict: Refusal?) {
 
 pub fn cancel(event: PointerEvent) {
   @pointers.cancel(event)
-  drop_stroke()
+  if is_held_by(:pointer(event.id)) { drop_stroke() }
 }
 
 // The pen appears in the middle of the window, and stays inside it. It waits while a pointer is
@@ -209,7 +221,11 @@ pub fn move_pen(direction: Vec2) {
 // Begins a stroke at the pen, or finishes the one that's begun.
 pub fn stroke_with_pen() {
   at = shift_pen(Vec2.zero()) else return
-  if @stroke.take() is some(ended) { finish(ended) } else { @stroke = Stroke(at) }
+  if let_go(:pen) is some(ended) {
+    finish(ended)
+  } else {
+    @held = Held { stroke: Stroke(at), hand: :pen }
+  }
 }
 
 pub fn tap_with_pen() {
@@ -218,7 +234,7 @@ pub fn tap_with_pen() {
 
 // Every pinch begins as a stroke, so nothing is said of one that covered no street.
 pub fn drop_stroke() {
-  @stroke = none
+  @held = none
   if @report is some(:held(_, _)) { @report = :dropped }
 }
 
@@ -261,5 +277,5 @@ pub fn make_two_way() {
 
 pub fn found_town() {
   @game = Game(@seed + 1)
-  (@visit, @stroke, @report, @quiet_since, @has_your_work) = (none, none, none, 0, false)
+  (@visit, @held, @report, @quiet_since, @has_your_work) = (none, none, none, 0, false)
 }

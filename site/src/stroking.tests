@@ -110,7 +110,7 @@ test "the mouse doesn't finish the pen's stroke by sliding off a card or a butto
   expect is_still_held(tab)
 
   // A press on the map drops it.
-  point_to(tab, vec2(200, 340))
+  point_to(tab, vec2(0, 0))
   tab.pointer_down()
   tab.pointer_up()
   expect is_untouched(tab) and words(tab) == ["Stroke dropped. It changed nothing."]
