@@ -49,17 +49,19 @@ test "on a phone, a finger that comes back to near where it began changes nothin
   expect words(tab) == words_after([west_lane])
 }
 
-// The first few pixels of a press may still be a tap's, and on a phone they're a street long.
+// The first ten pixels of a finger's press may still be a tap's, and on a phone they're 31 m.
 test "on a phone, a finger that retraces a bend at the start of its stroke changes nothing" {
   set_time_limit(480s)
   (tab, town) = (open_town(shown: phone, has_touch: true), Town(1))
   tab.press("a")
-  for street in 0..town.roads.size by 15 {
+  for street in [0, 9, 30, 52, 75, 90, 120, 150] {
     pose = town.pose(Lane { street, is_forward: true }, 0.1)
     start = phone.to_window(pose.at)
-    bend = start + pose.heading * 7
-    touch(tab, [start, bend, bend + pose.heading.perpendicular() * 14, bend, start])
-    expect is_untouched(tab)
+    (bend, aside) = (start + pose.heading * 9.5, pose.heading.perpendicular() * 14)
+    for end in [bend + aside, start + aside] {
+      touch(tab, [start, bend, end, bend, start])
+      expect is_untouched(tab)
+    }
   }
 }
 
