@@ -44,9 +44,11 @@ var rng = random.new(1)
 // back.
 pub var has_your_work = false
 
-// A stroke belongs to the hand that began it, which is the pen or the pointer with this id.
 type Hand = pen | pointer(Int)
-data Held { stroke: Stroke, hand: Hand }
+
+// A stroke belongs to the hand that began it. `unread` has the places that a pointer has passed
+// while its press may still be a tap.
+data Held { stroke: Stroke, hand: Hand, unread: List<Vec2> = [] }
 
 var pointers = gestures.Pointers()
 var held: Held? = none
@@ -142,12 +144,22 @@ pub fn press(event: PointerEvent) {
 }
 
 pub fn move(event: PointerEvent) {
-  motion = @pointers.move(event) else return
+  motion = @pointers.move(event) else {
+    if edit @held is some(held) and held.hand == :pointer(event.id) {
+      held.unread.push(place_of(event))
+    }
+
+    return
+  }
+
   if @is_stroking { extend_stroke(place_of(event)) } else { @viewport.follow(motion) }
 }
 
 fn extend_stroke(to: Vec2) {
-  if edit @held is some(held) { held.stroke.extend(@game.town, to) }
+  if edit @held is some(held) {
+    for at in replace(edit held.unread, []) + [to] { held.stroke.extend(@game.town, at) }
+  }
+
   weigh_stroke()
 }
 

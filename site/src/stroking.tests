@@ -65,6 +65,17 @@ test "on a phone, a finger that retraces a bend at the start of its stroke chang
   }
 }
 
+test "a tap that slips along a street is still a tap, and leaves no forecast behind" {
+  set_time_limit(480s)
+  tab = open_town(shown: phone, has_touch: true)
+  tab.finger_down(css("canvas"), 155.0, 450.0)
+  tab.finger_move(css("canvas"), 150.0, 454.0)
+  expect words(tab) == []
+  tab.press("ctrl+z")
+  tab.finger_up()
+  expect is_untouched(tab) and words(tab) == []
+}
+
 test "a short flick counts, and so does a loop that ends where it began" {
   set_time_limit(480s)
   (tab, town) = (open_quiet_town(), Town(1))
