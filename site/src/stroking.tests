@@ -3,8 +3,8 @@ import shading { vec2 }
 import test_tabs { BrowserTab, css }
 import ./game { Game }
 import ./looking {
-  average_detour, drag, hold, open_quiet_town, open_town, phone, point_to, steer_pen, tap, touch,
-  west_lane, window, words,
+  average_detour, drag, flick, hold, look_after, open_quiet_town, open_town, phone, point_to,
+  steer_pen, tap, touch, west_lane, window, words,
 }
 import ./plan/effects { Effects }
 import ./report { Report }
@@ -172,4 +172,25 @@ test "whatever other hands do off the map, a stroke is held until its own hand f
   }
 
   expect average_detour(tab) == "515 m"
+}
+
+test "copying the green ghost makes the town one-way" {
+  set_time_limit(480s)
+  (tab, seed) = (open_quiet_town(), each(15, 116))
+  for _ in 1..seed { tab.press("n") }
+  var shown = window
+  town = Town(seed)
+  shown.make_room_for(town)
+  look_after(tab, 1.1s)
+
+  // The ghost is on one of the longer streets.
+  lanes = town.network.lanes().filter(it => it.is_forward and town.network.length_of(it) > 8000)
+  [ghost] = lanes.filter(lane => {
+    pixel = shown.to_window(town.pose(lane, 0.4).at)
+    color = tab.color_at(css("canvas"), F64(pixel.x), F64(pixel.y))
+    color.g > 200 and color.g > color.r + 50
+  }) else panic("there's one ghost")
+
+  flick(tab, town, ghost, shown: shown)
+  expect tab.count(css(".toast")) == 0 and average_detour(tab) != "0 m"
 }
