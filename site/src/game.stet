@@ -3,6 +3,7 @@ import shading { Vec2, smoothstep }
 import ./paint/cars { Sprite }
 import ./plan/council { Council, Plan }
 import ./plan/effects { Effects }
+import ./plan/ghost
 import ./plan/grievance { Grievance }
 import ./plan/refusal { Refusal, suffers }
 import ./plan/wishes {
@@ -168,6 +169,11 @@ pub fn Game.propose(edit self, lanes: [Lane], author: Author) -> ignorable Refus
     result is none
       and identical(@council.plan.routes, in_force.routes)
       and @council.plan.detours == in_force.detours
+  }
+
+  // In a two-way town, the stroke that the ghost shows is never refused.
+  claim if earlier.is_empty() and ghost.example_lane(@town) returns some(lane) and lanes == [lane] {
+    result is none
   }
 
   last = try lanes.last()

@@ -3,6 +3,7 @@ import math { pi }
 import shading { Rgb, direction, fract, mix, rgb, sin, smoothstep }
 import ../game { Game }
 import ../plan/effects { Effects }
+import ../plan/ghost
 import ../plan/refusal { Refusal }
 import ../plan/wishes { Author }
 import ../rules/network { Flow, Lane }
@@ -131,11 +132,10 @@ pub fn add_refusal(edit marks: Marks, game: Game, refusal: Refusal, alarm: F32) 
 
 // Until somebody strokes a street, a ghost of a finger shows how.
 pub fn add_hint(edit marks: Marks, game: Game) {
-  inside = game.town.roads.filter(road => not road.is_bridge and road.path.points[0].length() < 300)
-  road = inside.max_by(road => road.path.length()) else return
+  lane = ghost.example_lane(game.town) else return
   progress = fract(game.time() / 2.6) * 2
   (head, tail) = (smoothstep(0, 1, progress), smoothstep(0.7, 1.7, progress))
   color = ink(:you) * smoothstep(0, 0.15, progress) * smoothstep(1.8, 1.3, progress)
-  marks.add_line(List.filled_by(9, i => road.path.pose(mix(tail, head, F32(i) / 8)).at), 2, color)
-  marks.arrows.push(Arrow { pose: road.path.pose(head), size: 10 * min(color.g, 1), color })
+  marks.add_line(List.filled_by(9, i => game.town.pose(lane, mix(tail, head, F32(i) / 8)).at), 2, color)
+  marks.arrows.push(Arrow { pose: game.town.pose(lane, head), size: 10 * min(color.g, 1), color })
 }
