@@ -1,9 +1,9 @@
 // The stroke that's shown as an example, until somebody has made one.
 import ../rules/network { Flow, Lane }
-import ../rules/traps { has_no_trap }
+import ../rules/traps { find_trap, has_no_trap }
 import ../town/town { Town }
 
-// It's along the longest street in the middle of the town.
+// It's along the longest street in the middle of the town that can be one-way.
 pub fn example_lane(town: Town) -> Lane? {
   // The town can have that street one-way, with nobody trapped.
   claim if result is some(lane) {
@@ -19,5 +19,12 @@ pub fn example_lane(town: Town) -> Lane? {
     lane.is_forward and not road.is_bridge and road.path.points[0].length() < 300
   })
 
-  inside.max_by(lane => town.roads[lane.street].path.length())
+  lengths = town.roads.map(road => road.path.length())
+  for lane in inside.sorted_by(lane => -lengths[lane.street]) {
+    var flows = town.network.all_two_way()
+    flows[lane.street] = lane.flow()
+    if find_trap(town.network, flows) is none { return lane }
+  }
+
+  none
 }
