@@ -4,7 +4,7 @@ import test_tabs { BoundingBox, BrowserTab, css, wait }
 import ./game { Game }
 import ./looking {
   against_arrow, average_detour, covers_a_button, covers_a_street, flick, hold, open_town, overlap,
-  phone, point_to, tap, west_lane, window, words,
+  phone, point_to, short_phone, tap, touch, west_lane, window, words,
 }
 import ./plan/grievance { Grievance }
 import ./rules/network { Lane }
@@ -321,4 +321,21 @@ test "an open card makes way for the house that a held stroke names" {
 
   hold(tab, twin.town, lane)
   expect is_mark_in_sight(tab, window)
+}
+
+test "on a short phone, the words for 6 Crooked Row keep off the mark on 1 Pilgrim Lane" {
+  set_time_limit(480s)
+  (tab, town) = (open_town(shown: short_phone, has_touch: true), Town(1))
+  touch(tab, [F32(0.1), 0.9].map(share => short_phone.to_window(town.pose(west_lane, share).at)))
+  touch(tab, [short_phone.to_window(town.houses[230].plot.center)])
+  tab.tap("Take their side")
+  expect words(tab) == [
+    "Average detour went from 515 m to 570 m.",
+    "10 other streets turned.",
+    "343 houses gained, and 867 lost.",
+    "1 Pilgrim Lane lost most, by 614 m.",
+    "6 Crooked Row's detour went from 502 m to 517 m.",
+  ]
+
+  expect is_mark_in_sight(tab, short_phone) and not is_report_in_the_way(tab)
 }

@@ -11,6 +11,9 @@ pub const window = Viewport { size: vec2(960, 600) }
 
 pub const phone = Viewport { size: vec2(390, 844) }
 
+// About what a phone leaves between its browser's bars.
+pub const short_phone = Viewport { size: vec2(390, 664) }
+
 // The page draws only when a test looks, since a GPU in software is slow.
 pub fn open_town(shown: Viewport = window, has_touch: Bool = false) -> BrowserTab {
   tab = open_blank_tab()

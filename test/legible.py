@@ -1,0 +1,112 @@
+#!/usr/bin/env python3
+"""Looks at pictures of the page, to see that nothing hides or dims its text.
+
+A page test can only read a canvas's pixels, so this has `stet eval` take the pictures.
+"""
+import re
+import struct
+import subprocess
+import sys
+import zlib
+from itertools import groupby
+
+# Each scene strokes street 9 in a window of this size, and takes this house's side.
+SCENES = [(390, 664, 230), (375, 553, 500)]
+
+# The words' background, and the most of each color that their text has.
+DARKEST, BRIGHTEST = (0x10, 0x1C, 0x29), (0xF7, 0xE7, 0xEE)
+
+# How red the text is in each of the panels that can be seen through.
+PANELS = {".heading p": 0xB9}
+
+
+def take_picture(name, width, height, house, selectors):
+    """Returns the picture's rows, and the boxes of each selector as (left, top, right, bottom)."""
+    steps = [
+        f"(shown, town) = (Viewport {{ size: vec2({width}, {height}) }}, Town(1))",
+        "tab = open_town(shown: shown)",
+        "flick(tab, town, west_lane, shown: shown)",
+        f"tap(tab, town.houses[{house}].plot.center, shown: shown)",
+        'tab.click("Take their side")',
+        "wait(300ms)",
+        f'tab.screenshot("{name}")',
+    ] + [f'trace(tab.bounding_boxes(css("{selector}")))' for selector in selectors]
+    command = ["stet", "eval", "site/src/looking.tests", "-v", "--for", "8m"]
+    run = subprocess.run(command, input="; ".join(steps), capture_output=True, text=True)
+    traces = [line for line in run.stdout.splitlines() if "traced" in line]
+    if run.returncode != 0 or len(traces) != len(selectors):
+        sys.exit(run.stdout + run.stderr)
+
+    boxes = {}
+    for selector, trace in zip(selectors, traces):
+        found = re.findall(r"x: (\S+), y: (\S+), width: (\S+), height: (\S+) }", trace)
+        numbers = [map(float, box) for box in found]
+        boxes[selector] = [tuple(map(round, (x, y, x + w, y + h))) for x, y, w, h in numbers]
+
+    return read_png(f"tmp/screenshots/{name}.png"), boxes
+
+
+def read_png(path):
+    with open(path, "rb") as file:
+        data = file.read()
+
+    width, height, depth, kind = struct.unpack(">IIBB", data[16:26])
+    assert depth == 8
+    size, packed, at = {2: 3, 6: 4}[kind], b"", 8
+    while at < len(data):
+        length, tag = struct.unpack(">I4s", data[at : at + 8])
+        if tag == b"IDAT":
+            packed += data[at + 8 : at + 8 + length]
+        at += length + 12
+
+    raw, stride = zlib.decompress(packed), width * size + 1
+    rows, above = [], bytes(stride + size)
+    for y in range(height):
+        method, row = raw[y * stride], bytearray(size) + raw[y * stride + 1 : (y + 1) * stride]
+        for i in range(size, len(row)):
+            left, up, corner = row[i - size], above[i], above[i - size]
+            nearest = min(left, up, corner, key=lambda it: abs(left + up - corner - it))
+            row[i] = (row[i] + (0, left, up, (left + up) // 2, nearest)[method]) % 256
+        rows.append([row[i : i + 3] for i in range(size, len(row), size)])
+        above = row
+
+    return rows
+
+
+def pixels_in(rows, box):
+    left, top, right, bottom = box
+    return [pixel for row in rows[top:bottom] for pixel in row[left:right]]
+
+
+def overlap(one, other):
+    return one[0] < other[2] and other[0] < one[2] and one[1] < other[3] and other[1] < one[3]
+
+
+def is_dimmed(rows, box, red):
+    """Whether the top or the bottom half of some line of text never reaches its full color."""
+    left, top, right, bottom = box
+    peaks = [max(pixel[0] for pixel in row[left:right]) for row in rows[top:bottom]]
+    lines = [list(line) for is_inked, line in groupby(peaks, lambda it: it > 40) if is_inked]
+    halves = [half for line in lines for half in (line[: len(line) // 2], line[len(line) // 2 :])]
+    return not lines or any(max(half) < red - 5 for half in halves if half)
+
+
+def faults_of(width, height, house):
+    name = f"legible-{width}-{height}-{house}"
+    covers = ".report, .household"
+    rows, boxes = take_picture(name, width, height, house, [covers, ".report p", *PANELS])
+    for box in boxes[".report p"]:
+        pixels = pixels_in(rows, box)
+        if any(pixel[i] < DARKEST[i] for pixel in pixels for i in range(3)):
+            yield f"{name}: the words at {box} are dimmed"
+        if any(pixel[i] > BRIGHTEST[i] for pixel in pixels for i in range(3)):
+            yield f"{name}: something is drawn over the words at {box}"
+
+    for selector, red in PANELS.items():
+        for box in boxes[selector]:
+            if not any(overlap(box, it) for it in boxes[covers]) and is_dimmed(rows, box, red):
+                yield f"{name}: {selector} at {box} is dimmed"
+
+
+faults = [fault for scene in SCENES for fault in faults_of(*scene)]
+sys.exit("\n".join(faults) or None)
