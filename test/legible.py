@@ -10,14 +10,15 @@ import sys
 import zlib
 from itertools import groupby
 
-# Each scene strokes street 9 in a window of this size, and takes this house's side.
-SCENES = [(390, 664, 230), (375, 553, 500)]
+# Each scene strokes street 9 in a window of this size, and takes this house's side. Then it gives
+# a button the focus, which brings up the pen's keys.
+SCENES = [(390, 664, 230), (375, 553, 500), (390, 844, 837), (844, 390, 100), (960, 600, 500)]
 
-# The words' background, and the most of each color that their text has.
+# The background of the words and the card, and the most of each color in the words' text.
 DARKEST, BRIGHTEST = (0x10, 0x1C, 0x29), (0xF7, 0xE7, 0xEE)
 
 # How red the text is in each of the panels that can be seen through.
-PANELS = {".heading p": 0xB9}
+PANELS = {".heading p, .legend li, .legend p, .pen-keys": 0xB9, ".figures dd": 0xF7}
 
 
 def take_picture(name, width, height, house, selectors):
@@ -28,7 +29,9 @@ def take_picture(name, width, height, house, selectors):
         "flick(tab, town, west_lane, shown: shown)",
         f"tap(tab, town.houses[{house}].plot.center, shown: shown)",
         'tab.click("Take their side")',
-        "wait(300ms)",
+        'tab.press("shift")',
+        'tab.focus("Zoom in")',
+        "wait(200ms)",
         f'tab.screenshot("{name}")',
     ] + [f'trace(tab.bounding_boxes(css("{selector}")))' for selector in selectors]
     command = ["stet", "eval", "site/src/looking.tests", "-v", "--for", "8m"]
@@ -93,13 +96,14 @@ def is_dimmed(rows, box, red):
 
 def faults_of(width, height, house):
     name = f"legible-{width}-{height}-{house}"
-    covers = ".report, .household"
-    rows, boxes = take_picture(name, width, height, house, [covers, ".report p", *PANELS])
-    for box in boxes[".report p"]:
-        pixels = pixels_in(rows, box)
-        if any(pixel[i] < DARKEST[i] for pixel in pixels for i in range(3)):
-            yield f"{name}: the words at {box} are dimmed"
-        if any(pixel[i] > BRIGHTEST[i] for pixel in pixels for i in range(3)):
+    covers, words, card = ".report, .household", ".report p", ".household :is(h2, p)"
+    rows, boxes = take_picture(name, width, height, house, [covers, words, card, *PANELS])
+    for box in boxes[words] + boxes[card]:
+        if any(pixel[i] < DARKEST[i] for pixel in pixels_in(rows, box) for i in range(3)):
+            yield f"{name}: the words or the card at {box} are dimmed"
+
+    for box in boxes[words]:
+        if any(pixel[i] > BRIGHTEST[i] for pixel in pixels_in(rows, box) for i in range(3)):
             yield f"{name}: something is drawn over the words at {box}"
 
     for selector, red in PANELS.items():

@@ -339,3 +339,39 @@ test "on a short phone, the words for 6 Crooked Row keep off the mark on 1 Pilgr
 
   expect is_mark_in_sight(tab, short_phone) and not is_report_in_the_way(tab)
 }
+
+// Whether the words could be slid up or down, clear of the mark and of all that they never cover.
+fn is_there_room(tab: BrowserTab, shown: Viewport) -> Bool {
+  report = tab.bounding_box(css(".report"))
+  taken = tab.bounding_boxes(css(".household, .legend, .toolbar, .worst-hit, .worst-hit span"))
+  List.filled_by(shown.size.y.to_int_clamped(), y => F64(y + 8)).any(y => {
+    place = BoundingBox { ..report, y, height: report.height + 2.0 }
+    y + place.height <= F64(shown.size.y) - 8.0 and taken.all(box => not overlap(box, place))
+  })
+}
+
+test "on short phones, the words keep off the mark whenever there's room" {
+  set_time_limit(480s)
+  shown = each(short_phone, Viewport { size: vec2(375, 553) })
+  (tab, town) = (open_town(shown: shown), Town(1))
+  flick(tab, town, west_lane, shown: shown)
+  tab.click("Close the report")
+
+  var hidden = List<Size>(), roomy = 0
+  for house in 18..town.houses.size by 53 {
+    tap(tab, town.houses[house].plot.center, shown: shown)
+    tab.press("w")
+    wait(200ms)
+    if tab.count(css(".worst-hit")) > 0 and is_there_room(tab, shown) {
+      roomy += 1
+      report = tab.bounding_box(css(".report"))
+      mark = tab.bounding_boxes(css(".worst-hit, .worst-hit span"))
+      if is_report_in_the_way(tab) or mark.any(box => overlap(box, report)) { hidden.push(house) }
+    }
+
+    tab.click("Leave this house")
+    tab.press("ctrl+z")
+  }
+
+  expect hidden == [] and roomy >= 3
+}

@@ -51,3 +51,17 @@ test "where any place would hide some of the trip, a card takes the one that hid
   offset = place_card(card, window, sights_with(trip)) - corner
   expect -10 <= offset.x <= 40 and -10 <= offset.y <= 40
 }
+
+test "a card finds any gap that it fits with two pixels to spare" (x: u8, y: u8) {
+  corner = vec2(F32(x) * 2.5, F32(y) * 1.7) + 8
+  far = corner + card + 2
+  walls = [
+    Box { top_left: Vec2.zero(), size: vec2(corner.x, window.y) },
+    Box { top_left: Vec2.zero(), size: vec2(window.x, corner.y) },
+    Box { top_left: vec2(far.x, 0), size: window },
+    Box { top_left: vec2(0, far.y), size: window },
+  ]
+
+  top_left = place_card(card, window, Sights { ..sights_with([]), barred: walls })
+  expect walls.all(wall => wall.overlap(Box { top_left, size: card }) == 0)
+}
