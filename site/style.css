@@ -4,19 +4,21 @@
 :root { --font-heading: "Iowan Old Style", Palatino, "Palatino Linotype", Georgia, serif; --font-size: 14px; }
 html, body { height: 100%; overflow: hidden; background: #0d1722; }
 main { position: fixed; inset: 0; }
-canvas { position: fixed; inset: 0; width: 100%; height: 100%; touch-action: none; cursor: crosshair; }
+canvas { position: fixed; z-index: -2; inset: 0; width: 100%; height: 100%; touch-action: none; cursor: crosshair; }
 
 /* Text lies over the picture, and lets strokes through. */
 .heading, .figures, .legend, .pen-keys {
-  position: fixed;
+  position: absolute;
   margin: 0;
   color: #b9c7d8;
   background: #0b141ed0;
   border-radius: 0.5rem;
-  box-shadow: 0 0 0.9rem 0.9rem #0b141ed0;
   pointer-events: none;
   user-select: none;
 }
+
+/* Their shadows fall on the picture alone, beneath all the text. A fixed panel would keep its shadow in its own layer. */
+:is(.heading, .figures, .legend, .pen-keys)::before { content: ""; position: absolute; z-index: -1; inset: 0; border-radius: inherit; box-shadow: 0 0 0.9rem 0.9rem #0b141ed0; }
 
 .heading { top: 1.2rem; left: 1.5rem; display: block; }
 .heading h1 { margin: 0 0 0.35rem; font: italic 400 clamp(1.25rem, 2.1vw, 2rem) / 1.1 var(--font-heading); color: #f7e7c6; }

@@ -4,7 +4,7 @@ import gpu
 import graphics
 import extra/gestures
 import widgets/toasts
-import ./controls { Pen, Toolbar }
+import ./controls { Pen, PenKeys, Toolbar }
 import ./game { Game }
 import ./paint/painter { Painter }
 import ./panel { Dashboard, ErrandLabel, Heading, Household, Legend, StrokeReport, WorstHit }
@@ -85,13 +85,14 @@ view Page() {
       on.wheel.prevent={state.move_map(gestures.wheel(event, always_zooms: true))}
       on.contextmenu.prevent={}
     ></canvas>
+    // Where there's too little room, each of these is drawn over those before it.
     <Heading/>
     <Dashboard/>
-    // It's drawn under what follows, in case a tiny window has no room for it.
-    <StrokeReport/>
-    <ErrandLabel/>
     <Legend/>
+    <PenKeys/>
+    <ErrandLabel/>
     <WorstHit/>
+    <StrokeReport/>
     <Household/>
     <Pen/>
     <Toolbar/>

@@ -88,7 +88,6 @@ pub fn hear_key(event: KeyEvent) {
   if gestures.key(key, F64(window.x), F64(window.y)) is some(motion) { state.move_map(motion) }
 }
 
-// Its keys are shown to anyone who's using it, or who has tabbed to a button.
 pub view Pen() {
   if state.pen is some(at) {
     <div
@@ -98,7 +97,10 @@ pub view Pen() {
       style.top="{at.y}px"
     ></div>
   }
+}
 
+// They're shown to anyone who's using the pen, or who has tabbed to a button.
+pub view PenKeys() {
   <p class="pen-keys">
     <kbd>"Shift"</kbd>" and the arrows move a pen. "
     <kbd>"S"</kbd>" begins and finishes a stroke, "

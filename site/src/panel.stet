@@ -107,7 +107,7 @@ fn worst_hit_boxes() -> List<Box> { boxes_of([".worst-hit", ".worst-hit span"]) 
 fn place_for(card: HTMLElement, toolbar: HTMLElement, grievance: Grievance) -> Vec2 {
   shown = state.viewport
   sights = Sights {
-    barred: [buttons_beside(toolbar)],
+    barred: [[buttons_beside(toolbar)]],
     points: tour.places(state.game.town, grievance).map(at => shown.to_window(at))
       + boxes_of([".errand span"]).flat_map(label => label.corners()),
     clearance: tour.reach * shown.scale(),
@@ -219,20 +219,18 @@ fn boxes_of(selectors: [Str]) -> List<Box> {
 }
 
 // All that a report's place depends on. Streets can only be kept clear while the whole town shows.
-data Layout {
-  size: Vec2,
-  barred: List<Box>,
-  marks: List<Box>,
-  panels: List<Box>,
-  whole_town: Viewport?,
-}
+data Layout { size: Vec2, barred: List<List<Box>>, panels: List<Box>, whole_town: Viewport? }
 
 fn report_layout() -> Layout? {
   Layout {
     size: (try boxes_of([".report"]).first()).size,
-    barred: [buttons_beside(try controls.toolbar)] + boxes_of([".legend", ".toasts", ".household"]),
-    marks: worst_hit_boxes(),
-    panels: boxes_of([".heading", ".figures", ".pen-keys", ".errand span"]),
+    barred: [
+      [buttons_beside(try controls.toolbar)] + boxes_of([".toasts", ".household"]),
+      boxes_of([".legend"]),
+      worst_hit_boxes(),
+      boxes_of([".errand span"]),
+    ],
+    panels: boxes_of([".heading", ".figures", ".pen-keys"]),
     whole_town: if state.viewport.zoom == 1 { state.viewport } else { none },
   }
 }
@@ -245,7 +243,6 @@ fn next_place(place: Vec2?, layout: Layout) -> Vec2 {
     barred: layout.barred,
     points: streets.map(at => shown.to_window(at)),
     clearance: (half_width + 2) * shown.scale(),
-    marks: layout.marks,
     panels: layout.panels,
   }
 

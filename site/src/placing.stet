@@ -21,33 +21,32 @@ pub fn Box.overlap(self, other: Box) -> F32 {
   span.x * span.y
 }
 
-// What a card shouldn't cover, with the most important first. Each of the map's `points` needs
-// `clearance` all round it.
+// What a card shouldn't cover, with the most important first, and `barred` has its groups in that
+// order too. Each of the map's `points` needs `clearance` all round it.
 pub data Sights {
-  barred: List<Box>,
+  barred: List<List<Box>>,
   points: List<Vec2>,
   clearance: F32,
   marks: List<Box> = [],
   panels: List<Box>,
 }
 
-const nothing_covered = (F32(0), 0, F32(0), F32(0))
-
-// How much of each kind of sight a card would cover. `points` has all that it might hide.
-fn Sights.covered_by(self, card: Box, points: [Vec2]) -> (F32, Int, F32, F32) {
+// How much of each kind of sight a card would cover, in order. `points` has all that it might hide.
+fn Sights.covered_by(self, card: Box, points: [Vec2]) -> List<F32> {
   (low, high) = (card.top_left - @clearance, card.bottom_right() + @clearance)
-  (
-    @barred.sum(box => card.overlap(box)),
-    points.count(at => low.y < at.y < high.y and low.x < at.x < high.x),
+  @barred.map(group => group.sum(box => card.overlap(box))) + [
+    F32(points.count(at => low.y < at.y < high.y and low.x < at.x < high.x)),
     @marks.sum(mark => card.overlap(mark)),
     @panels.sum(panel => card.overlap(panel)),
-  )
+  ]
 }
+
+fn is_nothing(covered: [F32]) -> Bool { covered.all(amount => amount == 0) }
 
 // The card is inside the window, and covers nothing.
 pub fn is_well_placed(card: Box, window: Vec2, sights: Sights) -> Bool {
   room = window - card.bottom_right()
-  min(room.x, room.y) >= 0 and sights.covered_by(card, sights.points) == nothing_covered
+  min(room.x, room.y) >= 0 and is_nothing(sights.covered_by(card, sights.points))
 }
 
 // The top left corner for a card of this size. It keeps off what's barred, then hides as few of the
@@ -55,18 +54,31 @@ pub fn is_well_placed(card: Box, window: Vec2, sights: Sights) -> Bool {
 // stays at a side.
 pub fn place_card(size: Vec2, window: Vec2, sights: Sights) -> Vec2 {
   room = (window - size - edge * 2).max(Vec2.zero())
-  var choices = List<((F32, Int, F32, F32), Vec2)>()
+  var lefts = List<F32>(), tops = List<F32>()
   for turn in 0..=steps {
     column = if turn % 2 == 0 { turn / 2 } else { steps - turn / 2 }
-    left = edge + room.x * F32(column) / F32(steps)
+    lefts.push(edge + room.x * F32(column) / F32(steps))
+    tops.push(edge + room.y * F32(turn) / F32(steps))
+  }
+
+  // The steps could miss a gap that only just holds the card, so it's tried beside each box too.
+  for box in sights.barred.flat_map(group => copy group) {
+    for beside in [box.top_left - size - 1, box.bottom_right() + 1] {
+      if 0 <= beside.x - edge <= room.x { lefts.push(beside.x) }
+      if 0 <= beside.y - edge <= room.y { tops.push(beside.y) }
+    }
+  }
+
+  var choices = List<(List<F32>, Vec2)>()
+  for left in lefts {
     level = sights.points.filter(at => -sights.clearance < at.x - left < size.x + sights.clearance)
-    for row in 0..=steps {
-      top_left = vec2(left, edge + room.y * F32(row) / F32(steps))
+    for top in tops {
+      top_left = vec2(left, top)
       covered = sights.covered_by(Box { top_left, size }, level)
-      if covered == nothing_covered { return top_left }
+      if is_nothing(covered) { return top_left }
       choices.push((covered, top_left))
     }
   }
 
-  (choices.min_by(choice => choice.0) else panic("there's always a choice")).1
+  (choices.min_by(choice => choice.0[..]) else panic("there's always a choice")).1
 }

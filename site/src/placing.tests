@@ -4,7 +4,7 @@ const heading = Box { top_left: vec2(24, 20), size: vec2(220, 110) }
 
 fn sights_with(trip: List<Vec2>) -> Sights {
   buttons = Box { top_left: vec2(360, 560), size: vec2(600, 40) }
-  Sights { barred: [buttons], points: trip, clearance: 0, panels: [heading] }
+  Sights { barred: [[buttons]], points: trip, clearance: 0, panels: [heading] }
 }
 
 // A point every ten pixels.
@@ -55,13 +55,13 @@ test "where any place would hide some of the trip, a card takes the one that hid
 test "a card finds any gap that it fits with two pixels to spare" (x: u8, y: u8) {
   corner = vec2(F32(x) * 2.5, F32(y) * 1.7) + 8
   far = corner + card + 2
-  walls = [
+  walls: List<Box> = [
     Box { top_left: Vec2.zero(), size: vec2(corner.x, window.y) },
     Box { top_left: Vec2.zero(), size: vec2(window.x, corner.y) },
     Box { top_left: vec2(far.x, 0), size: window },
     Box { top_left: vec2(0, far.y), size: window },
   ]
 
-  top_left = place_card(card, window, Sights { ..sights_with([]), barred: walls })
+  top_left = place_card(card, window, Sights { ..sights_with([]), barred: [walls] })
   expect walls.all(wall => wall.overlap(Box { top_left, size: card }) == 0)
 }
