@@ -1,10 +1,12 @@
 // How many notices show, and what they cover.
-import test_tabs { BrowserTab, css, wait }
+import test_tabs { BoundingBox, BrowserTab, css, wait }
 import ./looking {
-  average_detour, covers_a_street, flick, open_town, overlap, phone, touch, west_lane,
+  average_detour, covers_a_street, flick, open_town, overlap, phone, short_phone, tap, touch,
+  west_lane, window,
 }
 import ./rules/network { Lane }
 import ./town/town { Town }
+import ./viewport { Viewport }
 
 with test_tabs
 
@@ -34,4 +36,67 @@ test "on a phone, a notice leaves 8 Eel Lane's button in sight, and lets it be t
   expect not overlap(tab.bounding_box(css(".toast")), tab.bounding_box("Take their side"))
   tab.tap("Take their side")
   expect average_detour(tab) == "486 m"
+}
+
+// Strokes one of the only links to a district, wherever the map is in the open.
+fn get_refused(tab: BrowserTab, town: Town, shown: Viewport) {
+  covers = tab.bounding_boxes(css(".household, .toasts, button"))
+  links = [Size(164), 177, 170, 179].map(street => Lane { street, is_forward: true })
+  lane = links.first_where(link => {
+    at = shown.to_window(town.pose(link, 0.2).at)
+    finger = BoundingBox { x: F64(at.x) - 1.0, y: F64(at.y) - 1.0, width: 2.0, height: 2.0 }
+    covers.all(cover => not overlap(cover, finger))
+  }) else panic("some link is in the open")
+
+  flick(tab, town, lane, shown: shown)
+}
+
+// There's one notice, inside the window, and it's clear of every other thing that matches.
+fn is_notice_clear_of(tab: BrowserTab, shown: Viewport, selector: Str) -> Bool {
+  [notice] = tab.bounding_boxes(css(".toast")) else return false
+  0 <= notice.x <= F64(shown.size.x) - notice.width
+    and 0 <= notice.y <= F64(shown.size.y) - notice.height
+    and tab.bounding_boxes(css(":is({selector}):not(.toast *)")).all(it => not overlap(it, notice))
+}
+
+test "a notice covers no card, button, legend or words, whichever came first" {
+  set_time_limit(480s)
+  shown = each(short_phone, phone, window)
+  (tab, town) = (open_town(shown: shown), Town(1))
+  flick(tab, town, west_lane, shown: shown)
+  all = ".household, button, .legend, .report"
+  for house in 42..town.houses.size by 159 {
+    get_refused(tab, town, shown)
+    expect is_notice_clear_of(tab, shown, all)
+    tap(tab, town.houses[house].plot.center, shown: shown)
+    expect tab.count(css(".household")) == 1 and is_notice_clear_of(tab, shown, all)
+    get_refused(tab, town, shown)
+    expect is_notice_clear_of(tab, shown, all)
+    tab.click("Take their side")
+    expect tab.count(css(".report")) == 1 and is_notice_clear_of(tab, shown, all)
+    tab.press("n")
+    expect tab.is_visible("Stay") and is_notice_clear_of(tab, shown, ".household, button")
+    tab.click("Stay")
+    tab.click("Leave this house")
+    tab.press("ctrl+z")
+  }
+}
+
+test "a newer notice of either kind replaces the last, which doesn't come back" {
+  set_time_limit(480s)
+  (tab, town, notice) = (open_town(), Town(1), css(".toast"))
+  flick(tab, town, into_hamlet)
+  wait(3s)
+  tab.press("a")
+  wait(200ms)
+  expect tab.count(notice) == 1 and tab.has_text(notice, "is tired of creeping")
+
+  // It has its own five seconds.
+  wait(4s)
+  expect tab.count(notice) == 1
+  flick(tab, town, into_hamlet)
+  expect tab.count(notice) == 1 and tab.has_text(notice, "86 houses")
+  tab.click("Dismiss")
+  wait(200ms)
+  expect tab.count(notice) == 0
 }
