@@ -59,6 +59,7 @@ main:has(.pen, :focus-visible) .pen-keys { display: block; }
 
 /* Notices go above the buttons and beside the legend, or on a phone above that too. */
 .toasts { --toasts-inset: auto 0.5rem 3.4rem auto; max-width: min(20rem, 100vw - 17rem); }
+.toast button:not(.toast-dismiss) { display: none; }
 
 .household {
   position: fixed;

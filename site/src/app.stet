@@ -27,6 +27,10 @@ claim never uses Game.propose except [
   state.tick,
 ]
 
+// Every notice is shown by the one action, which takes the last one away.
+claim never uses toasts.show
+claim never uses toasts.show_with_button except [state.notify]
+
 const tick_seconds = 1.0 / F64(ticks_a_second)
 const longest_frame = 0.21
 

@@ -28,7 +28,7 @@ test "in a window of any shape, the notices cover neither the legend nor a butto
   flick(tab, town, Lane { street: 164, is_forward: true })
   tab.press("a")
   wait(200ms)
-  expect tab.count(css(".toast")) == 2
+  expect tab.count(css(".toast")) == 1 and tab.has_text(css(".toast"), "is tired of creeping")
 
   var crowded = List<(Int, Int)>()
   for width in [320, 390, 480, 568, 700, 701, 844, 901, 1280] {
@@ -184,7 +184,7 @@ test "at either size, a stroke's words cover no street, button, legend, notice o
     tab.pointer_up()
     expect_report_clear(tab, shown, town)
 
-    // The notices pile up, and each card then takes a place of its own.
+    // There's a notice, and each card takes a place of its own.
     bridge = town.roads.find_last_where(road => road.is_bridge) else panic("there's an isle")
     for house in [seed * 150, seed * 150 + 500] {
       flick(tab, town, Lane { street: bridge, is_forward: true }, shown: shown)

@@ -95,7 +95,7 @@ test "a newer notice of either kind replaces the last, which doesn't come back" 
   wait(4s)
   expect tab.count(notice) == 1
   flick(tab, town, into_hamlet)
-  expect tab.count(notice) == 1 and tab.has_text(notice, "86 houses")
+  expect tab.count(notice) == 1 and tab.texts(notice)[0].contains("86 houses")
   tab.click("Dismiss")
   wait(200ms)
   expect tab.count(notice) == 0

@@ -73,16 +73,23 @@ pub fn tick() {
   }
 }
 
+// A notice replaces the last one. A toast only goes with its caller if it has a button, so it's
+// given one, which style.css hides.
+action notify(text: Text, kind: toasts.Kind) {
+  restart if running
+
+  _ = await toasts.show_with_button(unbroken(text), "OK", kind: kind, duration: 5s)
+}
+
 fn hear_neighbor() {
   @quiet_since = @game.time()
   asked = petition.raise(@game.town, @game.council, edit @rng) else return
   match @game.propose(asked.lanes, :neighbor) {
     none => {
-      toasts.show(unbroken(asked.plea))
+      notify(asked.plea, :info)
       follow_plan()
     }
-    some(refusal) =>
-      toasts.show(unbroken("{asked.plea} {refusal.explanation(@game.town)}"), kind: :error)
+    some(refusal) => notify("{asked.plea} {refusal.explanation(@game.town)}", :error)
   }
 }
 
@@ -140,7 +147,9 @@ pub fn press(event: PointerEvent) {
   @pen = none
   drop_stroke()
   begins_stroke = @pointers.count() == 1 and event.button == 0 and not event.shift
-  if begins_stroke { @held = Held { stroke: Stroke(place_of(event)), hand: :pointer(event.id) } }
+  if begins_stroke {
+    @held = Held { stroke: Stroke(place_of(event)), hand: :pointer(event.id) }
+  }
 }
 
 pub fn move(event: PointerEvent) {
@@ -203,7 +212,7 @@ pub fn take_side() {
 fn follow_verdict(lanes: [Lane], verdict: Refusal?) {
   @do_neighbors_argue = false
   if verdict is some(refusal) {
-    toasts.show(unbroken(refusal.explanation(@game.town)), kind: :error)
+    notify(refusal.explanation(@game.town), :error)
     @report = none
   } else {
     @has_your_work = true

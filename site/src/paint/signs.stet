@@ -136,6 +136,10 @@ pub fn add_hint(edit marks: Marks, game: Game) {
   progress = fract(game.time() / 2.6) * 2
   (head, tail) = (smoothstep(0, 1, progress), smoothstep(0.7, 1.7, progress))
   color = ink(:you) * smoothstep(0, 0.15, progress) * smoothstep(1.8, 1.3, progress)
-  marks.add_line(List.filled_by(9, i => game.town.pose(lane, mix(tail, head, F32(i) / 8)).at), 2, color)
+  marks.add_line(
+    List.filled_by(9, i => game.town.pose(lane, mix(tail, head, F32(i) / 8)).at),
+    2,
+    color,
+  )
   marks.arrows.push(Arrow { pose: game.town.pose(lane, head), size: 10 * min(color.g, 1), color })
 }
