@@ -57,9 +57,10 @@ main:has(.pen, :focus-visible) .pen-keys { display: block; }
 .toolbar button { background: #152232e8; }
 .toolbar button[aria-pressed=true] { color: #8fe0fb; border-color: #3f8fae; }
 
-/* Notices go above the buttons and beside the legend, or on a phone above that too. */
+/* A notice's usual place is above the buttons and beside the legend, or on a phone above that too. */
 .toasts { --toasts-inset: auto 0.5rem 3.4rem auto; max-width: min(20rem, 100vw - 17rem); }
-.toast button:not(.toast-dismiss) { display: none; }
+.toast { margin: 0; box-shadow: none; }
+.toast :is(kbd, button:not(.toast-dismiss)) { display: none; }
 
 .household {
   position: fixed;

@@ -10,8 +10,8 @@ import sys
 import zlib
 from itertools import groupby
 
-# Each scene strokes street 9 in a window of this size, and takes this house's side. Then it gives
-# a button the focus, which brings up the pen's keys.
+# Each scene strokes street 9 in a window of this size, has a stroke refused, and takes this house's
+# side. Then it gives a button the focus, which brings up the pen's keys.
 SCENES = [(390, 664, 230), (375, 553, 500), (390, 844, 837), (844, 390, 100), (960, 600, 500)]
 
 # The background of the words and the card, and the most of each color in the words' text.
@@ -27,6 +27,7 @@ def take_picture(name, width, height, house, selectors):
         f"(shown, town) = (Viewport {{ size: vec2({width}, {height}) }}, Town(1))",
         "tab = open_town(shown: shown)",
         "flick(tab, town, west_lane, shown: shown)",
+        "flick(tab, town, Lane { street: 177, is_forward: true }, shown: shown)",
         f"tap(tab, town.houses[{house}].plot.center, shown: shown)",
         'tab.click("Take their side")',
         'tab.press("shift")',
@@ -36,7 +37,7 @@ def take_picture(name, width, height, house, selectors):
     ] + [f'trace(tab.bounding_boxes(css("{selector}")))' for selector in selectors]
     command = ["stet", "eval", "site/src/looking.tests", "-v", "--for", "8m"]
     run = subprocess.run(command, input="; ".join(steps), capture_output=True, text=True)
-    traces = [line for line in run.stdout.splitlines() if "traced" in line]
+    traces = [line for line in run.stdout.splitlines() if "traced tab." in line]
     if run.returncode != 0 or len(traces) != len(selectors):
         sys.exit(run.stdout + run.stderr)
 
@@ -96,7 +97,7 @@ def is_dimmed(rows, box, red):
 
 def faults_of(width, height, house):
     name = f"legible-{width}-{height}-{house}"
-    covers, words, card = ".report, .household", ".report p", ".household :is(h2, p)"
+    covers, words, card = ".report, .household, .toast", ".report p", ".household :is(h2, p)"
     rows, boxes = take_picture(name, width, height, house, [covers, words, card, *PANELS])
     for box in boxes[words] + boxes[card]:
         if any(pixel[i] < DARKEST[i] for pixel in pixels_in(rows, box) for i in range(3)):

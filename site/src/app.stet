@@ -7,7 +7,7 @@ import widgets/toasts
 import ./controls { Pen, PenKeys, Toolbar }
 import ./game { Game }
 import ./paint/painter { Painter }
-import ./panel { Dashboard, ErrandLabel, Heading, Household, Legend, StrokeReport, WorstHit }
+import ./panel { Dashboard, ErrandLabel, Heading, Household, Legend, Notice, StrokeReport, WorstHit }
 import ./state
 import ./traffic/traffic { Traffic, ticks_a_second }
 
@@ -100,7 +100,7 @@ view Page() {
     <Household/>
     <Pen/>
     <Toolbar/>
-    <toasts.ToastList/>
+    <Notice/>
     if @has_gpu == false { <p class="no-gpu">"This page needs WebGPU."</p> }
   </main>
 }

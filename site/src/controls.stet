@@ -63,7 +63,7 @@ fn obey(order: Order) {
 }
 
 // Undo can't go back to an earlier town.
-action leave_town() {
+pub action leave_town() {
   skip if running
 
   is_sure = not state.has_your_work

@@ -5,6 +5,7 @@ import ./looking {
   west_lane, window,
 }
 import ./rules/network { Lane }
+import ./rules/scheme { is_sole_link }
 import ./town/town { Town }
 import ./viewport { Viewport }
 
@@ -41,7 +42,7 @@ test "on a phone, a notice leaves 8 Eel Lane's button in sight, and lets it be t
 // Strokes one of the only links to a district, wherever the map is in the open.
 fn get_refused(tab: BrowserTab, town: Town, shown: Viewport) {
   covers = tab.bounding_boxes(css(".household, .toasts, button"))
-  links = [Size(164), 177, 170, 179].map(street => Lane { street, is_forward: true })
+  links = town.network.lanes().filter(lane => is_sole_link(town.network, lane.street))
   lane = links.first_where(link => {
     at = shown.to_window(town.pose(link, 0.2).at)
     finger = BoundingBox { x: F64(at.x) - 1.0, y: F64(at.y) - 1.0, width: 2.0, height: 2.0 }
@@ -95,7 +96,8 @@ test "a newer notice of either kind replaces the last, which doesn't come back" 
   wait(4s)
   expect tab.count(notice) == 1
   flick(tab, town, into_hamlet)
-  expect tab.count(notice) == 1 and tab.texts(notice)[0].contains("86 houses")
+  tab.press("shift+left")
+  expect tab.texts(notice) == ["Refused: that would leave 86 houses with no way out. ×"]
   tab.click("Dismiss")
   wait(200ms)
   expect tab.count(notice) == 0

@@ -3,6 +3,7 @@ import browser
 import icons { Icon }
 import page
 import shading { Vec2, vec2 }
+import widgets/toasts
 import ./controls
 import ./paint/tints { longest_detour }
 import ./paint/tour
@@ -21,6 +22,10 @@ live is_two_way = state.game.council.plan.wishes.is_empty()
 
 // The heading, the figures and the legend.
 var panels: List<HTMLElement> = []
+
+// The card chooses its place first, then a stroke's words, and then a notice.
+var card_place = Vec2.zero()
+var report_place: Vec2? = none
 
 pub view Heading() {
   <header class="heading" on.mount={@panels.push(element)}>
@@ -153,11 +158,10 @@ pub view WorstHit() {
 
 pub view Household() {
   var card: HTMLElement? = none
-  var place = Vec2.zero()
 
   fn move_card() {
     if state.visit is some(visit) and @card is some(card) and controls.toolbar is some(toolbar) {
-      @place = place_for(card, toolbar, visit)
+      @card_place = place_for(card, toolbar, visit)
     }
   }
 
@@ -185,8 +189,8 @@ pub view Household() {
   <section
     class="household"
     aria-live="polite"
-    style.left="{@place.x}px"
-    style.top="{@place.y}px"
+    style.left="{@card_place.x}px"
+    style.top="{@card_place.y}px"
     on.mount={@card = element}
   >
     <h2>{names.address_of(state.game.town, grievance.house)}</h2>
@@ -218,24 +222,27 @@ fn boxes_of(selectors: [Str]) -> List<Box> {
   })
 }
 
-// All that a report's place depends on. Streets can only be kept clear while the whole town shows.
+// All that the place of a report or a notice depends on. Streets can only be kept clear while the
+// whole town shows.
 data Layout { size: Vec2, barred: List<List<Box>>, panels: List<Box>, whole_town: Viewport? }
 
-fn report_layout() -> Layout? {
+// Besides the buttons, it keeps off these groups of elements, with the most important first.
+fn layout_for(size: Vec2, barred: [List<Str>]) -> Layout? {
   Layout {
-    size: (try boxes_of([".report"]).first()).size,
-    barred: [
-      [buttons_beside(try controls.toolbar)] + boxes_of([".toasts", ".household"]),
-      boxes_of([".legend"]),
-      worst_hit_boxes(),
-      boxes_of([".errand span"]),
-    ],
+    size,
+    barred: [[buttons_beside(try controls.toolbar)]]
+      + barred.map(group => boxes_of(group))
+      + [worst_hit_boxes(), boxes_of([".errand span"])],
     panels: boxes_of([".heading", ".figures", ".pen-keys"]),
     whole_town: if state.viewport.zoom == 1 { state.viewport } else { none },
   }
 }
 
-// A report stays where it is for as long as that will do, so that it's easy to keep reading.
+fn report_layout() -> Layout? {
+  layout_for((try boxes_of([".report"]).first()).size, [[".household"], [".legend"]])
+}
+
+// It's `place` for as long as that will do, so that what's there is easy to keep reading.
 fn next_place(place: Vec2?, layout: Layout) -> Vec2 {
   shown = state.viewport
   streets = if layout.whole_town is none { [] } else { state.game.town.street_points() }
@@ -256,9 +263,7 @@ fn next_place(place: Vec2?, layout: Layout) -> Vec2 {
 
 // The status is always there, so that a screen reader hears its first words too.
 pub view StrokeReport() {
-  var place: Vec2? = none
-
-  // Notices and cards come and go by themselves, so this looks at the page on each frame.
+  // Cards and marks come and go by themselves, so this looks at the page on each frame.
   task find_place {
     run while state.report is not none
 
@@ -266,7 +271,7 @@ pub view StrokeReport() {
     var settled: Layout? = none
     loop {
       if report_layout() is some(layout) and layout != settled {
-        (@place, settled) = (next_place(@place, layout), layout)
+        (@report_place, settled) = (next_place(@report_place, layout), layout)
       }
 
       _ = await Window.next_frame()
@@ -275,7 +280,7 @@ pub view StrokeReport() {
 
   <div role="status" aria-label="Your stroke">
     if state.report is some(report) {
-      corner = @place else Vec2.zero()
+      corner = @report_place else Vec2.zero()
       <section class="report" style.left="{corner.x}px" style.top="{corner.y}px">
         if report is not :held(_, _) {
           <button
@@ -293,4 +298,34 @@ pub view StrokeReport() {
       </section>
     }
   </div>
+}
+
+fn notice_layout(notice: Box) -> Layout? {
+  never_covered: List<Str> = [".household", ".report button", ".confirm-buttons"]
+  layout_for(notice.size, [never_covered, ["dialog"], [".report"], [".legend"]])
+}
+
+// A notice is shifted from its usual place, in style.css, if it would cover anything there.
+pub view Notice() {
+  var shift = Vec2.zero()
+
+  // It gets out of a button's way at once, and otherwise looks at the page on each frame.
+  task find_place {
+    run while state.notify.running
+    restart on state.notice_count, state.visit, state.report is none, controls.leave_town.running,
+      @card_place, @report_place
+
+    await next_draw()
+    var settled: Layout? = none
+    loop {
+      if boxes_of([".toasts"]) is [box] and notice_layout(box) is some(layout) and layout != settled {
+        usual = box.top_left - @shift
+        (@shift, settled) = (next_place(usual, layout) - usual, layout)
+      }
+
+      _ = await Window.next_frame()
+    }
+  }
+
+  <toasts.ToastList style.translate="{@shift.x}px {@shift.y}px"/>
 }

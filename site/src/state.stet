@@ -58,6 +58,9 @@ pub live is_stroking = @held is not none
 pub var report: Report? = none
 pub live worst_hit = @report?.worst_hit()
 
+// How many notices there have been.
+pub var notice_count = 0
+
 // The pen is a pointer for the keyboard. This is its place in the window, once a key has used it.
 pub var pen: Vec2? = none
 
@@ -75,9 +78,10 @@ pub fn tick() {
 
 // A notice replaces the last one. A toast only goes with its caller if it has a button, so it's
 // given one, which style.css hides.
-action notify(text: Text, kind: toasts.Kind) {
+pub action notify(text: Text, kind: toasts.Kind) {
   restart if running
 
+  @notice_count += 1
   _ = await toasts.show_with_button(unbroken(text), "OK", kind: kind, duration: 5s)
 }
 
