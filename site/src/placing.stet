@@ -31,11 +31,17 @@ pub data Sights {
   panels: List<Box>,
 }
 
-// How much of each kind of sight a card would cover, in order. `points` has all that it might hide.
-fn Sights.covered_by(self, card: Box, points: [Vec2]) -> List<F32> {
-  (low, high) = (card.top_left - @clearance, card.bottom_right() + @clearance)
+// How far down the window each point is that a card might hide, as it's slid up and down.
+fn heights_in_column(points: [Vec2], left: F32, width: F32, clearance: F32) -> List<F32> {
+  points.filter(at => -clearance < at.x - left < width + clearance).map(at => at.y)
+}
+
+// How much of each kind of sight a card would cover, in order. `heights` are those of its column,
+// sorted.
+fn Sights.covered_by(self, card: Box, heights: [F32]) -> List<F32> {
+  (low, high) = (card.top_left.y - @clearance, card.bottom_right().y + @clearance)
   @barred.map(group => group.sum(box => card.overlap(box))) + [
-    F32(points.count(at => low.y < at.y < high.y and low.x < at.x < high.x)),
+    F32(heights.partition_point(y => y < high) - heights.partition_point(y => y <= low)),
     @marks.sum(mark => card.overlap(mark)),
     @panels.sum(panel => card.overlap(panel)),
   ]
@@ -46,7 +52,8 @@ fn is_nothing(covered: [F32]) -> Bool { covered.all(amount => amount == 0) }
 // The card is inside the window, and covers nothing.
 pub fn is_well_placed(card: Box, window: Vec2, sights: Sights) -> Bool {
   room = window - card.bottom_right()
-  min(room.x, room.y) >= 0 and is_nothing(sights.covered_by(card, sights.points))
+  heights = heights_in_column(sights.points, card.top_left.x, card.size.x, sights.clearance)
+  min(room.x, room.y) >= 0 and is_nothing(sights.covered_by(card, heights.sorted()))
 }
 
 // The top left corner for a card of this size. It keeps off what's barred, then hides as few of the
@@ -69,12 +76,13 @@ pub fn place_card(size: Vec2, window: Vec2, sights: Sights) -> Vec2 {
     }
   }
 
+  from_top = sights.points.sorted_by(at => at.y)
   var choices = List<(List<F32>, Vec2)>()
   for left in lefts {
-    level = sights.points.filter(at => -sights.clearance < at.x - left < size.x + sights.clearance)
+    heights = heights_in_column(from_top, left, size.x, sights.clearance)
     for top in tops {
       top_left = vec2(left, top)
-      covered = sights.covered_by(Box { top_left, size }, level)
+      covered = sights.covered_by(Box { top_left, size }, heights)
       if is_nothing(covered) { return top_left }
       choices.push((covered, top_left))
     }
