@@ -7,7 +7,9 @@ import widgets/toasts
 import ./controls { Pen, PenKeys, Toolbar }
 import ./game { Game }
 import ./paint/painter { Painter }
-import ./panel { Dashboard, ErrandLabel, Heading, Household, Legend, Notice, StrokeReport, WorstHit }
+import ./panel {
+  Dashboard, ErrandLabel, Heading, Household, Legend, Notice, StrokeReport, WorstHit,
+}
 import ./state
 import ./traffic/traffic { Traffic, ticks_a_second }
 

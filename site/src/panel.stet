@@ -312,13 +312,19 @@ pub view Notice() {
   // It gets out of a button's way at once, and otherwise looks at the page on each frame.
   task find_place {
     run while state.notify.running
-    restart on state.notice_count, state.visit, state.report is none, controls.leave_town.running,
-      @card_place, @report_place
+    restart on state.notice_count,
+      state.visit,
+      state.report is none,
+      controls.leave_town.running,
+      @card_place,
+      @report_place
 
     await next_draw()
     var settled: Layout? = none
     loop {
-      if boxes_of([".toasts"]) is [box] and notice_layout(box) is some(layout) and layout != settled {
+      if boxes_of([".toasts"]) is [box]
+          and notice_layout(box) is some(layout)
+          and layout != settled {
         usual = box.top_left - @shift
         (@shift, settled) = (next_place(usual, layout) - usual, layout)
       }
