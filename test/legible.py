@@ -10,9 +10,17 @@ import sys
 import zlib
 from itertools import groupby
 
-# Each scene strokes street 9 in a window of this size, has a stroke refused, and takes this house's
-# side. Then it gives a button the focus, which brings up the pen's keys.
-SCENES = [(390, 664, 230), (375, 553, 500), (390, 844, 837), (844, 390, 100), (960, 600, 500)]
+# After street 9, each scene has a stroke refused in a window of this size, and takes this house's
+# side. Then it gives a button the focus, which brings up the pen's keys, and waits this many
+# milliseconds. A long wait sees the notice off the heading.
+SCENES = [
+    (390, 664, 230, 200),
+    (390, 664, 230, 5000),
+    (375, 553, 500, 200),
+    (390, 844, 837, 200),
+    (844, 390, 100, 200),
+    (960, 600, 500, 200),
+]
 
 # The background of the words and the card, and the most of each color in the words' text.
 DARKEST, BRIGHTEST = (0x10, 0x1C, 0x29), (0xF7, 0xE7, 0xEE)
@@ -20,34 +28,51 @@ DARKEST, BRIGHTEST = (0x10, 0x1C, 0x29), (0xF7, 0xE7, 0xEE)
 # How red the text is in each of the panels that can be seen through.
 PANELS = {".heading p, .legend li, .legend p, .pen-keys": 0xB9, ".figures dd": 0xF7}
 
+COVERS, WORDS, CARD = ".report, .household, .toast", ".report p", ".household :is(h2, p)"
+SELECTORS = [COVERS, WORDS, CARD, *PANELS]
 
-def take_picture(name, width, height, house, selectors):
-    """Returns the picture's rows, and the boxes of each selector as (left, top, right, bottom)."""
-    steps = [
-        f"(shown, town) = (Viewport {{ size: vec2({width}, {height}) }}, Town(1))",
-        "tab = open_town(shown: shown)",
-        "flick(tab, town, west_lane, shown: shown)",
-        "flick(tab, town, Lane { street: 177, is_forward: true }, shown: shown)",
-        f"tap(tab, town.houses[{house}].plot.center, shown: shown)",
+
+def name_of(scene):
+    return "legible-{}-{}-{}-{}".format(*scene)
+
+
+def steps_of(scene):
+    width, height, house, pause = scene
+    shown = f"shown: Viewport {{ size: vec2({width}, {height}) }}"
+    return [
+        f"tab.resize({width}, {height})",
+        "wait(200ms)",
+        f"flick(tab, town, Lane {{ street: 177, is_forward: true }}, {shown})",
+        f"tap(tab, town.houses[{house}].plot.center, {shown})",
         'tab.click("Take their side")',
         'tab.press("shift")',
         'tab.focus("Zoom in")',
-        "wait(200ms)",
-        f'tab.screenshot("{name}")',
-    ] + [f'trace(tab.bounding_boxes(css("{selector}")))' for selector in selectors]
+        f"wait({pause}ms)",
+        f'tab.screenshot("{name_of(scene)}")',
+        *(f'trace(tab.bounding_boxes(css("{selector}")))' for selector in SELECTORS),
+        'tab.click("Leave this house")',
+        'tab.press("ctrl+z")',
+    ]
+
+
+def take_pictures():
+    """Returns each scene's boxes by selector, as (left, top, right, bottom)."""
+    steps = ["(tab, town) = (open_town(), Town(1))", "flick(tab, town, west_lane)"]
+    steps += [step for scene in SCENES for step in steps_of(scene)]
     command = ["stet", "eval", "site/src/looking.tests", "-v", "--for", "8m"]
     run = subprocess.run(command, input="; ".join(steps), capture_output=True, text=True)
     traces = [line for line in run.stdout.splitlines() if "traced tab." in line]
-    if run.returncode != 0 or len(traces) != len(selectors):
+    if run.returncode != 0 or len(traces) != len(SCENES) * len(SELECTORS):
         sys.exit(run.stdout + run.stderr)
 
-    boxes = {}
-    for selector, trace in zip(selectors, traces):
-        found = re.findall(r"x: (\S+), y: (\S+), width: (\S+), height: (\S+) }", trace)
-        numbers = [map(float, box) for box in found]
-        boxes[selector] = [tuple(map(round, (x, y, x + w, y + h))) for x, y, w, h in numbers]
+    return [{selector: boxes_in(traces.pop(0)) for selector in SELECTORS} for _ in SCENES]
 
-    return read_png(f"tmp/screenshots/{name}.png"), boxes
+
+def boxes_in(trace):
+    found = re.findall(r"x: (\S+), y: (\S+), width: (\S+), height: (\S+) }", trace)
+    assert found, trace
+    numbers = [map(float, box) for box in found]
+    return [tuple(map(round, (x, y, x + w, y + h))) for x, y, w, h in numbers]
 
 
 def read_png(path):
@@ -95,23 +120,22 @@ def is_dimmed(rows, box, red):
     return not lines or any(max(half) < red - 5 for half in halves if half)
 
 
-def faults_of(width, height, house):
-    name = f"legible-{width}-{height}-{house}"
-    covers, words, card = ".report, .household, .toast", ".report p", ".household :is(h2, p)"
-    rows, boxes = take_picture(name, width, height, house, [covers, words, card, *PANELS])
-    for box in boxes[words] + boxes[card]:
+def faults_of(name, boxes):
+    rows = read_png(f"tmp/screenshots/{name}.png")
+    for box in boxes[WORDS] + boxes[CARD]:
         if any(pixel[i] < DARKEST[i] for pixel in pixels_in(rows, box) for i in range(3)):
             yield f"{name}: the words or the card at {box} are dimmed"
 
-    for box in boxes[words]:
+    for box in boxes[WORDS]:
         if any(pixel[i] > BRIGHTEST[i] for pixel in pixels_in(rows, box) for i in range(3)):
             yield f"{name}: something is drawn over the words at {box}"
 
     for selector, red in PANELS.items():
         for box in boxes[selector]:
-            if not any(overlap(box, it) for it in boxes[covers]) and is_dimmed(rows, box, red):
+            if not any(overlap(box, it) for it in boxes[COVERS]) and is_dimmed(rows, box, red):
                 yield f"{name}: {selector} at {box} is dimmed"
 
 
-faults = [fault for scene in SCENES for fault in faults_of(*scene)]
+pictures = zip(map(name_of, SCENES), take_pictures())
+faults = [fault for name, boxes in pictures for fault in faults_of(name, boxes)]
 sys.exit("\n".join(faults) or None)
