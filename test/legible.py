@@ -42,7 +42,7 @@ def steps_of(scene):
     return [
         f"tab.resize({width}, {height})",
         "wait(200ms)",
-        f"flick(tab, town, Lane {{ street: 177, is_forward: true }}, {shown})",
+        f"flick(tab, town, first_town.to_hamlet, {shown})",
         f"tap(tab, town.houses[{house}].plot.center, {shown})",
         'tab.click("Take their side")',
         'tab.press("shift")',
@@ -57,7 +57,7 @@ def steps_of(scene):
 
 def take_pictures():
     """Returns each scene's boxes by selector, as (left, top, right, bottom)."""
-    steps = ["(tab, town) = (open_town(), Town(1))", "flick(tab, town, west_lane)"]
+    steps = ["(tab, town) = (open_town(), Town(1))", "flick(tab, town, first_town.west_lane)"]
     steps += [step for scene in SCENES for step in steps_of(scene)]
     command = ["stet", "eval", "site/src/looking.tests", "-v", "--for", "8m"]
     run = subprocess.run(command, input="; ".join(steps), capture_output=True, text=True)

@@ -2,13 +2,14 @@ import random
 import shading { vec2 }
 import test_tabs { BrowserTab, TestColor, css, open_tab, wait }
 import ./looking {
-  average_detour, brightness, color_at, curb_color, flick, game_after, look_after, open_town, phone,
-  steer_pen, tap, west_lane,
+  average_detour, brightness, color_at, curb_color, flick, look_after, open_town, phone, steer_pen,
+  tap,
 }
 import ./plan/council { Council }
 import ./plan/grievance { Grievance }
 import ./plan/petition
 import ./rules/network { Lane }
+import ./tests/helpers/first_town { after_street_9, game_after, isle_bridge, onto_isle, west_lane }
 import ./town/names
 import ./town/town { Town }
 
@@ -70,7 +71,6 @@ test "a car leaves a golden trail behind it" {
 test "a stroked street turns green until it's tapped, and sole links turn yellow" {
   set_time_limit(480s)
   (tab, town) = (open_town(), Town(1))
-  isle_bridge = town.roads.find_last_where(road => road.is_bridge) else panic("there's an isle")
   flick(tab, town, west_lane)
   look_after(tab, 3s)
   (wished, link) = (curb_color(tab, town, west_lane.street), curb_color(tab, town, isle_bridge))
@@ -86,8 +86,7 @@ test "a stroked street turns green until it's tapped, and sole links turn yellow
 test "each of the other streets gets an arrow that points the way it flows" {
   set_time_limit(480s)
   (tab, town) = (open_town(), Town(1))
-  var twin = game_after(0.0)
-  twin.propose([west_lane], :you)
+  twin = after_street_9()
   flick(tab, town, west_lane)
   look_after(tab, 3s)
 
@@ -107,8 +106,7 @@ test "each of the other streets gets an arrow that points the way it flows" {
 test "the houses with the longest detours turn red, and those with the shortest stay blue" {
   set_time_limit(480s)
   (tab, town) = (open_town(), Town(1))
-  var twin = game_after(0.0)
-  twin.propose([west_lane], :you)
+  twin = after_street_9()
   flick(tab, town, west_lane)
   look_after(tab, 3s)
 
@@ -145,17 +143,16 @@ test "the figures count trips, creeping cars, speed and the average detour" {
 test "a stroke onto the isle is refused, and the isle lights up for a while" {
   set_time_limit(480s)
   (tab, town) = (open_town(), Town(1))
-  bridge = town.roads.find_last_where(road => road.is_bridge) else panic("there's an isle")
   (islander, townsman) =
     (town.houses[town.errands[0].house].plot.center, town.houses[0].plot.center)
   usual = brightness(color_at(tab, townsman))
-  flick(tab, town, Lane { street: bridge, is_forward: true })
+  flick(tab, town, onto_isle)
   look_after(tab, 1s)
   expect tab.has_text(css(".toast"), "houses with no way out.")
   expect average_detour(tab) == "0 m"
   expect brightness(color_at(tab, islander)) > 560
     and brightness(color_at(tab, townsman)) < usual * 2 / 3
-  expect curb_color(tab, town, bridge).r > curb_color(tab, town, bridge).g + 60
+  expect curb_color(tab, town, isle_bridge).r > curb_color(tab, town, isle_bridge).g + 60
 
   look_after(tab, 4s)
   expect brightness(color_at(tab, islander)) < 400
@@ -186,8 +183,7 @@ fn is_water(color: TestColor) -> Bool { color.r < 45 and color.b > 70 }
 test "a tapped house tells of its detour, and shows its trip" {
   set_time_limit(480s)
   (tab, town) = (open_town(), Town(1))
-  var twin = game_after(0.0)
-  twin.propose([west_lane], :you)
+  twin = after_street_9()
   grievance = Grievance(town, twin.council, 500)
   tap(tab, town.houses[500].plot.center)
   expect tab.has_text(css(".household"), "as it always was")
@@ -303,9 +299,8 @@ test "a green ghost shows how to stroke, until somebody has" {
 test "cars that are finishing a reversed street blink amber" {
   set_time_limit(480s)
   tab = open_town()
-  var twin = game_after(0.2)
+  var twin = after_street_9(seconds: 0.2)
   flick(tab, twin.town, west_lane)
-  twin.propose([west_lane], :you)
   while twin.time() < 2.2 { twin.tick() }
   look_after(tab, 2s)
 
@@ -342,9 +337,8 @@ test "neighbors stroke every twenty seconds, until you undo or clear, and A star
 test "the page's cars and trips carry on through a stroke, clearing and undoing" {
   set_time_limit(480s)
   tab = open_town()
-  var twin = game_after(0.2)
+  var twin = after_street_9(seconds: 0.2)
   flick(tab, twin.town, west_lane)
-  twin.propose([west_lane], :you)
   wait(9.7s)
   while twin.time() < 9.9 { twin.tick() }
 
@@ -490,8 +484,7 @@ test "a key that's held down gives its order once, apart from Undo" {
 test "with the keyboard alone, you can stroke a street, let it go and visit a house" {
   set_time_limit(480s)
   (tab, town) = (open_town(), Town(1))
-  var twin = Game(1)
-  twin.propose([west_lane], :you)
+  twin = after_street_9()
   steer_pen(tab, town.pose(west_lane, 0.2).at)
   tab.press("s")
   steer_pen(tab, town.pose(west_lane, 0.8).at)

@@ -3,11 +3,14 @@ import shading { vec2 }
 import test_tabs { BoundingBox, BrowserTab, css, wait }
 import ./game { Game }
 import ./looking {
-  against_arrow, average_detour, covers_a_button, covers_a_street, flick, hold, open_town, overlap,
-  phone, point_to, short_phone, tap, touch, west_lane, window, words,
+  average_detour, covers_a_button, covers_a_street, flick, hold, open_town, overlap, phone,
+  point_to, short_phone, tap, touch, window, words,
 }
 import ./plan/grievance { Grievance }
-import ./rules/network { Lane }
+import ./rules/samples { forward }
+import ./tests/helpers/first_town {
+  after_street_9, against_arrow, isle_bridge_of, onto_isle, west_lane,
+}
 import ./town/names
 import ./town/town { Town }
 import ./viewport { Viewport }
@@ -25,7 +28,7 @@ test "on a phone, the first neighbor's notice covers neither the legend nor a bu
 test "in a window of any shape, the notices cover neither the legend nor a button" {
   set_time_limit(480s)
   (tab, town) = (open_town(), Town(1))
-  flick(tab, town, Lane { street: 164, is_forward: true })
+  flick(tab, town, onto_isle)
   tab.press("a")
   wait(200ms)
   expect tab.count(css(".toast")) == 1 and tab.has_text(css(".toast"), "is tired of creeping")
@@ -64,8 +67,7 @@ fn covers_trip(box: BoundingBox, shown: Viewport, game: Game, house: Size) -> Bo
 test "the card for 16 Bell Alley covers no part of either route" {
   set_time_limit(480s)
   tab = open_town()
-  var twin = Game(1)
-  twin.propose([west_lane], :you)
+  twin = after_street_9()
   flick(tab, twin.town, west_lane)
   expect average_detour(tab) == "515 m"
 
@@ -80,8 +82,7 @@ test "at either size, the card for any house leaves its trip, its errand and the
   set_time_limit(480s)
   shown = each(window, phone)
   tab = open_town(shown: shown)
-  var twin = Game(1)
-  twin.propose([west_lane], :you)
+  twin = after_street_9()
   flick(tab, twin.town, west_lane, shown: shown)
 
   var hidden = List<Size>()
@@ -103,8 +104,7 @@ test "at either size, the card for any house leaves its trip, its errand and the
 test "an open card finds a new place after a change of plan, Show all or a new size of window" {
   set_time_limit(480s)
   (tab, card) = (open_town(), css(".household"))
-  var twin = Game(1)
-  twin.propose([west_lane], :you)
+  twin = after_street_9()
   tap(tab, twin.town.houses[100].plot.center)
   two_way = tab.bounding_box(card)
   flick(tab, twin.town, west_lane)
@@ -152,7 +152,7 @@ test "no figure anywhere on the page can be parted from its unit" {
   two_way = loose_units(tab)
 
   flick(tab, town, west_lane)
-  flick(tab, town, Lane { street: 164, is_forward: true })
+  flick(tab, town, onto_isle)
   expect tab.has_text(css(".household"), "It used to be") and tab.has_text(css(".toast"), "houses")
   expect two_way + loose_units(tab) == []
 }
@@ -185,9 +185,8 @@ test "at either size, a stroke's words cover no street, button, legend, notice o
     expect_report_clear(tab, shown, town)
 
     // There's a notice, and each card takes a place of its own.
-    bridge = town.roads.find_last_where(road => road.is_bridge) else panic("there's an isle")
     for house in [seed * 150, seed * 150 + 500] {
-      flick(tab, town, Lane { street: bridge, is_forward: true }, shown: shown)
+      flick(tab, town, forward(isle_bridge_of(town)), shown: shown)
       hold(tab, town, west_lane.reversed(), shown: shown)
       expect_report_clear(tab, shown, town)
       tab.pointer_up()
@@ -207,7 +206,7 @@ test "at either size, a stroke's words cover no street, button, legend, notice o
 test "in a window of any shape, a stroke's words cover no button, legend, notice or card" {
   set_time_limit(480s)
   (tab, town) = (open_town(), Town(1))
-  flick(tab, town, Lane { street: 164, is_forward: true })
+  flick(tab, town, onto_isle)
   flick(tab, town, west_lane)
   tap(tab, town.houses[500].plot.center)
 
@@ -302,8 +301,7 @@ test "at either size, once a side is taken, the card and the words leave the mar
 test "an open card makes way for the house that a held stroke names" {
   set_time_limit(480s)
   tab = open_town()
-  var twin = Game(1)
-  twin.propose([west_lane], :you)
+  twin = after_street_9()
   flick(tab, twin.town, west_lane)
   tap(tab, twin.town.houses[500].plot.center)
   tab.click("Close the report")
@@ -313,7 +311,7 @@ test "an open card makes way for the house that a held stroke names" {
     overlap(card, BoundingBox { x: F64(at.x), y: F64(at.y), width: 1.0, height: 1.0 })
   })
 
-  lane = List.filled_by(160, street => against_arrow(twin, street)).first_where(lane => {
+  lane = List.filled_by(160, street => against_arrow(twin.council, street)).first_where(lane => {
     twin.forecast([lane]) is :granted(effects)
       and effects.worst_hit is some(house)
       and is_under_card[house]

@@ -1,11 +1,12 @@
 // A forecast, against what finishing the stroke then does.
 import random
 import ./game { Game }
-import ./looking { against_arrow, west_lane }
+import ./looking { tap }
 import ./plan/council { Plan }
 import ./plan/effects { Effects }
 import ./plan/petition
 import ./rules/network { Lane }
+import ./tests/helpers/first_town { after_street_9, against_arrow, west_lane }
 
 fn effects_of(game: Game, lane: Lane) -> Effects {
   :granted(effects) = game.forecast([lane]) else panic("it should be granted")
@@ -19,20 +20,18 @@ test "from two-way, street 9 would turn 168 others, and every house would lose" 
 }
 
 test "after street 9, stroking it again would do nothing, and the isle's ring would turn alone" {
-  var game = Game(1)
-  game.propose([west_lane], :you)
-  lane = each(west_lane, against_arrow(game, 160))
+  game = after_street_9()
+  lane = each(west_lane, against_arrow(game.council, 160))
   others: List<Size> = if lane == west_lane { [] } else { [161, 162, 163] }
   effects = effects_of(game, lane)
-  expect effects.turned == others.map(street => against_arrow(game, street))
+  expect effects.turned == others.map(street => against_arrow(game.council, street))
   expect (effects.gainers, effects.losers) == (0, 0) and effects.worst_hit is none
   expect effects.after.average_detour() == game.council.plan.average_detour()
 }
 
 test "of the houses that lose most, the first in the town's list is named" {
-  var game = Game(1)
-  game.propose([west_lane], :you)
-  effects = effects_of(game, against_arrow(game, 20))
+  game = after_street_9()
+  effects = effects_of(game, against_arrow(game.council, 20))
   losses = List.filled_by(1268, i => effects.after.detours[i] - effects.before.detours[i])
   tied = List.filled_by(1268, house => house).filter(i => losses[i] == losses.max())
   expect tied.size > 1 and effects.worst_hit == tied[0]

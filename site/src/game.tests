@@ -1,7 +1,7 @@
 import random
 import ./plan/petition
-import ./rules/network { Flow }
 import ./rules/samples { is_connected }
+import ./tests/helpers/first_town { after_street_9, isle_bridge, to_castle, to_hamlet, west_lane }
 
 test "town after town survives its neighbors, undoing and clearing, and keeps its cars" {
   set_time_limit(120s)
@@ -19,8 +19,6 @@ test "town after town survives its neighbors, undoing and clearing, and keeps it
   expect game.sprites.size == traffic.car_count
   expect game.sprites.all(car => game.town.street_near(car.at, 6) is not none)
 }
-
-const west_lane = Lane { street: 9, is_forward: true }
 
 fn run_for(edit game: Game, seconds: Int) {
   for _ in 0..seconds * ticks_a_second { game.tick() }
@@ -50,8 +48,7 @@ test "a minute after each change of plan, no car is going the wrong way or blink
 }
 
 test "no change of plan, and no refusal, moves a car" {
-  var game = Game(1)
-  game.propose([west_lane], :you)
+  var game = after_street_9()
   run_for(edit game, 5)
   before = copy game
   match each("stroke", "refusal", "tap", "clear", "undo") {
@@ -109,8 +106,7 @@ type Step = stroke(Author, Picks) | tap(Pick) | clear | undo
 type Steps = List<Step> where it.size <= 12
 
 fn street_of(town: Town, pick: Pick) -> Size {
-  bridge = town.roads.find_last_where(road => road.is_bridge) else panic("there's an isle")
-  streets = lanes_into(town, west_lane).map(lane => lane.street) + [bridge, 90]
+  streets = lanes_into(town, west_lane).map(lane => lane.street) + [isle_bridge, 90]
   streets[pick % streets.size]
 }
 
@@ -242,10 +238,6 @@ test "in any town, and after any strokes, opposing cars pass side by side" (
     run_without_collisions(edit game, 2)
   }
 }
-
-// The first town's only roads to its castle and to its hamlet, which has the mill.
-const to_castle = Lane { street: 170, is_forward: true }
-const to_hamlet = Lane { street: 177, is_forward: true }
 
 test "a stroke from the castle to the hamlet cuts off both, and both light up" {
   var game = Game(1)

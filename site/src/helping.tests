@@ -1,12 +1,12 @@
 // Taking a household's side, on the page.
 import shading { vec2 }
 import test_tabs { BrowserTab, css, wait }
-import ./game { Game }
 import ./looking {
-  against_arrow, average_detour, covers_a_button, covers_a_street, curb_color, flick, look_after,
-  open_quiet_town, open_town, overlap, phone, steer_pen, tap, touch, west_lane, window, words,
+  average_detour, covers_a_button, covers_a_street, curb_color, flick, look_after, open_quiet_town,
+  open_town, overlap, phone, steer_pen, tap, touch, window, words,
 }
 import ./rules/network { Lane }
+import ./tests/helpers/first_town { after_street_9, against_arrow, west_lane }
 import ./town/names
 import ./town/town { Town }
 import ./viewport { Viewport }
@@ -103,9 +103,8 @@ test "in a two-way town, taking a side quiets the neighbors, and New town then a
 test "W does nothing with no card, and neither it nor the button does while a stroke is held" {
   set_time_limit(480s)
   tab = open_quiet_town()
-  var twin = Game(1)
-  twin.propose([west_lane], :you)
-  (town, lane) = (twin.town, against_arrow(twin, 3))
+  twin = after_street_9()
+  (town, lane) = (twin.town, against_arrow(twin.council, 3))
   flick(tab, town, west_lane)
   told = words(tab)
   tab.press("w")

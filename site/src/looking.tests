@@ -1,7 +1,6 @@
 // Helpers for the tests that open the page and look at its picture.
 import shading { Vec2, sign, vec2 }
 import test_tabs { BoundingBox, BrowserTab, TestColor, css, open_blank_tab, wait }
-import ./game { Game }
 import ./rules/network { Lane }
 import ./town/town { Town }
 import ./viewport { Viewport }
@@ -47,13 +46,6 @@ pub fn look_after(tab: BrowserTab, time: Duration) {
   tab.set_gpu_drawing(true)
   wait(200ms)
   tab.set_gpu_drawing(false)
-}
-
-// The game that the page should have after this long, if nobody touches it.
-pub fn game_after(seconds: F64) -> Game {
-  var game = Game(1)
-  while F64(game.time()) < seconds { game.tick() }
-  game
 }
 
 pub fn point_to(tab: BrowserTab, at: Vec2, shown: Viewport = window) {
@@ -118,18 +110,10 @@ pub fn curb_color(tab: BrowserTab, town: Town, street: Size) -> TestColor {
   color_at(tab, town.roads[street].path.pose(0.35).beside(4.7))
 }
 
-// A street in the west of the first town, which isn't the only link to anywhere.
-pub const west_lane = Lane { street: 9, is_forward: true }
-
 pub fn average_detour(tab: BrowserTab) -> Text { tab.texts(css(".figures dd"))[3] }
 
 // The sentences about your stroke, as a screen reader would find them.
 pub fn words(tab: BrowserTab) -> List<Text> { tab.texts(css("[role=status] .report p")) }
-
-// The lane that runs against a one-way street's arrow.
-pub fn against_arrow(game: Game, street: Size) -> Lane {
-  Lane { street, is_forward: game.council.plan.routes.scheme.flows[street] == :backward }
-}
 
 pub fn overlap(one: BoundingBox, other: BoundingBox) -> Bool {
   max(one.x, other.x) < min(one.x + one.width, other.x + other.width)

@@ -2,22 +2,21 @@
 import test_tabs { BoundingBox, BrowserTab, css, wait }
 import ./looking {
   average_detour, covers_a_street, flick, open_town, overlap, phone, short_phone, tap, touch,
-  west_lane, window,
+  window,
 }
-import ./rules/network { Lane }
+import ./rules/samples { forward }
 import ./rules/scheme { is_sole_link }
+import ./tests/helpers/first_town { onto_isle, to_castle, to_hamlet, west_lane }
 import ./town/town { Town }
 import ./viewport { Viewport }
 
 with test_tabs
 
-const into_hamlet = Lane { street: 177, is_forward: true }
-
 test "on a phone, four refusals in a row leave just the last one's notice, off the streets" {
   set_time_limit(480s)
   (tab, town) = (open_town(shown: phone), Town(1))
-  for street in [9, 164, 177, 170, 179] {
-    flick(tab, town, Lane { street, is_forward: true }, shown: phone)
+  for lane in [west_lane, onto_isle, to_hamlet, to_castle, forward(179)] {
+    flick(tab, town, lane, shown: phone)
   }
 
   expect tab.count(css(".toast")) == 1
@@ -28,7 +27,7 @@ test "on a phone, four refusals in a row leave just the last one's notice, off t
 test "on a phone, a notice leaves 8 Eel Lane's button in sight, and lets it be tapped" {
   set_time_limit(480s)
   (tab, town) = (open_town(shown: phone, has_touch: true), Town(1))
-  for lane in [west_lane, into_hamlet] {
+  for lane in [west_lane, to_hamlet] {
     touch(tab, [F32(0.1), 0.9].map(share => phone.to_window(town.pose(lane, share).at)))
   }
 
@@ -86,7 +85,7 @@ test "a notice covers no card, button, legend or words, whichever came first" {
 test "a newer notice of either kind replaces the last, which doesn't come back" {
   set_time_limit(480s)
   (tab, town, notice) = (open_town(), Town(1), css(".toast"))
-  flick(tab, town, into_hamlet)
+  flick(tab, town, to_hamlet)
   wait(3s)
   tab.press("a")
   wait(200ms)
@@ -95,7 +94,7 @@ test "a newer notice of either kind replaces the last, which doesn't come back" 
   // It has its own five seconds.
   wait(4s)
   expect tab.count(notice) == 1
-  flick(tab, town, into_hamlet)
+  flick(tab, town, to_hamlet)
   tab.press("shift+left")
   expect tab.texts(notice) == ["Refused: that would leave 86 houses with no way out. ×"]
   tab.click("Dismiss")

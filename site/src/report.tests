@@ -1,15 +1,11 @@
 import ./game { Game }
-import ./looking { against_arrow, west_lane }
-
-fn after_street_9() -> Game {
-  var game = Game(1)
-  game.propose([west_lane], :you)
-  game
+import ./tests/helpers/first_town {
+  after_street_9, against_arrow, onto_isle, to_castle, to_hamlet, west_lane,
 }
 
 test "a forecast and a finished stroke tell the same things, in different tenses" {
   game = after_street_9()
-  lanes = [against_arrow(game, 3)]
+  lanes = [against_arrow(game.council, 3)]
   :granted(effects) = game.forecast(lanes) else panic("it should be granted")
   expect Report.held(lanes, :granted(effects)).sentences(game.town, 500) == [
     "Average detour would go from 515 m to 523 m.",
@@ -39,7 +35,7 @@ test "a stroke that changes nothing names nobody but the house that's being visi
 
 test "a stroke that would be refused gives the refusal's counts" {
   game = Game(1)
-  lanes = [Lane { street: 170, is_forward: false }, Lane { street: 177, is_forward: true }]
+  lanes = [to_castle.reversed(), to_hamlet]
   expect Report.held(lanes, game.forecast(lanes)).sentences(game.town, 500) == [
     "Would be refused: that would leave 86 houses with no way out, and 58 houses with no way in.",
   ]
@@ -47,13 +43,13 @@ test "a stroke that would be refused gives the refusal's counts" {
 
 test "the house that's marked is the one that the sentences name, if they name one" {
   game = after_street_9()
-  lanes = [against_arrow(game, 3)]
+  lanes = [against_arrow(game.council, 3)]
   :granted(effects) = game.forecast(lanes) else panic("it should be granted")
   for report in [Report.held(lanes, :granted(effects)), Report.made(effects)] {
     expect report.worst_hit().map(house => names.address_of(game.town, house)) == "2 Lantern Walk"
   }
 
-  for lane in [west_lane, Lane { street: 164, is_forward: true }] {
+  for lane in [west_lane, onto_isle] {
     expect Report.held([lane], game.forecast([lane])).worst_hit() is none
   }
 

@@ -1,16 +1,13 @@
 // Taking a household's side, in the game.
 import random
 import ./game { Game }
-import ./looking { west_lane }
 import ./plan/effects { Effects }
 import ./plan/grievance { Grievance }
 import ./plan/petition
 import ./plan/wishes { flows_for }
 import ./rules/network { Lane }
-import ./rules/samples { is_connected }
-
-fn forward(street: Size) -> Lane { Lane { street, is_forward: true } }
-fn backward(street: Size) -> Lane { Lane { street, is_forward: false } }
+import ./rules/samples { backward, forward, is_connected }
+import ./tests/helpers/first_town { after_street_9, to_hamlet, west_lane }
 
 fn game_with(strokes: [Lane]) -> Game {
   var game = Game(1)
@@ -37,7 +34,7 @@ fn effects_of_siding(edit game: Game, card: Grievance) -> Effects {
 }
 
 test "16 Bell Alley gets its way to the pharmacy back, until one Undo" {
-  var game = game_with([west_lane])
+  var game = after_street_9()
   card = card_of(game, 500)
   expect card.errand.name == "pharmacy" and drive(game, card) / 100 == 486
 
@@ -52,7 +49,7 @@ test "16 Bell Alley gets its way to the pharmacy back, until one Undo" {
 }
 
 test "2 Pepper Wynd's old way follows the arrows, so its streets only become yours" {
-  var game = game_with([west_lane])
+  var game = after_street_9()
   card = card_of(game, 482)
   effects = effects_of_siding(edit game, card)
   expect card.errand.name == "grocer"
@@ -86,17 +83,18 @@ test "the only road to the mill stays two-way, and the rest of the way there bec
   var game = Game(1)
   card = card_of(game, 500)
   way = card.way_there.map(leg => leg.lane)
-  expect card.errand.name == "mill" and way.has(forward(177))
+  expect card.errand.name == "mill" and way.has(to_hamlet)
   expect game.forecast(way) is :refused(_)
 
   before = drive(game, card)
   expect game.take_side(card) is none and drive(game, card) == before
   flows = game.council.plan.routes.scheme.flows
-  expect flows[177] == :both and yours(game) == way.filter(lane => flows[lane.street] != :both)
+  expect flows[to_hamlet.street] == :both
+    and yours(game) == way.filter(lane => flows[lane.street] != :both)
 }
 
 test "a side is refused if it would trap a district together with your earlier strokes" {
-  var game = game_with([west_lane])
+  var game = after_street_9()
   card = card_of(game, 500)
 
   // All the other streets at the corner where the way ends lead into it too.

@@ -4,11 +4,12 @@ import test_tabs { BrowserTab, css }
 import ./game { Game }
 import ./looking {
   average_detour, drag, flick, hold, look_after, open_quiet_town, open_town, phone, point_to,
-  steer_pen, tap, touch, west_lane, window, words,
+  steer_pen, tap, touch, window, words,
 }
 import ./plan/effects { Effects }
 import ./report { Report }
 import ./rules/network { Lane }
+import ./tests/helpers/first_town { west_lane }
 import ./town/town { Town }
 
 with test_tabs

@@ -4,15 +4,17 @@ import shading { vec2 }
 import test_tabs { BrowserTab, TestColor, css, wait }
 import ./game { Game }
 import ./looking {
-  against_arrow, average_detour, brightness, color_at, covers_a_street, curb_color, flick,
-  game_after, hold, look_after, open_quiet_town, open_town, phone, point_to, steer_pen, tap,
-  west_lane, words,
+  average_detour, brightness, color_at, covers_a_street, curb_color, flick, hold, look_after,
+  open_quiet_town, open_town, phone, point_to, steer_pen, tap, words,
 }
 import ./plan/avenues
 import ./plan/effects { Effects }
 import ./plan/petition
 import ./report { Report }
 import ./rules/network { Lane }
+import ./tests/helpers/first_town {
+  after_street_9, against_arrow, game_after, isle_bridge, onto_isle, west_lane,
+}
 import ./town/town { Town }
 
 with test_tabs
@@ -25,8 +27,6 @@ const from_two_way: List<Text> = [
 ]
 
 const dropped: List<Text> = ["Stroke dropped. It changed nothing."]
-
-const onto_isle = Lane { street: 164, is_forward: true }
 
 fn words_for(game: Game, lanes: [Lane], visited: Size? = none) -> List<Text> {
   Report.held(lanes, game.forecast(lanes)).sentences(game.town, visited)
@@ -138,8 +138,7 @@ test "stroking street 9 again and again changes nothing, and each Undo takes one
 test "the forecast follows a stroke as it grows and as it's taken back" {
   set_time_limit(480s)
   tab = open_quiet_town()
-  var twin = Game(1)
-  twin.propose([west_lane], :you)
+  twin = after_street_9()
   flick(tab, twin.town, west_lane)
   (first, second) = (avenues.find(twin.town)[0][2], avenues.find(twin.town)[0][3])
   way = if first.is_open(twin.council.plan.routes.scheme.flows) {
@@ -167,7 +166,7 @@ test "a stroke that's held onto the isle is only warned of, until it's finished"
   expect tab.count(css(".toast")) == 0
   expect brightness(color_at(tab, islander.center)) > 560
   expect brightness(color_at(tab, townsman.center)) < usual * 2 / 3
-  expect curb_color(tab, town, 164).r > curb_color(tab, town, 164).g + 60
+  expect curb_color(tab, town, isle_bridge).r > curb_color(tab, town, isle_bridge).g + 60
 
   point_to(tab, town.pose(onto_isle, 0.2).at)
   look_after(tab, 200ms)
@@ -216,7 +215,7 @@ test "the neighbors wait while a stroke is held, and theirs stands when a second
   theirs = "{twin.council.plan.average_detour()} m"
   expect average_detour(tab) == theirs
 
-  lane = against_arrow(twin, 9)
+  lane = against_arrow(twin.council, 9)
   [from, to] = [F32(0.1), 0.9].map(share => phone.to_window(twin.town.pose(lane, share).at))
     else panic("there are two")
   tab.finger_down(canvas, F64(from.x), F64(from.y), finger: 1)
@@ -260,9 +259,8 @@ fn roofs_rising(
 test "roofs and the legend show who would gain and lose, until the stroke is finished" {
   set_time_limit(480s)
   tab = open_quiet_town()
-  var twin = Game(1)
-  twin.propose([west_lane], :you)
-  (town, lane) = (twin.town, against_arrow(twin, 3))
+  twin = after_street_9()
+  (town, lane) = (twin.town, against_arrow(twin.council, 3))
   :granted(effects) = twin.forecast([lane]) else panic("it should be granted")
   flick(tab, town, west_lane)
   legend = tab.bounding_box(css(".legend"))
@@ -303,10 +301,9 @@ fn has_arrow_along(tab: BrowserTab, town: Town, lane: Lane) -> Bool {
 test "against the isle's ring, just the ring's other streets are marked, with their new arrows" {
   set_time_limit(480s)
   tab = open_quiet_town()
-  var twin = Game(1)
-  twin.propose([west_lane], :you)
+  twin = after_street_9()
   flick(tab, twin.town, west_lane)
-  hold(tab, twin.town, against_arrow(twin, 160))
+  hold(tab, twin.town, against_arrow(twin.council, 160))
   look_after(tab, 3s)
   expect words(tab) == [
     "Average detour would stay at 515 m.",
@@ -317,5 +314,5 @@ test "against the isle's ring, just the ring's other streets are marked, with th
   others = List.filled_by(twin.town.roads.size, street => street).filter(street => street != 160)
   marked = others.filter(street => has_white_curbs(tab, twin.town, street))
   expect marked == [161, 162, 163]
-  expect marked.all(street => has_arrow_along(tab, twin.town, against_arrow(twin, street)))
+  expect marked.all(street => has_arrow_along(tab, twin.town, against_arrow(twin.council, street)))
 }

@@ -1,13 +1,7 @@
-import ../rules/network { Flow }
-import ../rules/samples { is_connected }
-import ../rules/scheme { Trapped }
+import ../rules/samples { forward, is_connected }
+import ../tests/helpers/first_town { against_arrow, isle_bridge, onto_isle, west_lane }
 
-fn forward(street: Size) -> Lane { Lane { street, is_forward: true } }
 fn flows_of(council: Council) -> List<Flow> { council.plan.routes.scheme.flows }
-
-fn isle_bridge(town: Town) -> Size {
-  town.roads.find_last_where(road => road.is_bridge) else panic("the isle has a bridge")
-}
 
 test "one stroke makes the town one-way, apart from its sole links, and undoing it goes back" {
   town = Town(1)
@@ -15,7 +9,7 @@ test "one stroke makes the town one-way, apart from its sole links, and undoing 
   expect council.plan.average_detour() == 0 and not council.can_undo()
 
   council.grant(town, [forward(3).reversed()], :you)
-  expect flows_of(council)[3] == :backward and flows_of(council)[isle_bridge(town)] == :both
+  expect flows_of(council)[3] == :backward and flows_of(council)[isle_bridge] == :both
   expect flows_of(council).count(flow => flow == :both) < 20
   expect council.plan.detours.all(detour => detour >= 0)
     and 200 < council.plan.average_detour() < 900
@@ -27,7 +21,7 @@ test "one stroke makes the town one-way, apart from its sole links, and undoing 
 test "a stroke over the isle's bridge is refused whole" {
   town = Town(1)
   var council = Council(town)
-  expect council.grant(town, [forward(3), forward(isle_bridge(town))], :you) fails Trapped { .. }
+  expect council.grant(town, [forward(3), onto_isle], :you) fails Trapped { .. }
   expect council.plan.wishes.is_empty() and not council.can_undo()
 }
 
@@ -89,18 +83,18 @@ test "the best detour is the least of any one-way plan, even one that was undone
 test "a neighbor's stroke passes over a street of yours, and is granted elsewhere" {
   town = Town(1)
   var council = Council(town)
-  council.grant(town, [forward(9)], :you)
-  council.grant(town, [each(forward(9).reversed(), forward(9)), forward(90)], :neighbor)
+  council.grant(town, [west_lane], :you)
+  council.grant(town, [each(west_lane.reversed(), west_lane), forward(90)], :neighbor)
   expect council.plan.wishes
-    == [Wish { lane: forward(9), author: :you }, Wish { lane: forward(90), author: :neighbor }]
+    == [Wish { lane: west_lane, author: :you }, Wish { lane: forward(90), author: :neighbor }]
   expect flows_of(council)[9] == :forward and flows_of(council)[90] == :forward
 }
 
 test "if a stroke runs along a street twice, its last pass counts" {
   town = Town(1)
   var council = Council(town)
-  council.grant(town, [forward(9), forward(9).reversed()], :you)
-  expect council.plan.wishes == [Wish { lane: forward(9).reversed(), author: :you }]
+  council.grant(town, [west_lane, west_lane.reversed()], :you)
+  expect council.plan.wishes == [Wish { lane: west_lane.reversed(), author: :you }]
   expect flows_of(council)[9] == :backward
 }
 
@@ -111,8 +105,8 @@ test "a neighbor's stroke never gets yours refused, though an earlier one of you
     town.network.lanes().filter(lane => lane.street != 9 and town.network.end_of(lane) == junction)
   var council = Council(town)
   council.grant(town, others, :neighbor)
-  council.grant(town, [forward(9)], :you)
-  expect council.plan.wishes == [Wish { lane: forward(9), author: :you }]
+  council.grant(town, [west_lane], :you)
+  expect council.plan.wishes == [Wish { lane: west_lane, author: :you }]
 
   corner = List.filled_by(town.network.junction_count, other => other == junction)
   expect council.grant(town, others, each(Author.you, Author.neighbor)) fails Trapped {
@@ -141,15 +135,11 @@ test "undo goes back through the last hundred changes, and no further" {
   expect not council.can_undo()
 }
 
-fn along_arrow(council: Council, street: Size) -> Lane {
-  Lane { street, is_forward: flows_of(council)[street] == :forward }
-}
-
 // After street 9, a neighbor turns these streets.
 fn neighbors_plan(town: Town, streets: [Size]) -> Council {
   var council = Council(town)
-  council.grant(town, [forward(9)], :you)
-  council.grant(town, streets.map(street => along_arrow(council, street).reversed()), :neighbor)
+  council.grant(town, [west_lane], :you)
+  council.grant(town, streets.map(street => against_arrow(council, street)), :neighbor)
   council
 }
 
@@ -161,12 +151,12 @@ test "a stroke along any arrow only makes that street yours, and ends a neighbor
   before = copy council.plan
   for street, flow in before.routes.scheme.flows {
     if flow == :both { continue }
-    lane = along_arrow(council, street)
+    lane = against_arrow(council, street).reversed()
     for _ in 0..3 {
       council.grant(town, [lane], :you)
       expect council.plan.routes == before.routes and council.plan.detours == before.detours
       expect council.plan.wishes.map(wish => wish.lane)
-        == if street == 9 { [lane] } else { [forward(9), lane] }
+        == if street == 9 { [lane] } else { [west_lane, lane] }
       expect council.plan.wishes.all(wish => wish.author == :you)
     }
 
@@ -181,9 +171,9 @@ test "a stroke along any arrow only makes that street yours, and ends a neighbor
 test "what a neighbor's ended stroke left behind isn't put right by a stroke on the isle" {
   town = Town(1)
   var council = neighbors_plan(town, [each(3, 20, 40, 60, 90, 120, 140)])
-  council.grant(town, [forward(9)], :you)
+  council.grant(town, [west_lane], :you)
   before = flows_of(council)
-  council.grant(town, [along_arrow(council, 160).reversed()], :you)
+  council.grant(town, [against_arrow(council, 160)], :you)
   for street, flow in flows_of(council) {
     expect (flow != before[street]) == (160 <= street <= 163)
   }
@@ -193,7 +183,7 @@ test "a stroke against an arrow ends a neighbor's, and the planner takes those s
   town = Town(1)
   var council = neighbors_plan(town, [20])
   theirs = copy council.plan
-  council.grant(town, [along_arrow(council, 160).reversed()], :you)
+  council.grant(town, [against_arrow(council, 160)], :you)
   expect flows_of(council)[20] != theirs.routes.scheme.flows[20]
   expect council.plan.average_detour() < theirs.average_detour()
 }

@@ -1,4 +1,5 @@
 import ../rules/network { Address, Lane }
+import ../tests/helpers/first_town { isle_bridge }
 import ../traffic/routes { Routes }
 import ./council { Council }
 
@@ -29,6 +30,6 @@ test "flows that trap the isle have no mileage" {
   town = Town(1)
   var flows = town.network.all_two_way()
   expect Mileage(town).under(flows) is not none
-  flows[164] = each(Flow.forward, Flow.backward)
+  flows[isle_bridge] = each(Flow.forward, Flow.backward)
   expect Mileage(town).under(flows) is none
 }

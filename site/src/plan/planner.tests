@@ -1,5 +1,6 @@
 import random
 import ../rules/samples { is_connected }
+import ../tests/helpers/first_town { against_arrow, west_lane }
 import ../traffic/routes { Routes }
 import ./council { Council }
 import ./petition
@@ -33,12 +34,6 @@ test "each street is in one avenue, whose lanes run end to end" {
       expect town.network.end_of(avenue[i - 1]) == town.network.start_of(avenue[i])
     }
   }
-}
-
-const west_lane = Lane { street: 9, is_forward: true }
-
-fn against_arrow(council: Council, street: Size) -> Lane {
-  Lane { street, is_forward: council.plan.routes.scheme.flows[street] == :backward }
 }
 
 test "street 9 gives a short detour, which most strokes against an arrow don't beat" {

@@ -1,5 +1,6 @@
 import ../game { Game }
 import ../rules/samples { Junction, network_of, reaches }
+import ../tests/helpers/first_town { isle_bridge, onto_isle }
 
 fn refusal_of(town: Town, lanes: [Lane]) -> Refusal? {
   var game = Game(town.seed)
@@ -8,10 +9,8 @@ fn refusal_of(town: Town, lanes: [Lane]) -> Refusal? {
 
 test "the isle is what's cut off, whichever way its bridge is stroked" {
   town = Town(1)
-  bridge = town.roads.find_last_where(road => road.is_bridge) else panic("the isle has a bridge")
-  onto_isle = Lane { street: bridge, is_forward: true }
   islanders = town.houses.count(
-    house => house.plot.center.length() < 90 and bridge - 5 < house.door.street < bridge
+    house => house.plot.center.length() < 90 and isle_bridge - 5 < house.door.street < isle_bridge
   )
   expect islanders > 10
   expect refusal_of(town, [onto_isle])?.explanation(town)
@@ -53,9 +52,11 @@ test "in any small town, what's stranded is all but a largest part that hangs to
 
 test "a stroke onto the isle lights up the isle and its bridge, and the rest stays dark" {
   town = Town(1)
-  refusal = refusal_of(town, [Lane { street: 164, is_forward: true }]) else panic("it's a trap")
+  refusal = refusal_of(town, [onto_isle]) else panic("it's a trap")
   expect refusal.explanation(town) == "Refused: that would leave 23 houses with no way out."
 
   // The isle's loop is the four streets before its bridge.
-  for street in 0..town.roads.size { expect refusal.is_stranded(street) == (160 <= street <= 164) }
+  for street in 0..town.roads.size {
+    expect refusal.is_stranded(street) == (160 <= street <= isle_bridge)
+  }
 }

@@ -1,11 +1,9 @@
-import ./samples { dumbbell }
+import ./samples { dumbbell, forward }
 
 // The first triangle runs 0, 2, 1, so its streets all flow backward.
 fn reversed_loop() -> Scheme {
   Scheme(dumbbell(), [:backward, :backward, :backward, :both, :both, :both, :both])
 }
-
-fn forward(street: Size) -> Lane { Lane { street, is_forward: true } }
 
 test "a car on a reversed street finishes it, and then follows the new scheme" {
   var fleet = Fleet([Car { lane: forward(0), along: 100 }])

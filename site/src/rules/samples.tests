@@ -1,7 +1,10 @@
 // Small towns for the tests of the rules, and a slow, plain way to see where a car can get.
-import ./network { Flow, Network, Street }
+import ./network { Flow, Lane, Network, Street }
 
 pub type Junction = Int where 0 <= it < 6
+
+pub fn forward(street: Size) -> Lane { Lane { street, is_forward: true } }
+pub fn backward(street: Size) -> Lane { Lane { street, is_forward: false } }
 
 pub fn network_of(junction_count: Size, ends: [(Size, Size)]) -> Network {
   streets = ends.map(((from, to)) => Street { from, to, length: 1000 })
