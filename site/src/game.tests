@@ -1,16 +1,13 @@
 import random
-import ./plan/petition
 import ./rules/samples { is_connected }
 import ./tests/helpers/first_town { after_street_9, isle_bridge, to_castle, to_hamlet, west_lane }
+import ./tests/helpers/steps { hear_neighbor }
 
 test "town after town survives its neighbors, undoing and clearing, and keeps its cars" {
   set_time_limit(120s)
   var game = Game(each(1..=40)), rng = random.new(3)
   for round in 0..4 {
-    if petition.raise(game.town, game.council, edit rng) is some(asked) {
-      game.propose(asked.lanes, :neighbor)
-    }
-
+    hear_neighbor(edit game, edit rng)
     if round == 1 { game.undo() }
     if round == 2 { game.withdraw_all() }
     for _ in 0..60 { game.tick() }
@@ -315,8 +312,7 @@ test "while the neighbors argue, the traffic never seizes up, and few cars are h
     earlier = copy game.traffic.trips
     for _ in 0..3 {
       watch.keep(edit game, 20)
-      asked = petition.raise(game.town, game.council, edit rng) else continue
-      game.propose(asked.lanes, :neighbor)
+      hear_neighbor(edit game, edit rng)
     }
 
     expect game.traffic.trips - earlier > 250

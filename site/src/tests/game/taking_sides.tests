@@ -1,19 +1,13 @@
 // Taking a household's side, in the game.
 import random
-import ./game { Game }
-import ./plan/effects { Effects }
-import ./plan/grievance { Grievance }
-import ./plan/petition
-import ./plan/wishes { flows_for }
-import ./rules/network { Lane }
-import ./rules/samples { backward, forward, is_connected }
-import ./tests/helpers/first_town { after_street_9, to_hamlet, west_lane }
-
-fn game_with(strokes: [Lane]) -> Game {
-  var game = Game(1)
-  for lane in strokes { game.propose([lane], :you) }
-  game
-}
+import ../../game { Game }
+import ../../plan/effects { Effects }
+import ../../plan/grievance { Grievance }
+import ../../plan/wishes { flows_for }
+import ../../rules/network { Lane }
+import ../../rules/samples { backward, forward, is_connected }
+import ../helpers/first_town { after_street_9, to_hamlet, west_lane }
+import ../helpers/steps { Step, Steps, house_for, take_step }
 
 fn card_of(game: Game, house: Size) -> Grievance { Grievance(game.town, game.council, house) }
 
@@ -59,7 +53,8 @@ test "2 Pepper Wynd's old way follows the arrows, so its streets only become you
 }
 
 test "1 Anchor Walk's old way overrules your stroke on street 9, and keeps your other one" {
-  var game = game_with([west_lane, forward(160)])
+  var game = after_street_9()
+  game.propose([forward(160)], :you)
   card = card_of(game, 66)
   expect card.errand.name == "tavern" and drive(game, card) / 100 == 867
 
@@ -117,7 +112,8 @@ fn sole_links(seed: Int) -> List<Bool> {
   game.council.plan.routes.scheme.flows.map(flow => flow == :both)
 }
 
-// Works out what should come of it plainly, from the ticket's words.
+// A plain model of taking a side. The old way, apart from any only link, joins your earlier
+// strokes. That's refused only if it cuts the town up, and otherwise gives back the two-way drive.
 fn take_side_and_check(edit game: Game, house: Size, is_sole_link: [Bool]) {
   (card, before, town) = (card_of(game, house), copy game.council.plan, copy game.town)
   (home, door) = (town.houses[house].door, town.door_of(card.errand))
@@ -142,7 +138,7 @@ fn take_side_and_check(edit game: Game, house: Size, is_sole_link: [Bool]) {
 
 test "from two-way or after street 9, houses all over the town get their old drives back" {
   set_time_limit(240s)
-  var game = game_with(each(List<Lane>(), [west_lane]))
+  var game = if each(false, true) { after_street_9() } else { Game(1) }
   (start, is_sole_link) = (copy game.council.plan, sole_links(1))
   for house in 0..game.town.houses.size by 7 {
     take_side_and_check(edit game, house, is_sole_link)
@@ -151,9 +147,6 @@ test "from two-way or after street 9, houses all over the town get their old dri
   }
 }
 
-type Step = side(u16) | stroke(u8, Bool) | neighbor | clear | undo
-type Steps = List<Step> where it.size <= 8
-
 test "in any town, and after anything, a household's drive is as short as it was" (
   seed: u16,
   steps: Steps,
@@ -161,17 +154,11 @@ test "in any town, and after anything, a household's drive is as short as it was
 ) {
   set_time_limit(240s)
   var game = Game(seed), rng = random.new(seed)
-  (is_sole_link, houses) = (sole_links(seed), copy game.town.houses.size)
+  is_sole_link = sole_links(seed)
   for step in steps + [Step.side(last)] {
     match step {
-      :side(pick) => take_side_and_check(edit game, Int(pick) * 31 % houses, is_sole_link)
-      :stroke(pick, is_forward) =>
-        game.propose([Lane { street: Int(pick) % game.town.roads.size, is_forward }], :you)
-      :neighbor => if petition.raise(game.town, game.council, edit rng) is some(asked) {
-        game.propose(asked.lanes, :neighbor)
-      }
-      :clear => game.withdraw_all()
-      :undo => game.undo()
+      :side(pick) => take_side_and_check(edit game, house_for(game, pick), is_sole_link)
+      else => take_step(edit game, step, edit rng)
     }
   }
 }

@@ -1,12 +1,11 @@
-// A forecast, against what finishing the stroke then does.
+// The forecast, in the game: how it compares with what finishing the stroke then does.
 import random
-import ./game { Game }
-import ./looking { tap }
-import ./plan/council { Plan }
-import ./plan/effects { Effects }
-import ./plan/petition
-import ./rules/network { Lane }
-import ./tests/helpers/first_town { after_street_9, against_arrow, west_lane }
+import ../../game { Game }
+import ../../plan/council { Plan }
+import ../../plan/effects { Effects }
+import ../../rules/network { Lane }
+import ../helpers/first_town { after_street_9, against_arrow, west_lane }
+import ../helpers/steps { Picks, Step, Steps, lanes_for, take_step }
 
 fn effects_of(game: Game, lane: Lane) -> Effects {
   :granted(effects) = game.forecast([lane]) else panic("it should be granted")
@@ -37,22 +36,8 @@ test "of the houses that lose most, the first in the town's list is named" {
   expect tied.size > 1 and effects.worst_hit == tied[0]
 }
 
-// Most picks are of a few streets that meet, so that strokes often overlap or add up to a trap.
-type Pick = near(u8) | anywhere(u8)
-type Picks = List<(Pick, Bool)> where 1 <= it.size <= 4
-type Step = stroke(Picks) | neighbor | tap(u8) | clear | undo
-type Steps = List<Step> where it.size <= 8
-
-fn lanes_for(game: Game, picks: Picks) -> List<Lane> {
-  network = game.town.network
-  meeting = network.lanes().filter(lane => network.end_of(lane) == network.end_of(west_lane))
-  picks.map(((pick, is_forward)) => match pick {
-    :near(i) => Lane { street: meeting[Int(i) % meeting.size].street, is_forward }
-    :anywhere(i) => Lane { street: Int(i) % network.streets.size, is_forward }
-  })
-}
-
-// Works out the effects plainly, from the ticket's words.
+// A plain model of the effects. A street turns if its direction changes and it wasn't stroked. A
+// house gains or loses if its detour changes by 10 m or more, and the first to lose most is named.
 fn expect_effects(effects: Effects, before: Plan, after: Plan, stroked: [Lane]) {
   var turned = List<Lane>(), gainers = 0, losers = 0, worst: Size? = none, most = 0
   for street, flow in after.routes.scheme.flows {
@@ -93,22 +78,10 @@ test "in any town, and after anything, finishing a stroke does just what was for
 ) {
   set_time_limit(240s)
   var game = Game(seed), rng = random.new(seed)
-  for step in steps {
+  for step in steps + [Step.stroke(last)] {
     match step {
       :stroke(picks) => forecast_and_finish(edit game, lanes_for(game, picks))
-      :neighbor => if petition.raise(game.town, game.council, edit rng) is some(asked) {
-        game.propose(asked.lanes, :neighbor)
-      }
-      :tap(pick) => {
-        wishes = copy game.council.plan.wishes
-        if not wishes.is_empty() {
-          _ = game.withdraw(wishes[Int(pick) % wishes.size].lane.street)
-        }
-      }
-      :clear => game.withdraw_all()
-      :undo => game.undo()
+      else => take_step(edit game, step, edit rng)
     }
   }
-
-  forecast_and_finish(edit game, lanes_for(game, last))
 }
