@@ -59,7 +59,7 @@ def take_pictures():
     """Returns each scene's boxes by selector, as (left, top, right, bottom)."""
     steps = ["(tab, town) = (open_town(), Town(1))", "flick(tab, town, first_town.west_lane)"]
     steps += [step for scene in SCENES for step in steps_of(scene)]
-    command = ["stet", "eval", "site/src/looking.tests", "-v", "--for", "8m"]
+    command = ["stet", "eval", "site/src/tests/helpers/on_page.tests", "-v", "--for", "8m"]
     run = subprocess.run(command, input="; ".join(steps), capture_output=True, text=True)
     traces = [line for line in run.stdout.splitlines() if "traced tab." in line]
     if run.returncode != 0 or len(traces) != len(SCENES) * len(SELECTORS):

@@ -1,15 +1,15 @@
 import random
 import shading { vec2 }
 import test_tabs { BrowserTab, TestColor, css, open_tab, wait }
-import ./looking {
-  average_detour, brightness, color_at, curb_color, flick, look_after, open_town, phone, steer_pen,
-  tap,
-}
 import ./plan/council { Council }
 import ./plan/grievance { Grievance }
 import ./plan/petition
 import ./rules/network { Lane }
 import ./tests/helpers/first_town { after_street_9, game_after, isle_bridge, onto_isle, west_lane }
+import ./tests/helpers/on_page {
+  average_detour, brightness, color_at, curb_color, flick, hold_with_pen, look_after, open_town,
+  phone, steer_pen, tap,
+}
 import ./town/names
 import ./town/town { Town }
 
@@ -485,9 +485,7 @@ test "with the keyboard alone, you can stroke a street, let it go and visit a ho
   set_time_limit(480s)
   (tab, town) = (open_town(), Town(1))
   twin = after_street_9()
-  steer_pen(tab, town.pose(west_lane, 0.2).at)
-  tab.press("s")
-  steer_pen(tab, town.pose(west_lane, 0.8).at)
+  hold_with_pen(tab, town, west_lane)
   expect average_detour(tab) == "0 m"
   tab.press("s")
   expect average_detour(tab) == "{twin.council.plan.average_detour()} m"

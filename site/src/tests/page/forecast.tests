@@ -1,21 +1,21 @@
-// Holding a stroke on the page, and then finishing it or dropping it.
+// The forecast, on the page: holding a stroke, and then finishing it or dropping it.
 import random
 import shading { vec2 }
 import test_tabs { BrowserTab, TestColor, css, wait }
-import ./game { Game }
-import ./looking {
-  average_detour, brightness, color_at, covers_a_street, curb_color, flick, hold, look_after,
-  open_quiet_town, open_town, phone, point_to, steer_pen, tap, words,
-}
-import ./plan/avenues
-import ./plan/effects { Effects }
-import ./plan/petition
-import ./report { Report }
-import ./rules/network { Lane }
-import ./tests/helpers/first_town {
+import ../../game { Game }
+import ../../plan/avenues
+import ../../plan/effects { Effects }
+import ../../plan/petition
+import ../../report { Report }
+import ../../rules/network { Lane }
+import ../../town/town { Town }
+import ../helpers/first_town {
   after_street_9, against_arrow, game_after, isle_bridge, onto_isle, west_lane,
 }
-import ./town/town { Town }
+import ../helpers/on_page {
+  average_detour, brightness, color_at, covers_a_street, curb_color, flick, hold, hold_with_pen,
+  look_after, open_quiet_town, open_town, phone, point_to, tap, words,
+}
 
 with test_tabs
 
@@ -189,9 +189,7 @@ test "the pen's forecast tells of the house that's being visited, and follows an
   tap(tab, twin.town.houses[500].plot.center)
   (card, place) = (tab.texts(css(".household")), tab.bounding_box(css(".household")))
 
-  steer_pen(tab, twin.town.pose(backward, 0.2).at)
-  tab.press("s")
-  steer_pen(tab, twin.town.pose(backward, 0.8).at)
+  hold_with_pen(tab, twin.town, backward)
   expect words(tab)[4] == "16 Bell Alley's detour would go from 333 m to 343 m."
   expect tab.texts(css(".household")) == card and tab.bounding_box(css(".household")) == place
 

@@ -1,14 +1,14 @@
 // How many notices show, and what they cover.
 import test_tabs { BoundingBox, BrowserTab, css, wait }
-import ./looking {
-  average_detour, covers_a_street, flick, open_town, overlap, phone, short_phone, tap, touch,
-  window,
+import ../../rules/samples { forward }
+import ../../rules/scheme { is_sole_link }
+import ../../town/town { Town }
+import ../../viewport { Viewport }
+import ../helpers/first_town { onto_isle, to_castle, to_hamlet, west_lane }
+import ../helpers/on_page {
+  average_detour, covers_a_button, covers_a_street, flick, flick_with_finger, open_town, overlap,
+  phone, short_phone, tap, touch, window,
 }
-import ./rules/samples { forward }
-import ./rules/scheme { is_sole_link }
-import ./tests/helpers/first_town { onto_isle, to_castle, to_hamlet, west_lane }
-import ./town/town { Town }
-import ./viewport { Viewport }
 
 with test_tabs
 
@@ -27,9 +27,7 @@ test "on a phone, four refusals in a row leave just the last one's notice, off t
 test "on a phone, a notice leaves 8 Eel Lane's button in sight, and lets it be tapped" {
   set_time_limit(480s)
   (tab, town) = (open_town(shown: phone, has_touch: true), Town(1))
-  for lane in [west_lane, to_hamlet] {
-    touch(tab, [F32(0.1), 0.9].map(share => phone.to_window(town.pose(lane, share).at)))
-  }
+  for lane in [west_lane, to_hamlet] { flick_with_finger(tab, town, lane, phone) }
 
   touch(tab, [phone.to_window(town.houses[837].plot.center)])
   expect tab.texts(css(".household h2")) == ["8 Eel Lane"] and average_detour(tab) == "515 m"
@@ -100,4 +98,34 @@ test "a newer notice of either kind replaces the last, which doesn't come back" 
   tab.click("Dismiss")
   wait(200ms)
   expect tab.count(notice) == 0
+}
+
+test "on a phone, the first neighbor's notice covers neither the legend nor a button" {
+  set_time_limit(480s)
+  tab = open_town(shown: phone)
+  wait(20.7s)
+  notice = tab.bounding_box(css(".toast", showing: "is tired of creeping"))
+  expect not overlap(notice, tab.bounding_box(css(".legend"))) and not covers_a_button(tab, notice)
+}
+
+test "in a window of any shape, the notices cover neither the legend nor a button" {
+  set_time_limit(480s)
+  (tab, town) = (open_town(), Town(1))
+  flick(tab, town, onto_isle)
+  tab.press("a")
+  wait(200ms)
+  expect tab.count(css(".toast")) == 1 and tab.has_text(css(".toast"), "is tired of creeping")
+
+  var crowded = List<(Int, Int)>()
+  for width in [320, 390, 480, 568, 700, 701, 844, 901, 1280] {
+    for height in [320, 390, 501, 600, 844, 1200] {
+      tab.resize(width, height)
+      notices = tab.bounding_box(css(".toasts"))
+      if overlap(notices, tab.bounding_box(css(".legend"))) or covers_a_button(tab, notices) {
+        crowded.push((width, height))
+      }
+    }
+  }
+
+  expect crowded == []
 }

@@ -1,9 +1,9 @@
-// Helpers for the tests that open the page and look at its picture.
+// Helpers for the tests that open the page, work it and look at its picture.
 import shading { Vec2, sign, vec2 }
 import test_tabs { BoundingBox, BrowserTab, TestColor, css, open_blank_tab, wait }
-import ./rules/network { Lane }
-import ./town/town { Town }
-import ./viewport { Viewport }
+import ../../rules/network { Lane }
+import ../../town/town { Town }
+import ../../viewport { Viewport }
 
 // A meter is 0.8 pixels in this window.
 pub const window = Viewport { size: vec2(960, 600) }
@@ -88,6 +88,10 @@ pub fn touch(tab: BrowserTab, pixels: [Vec2]) {
   wait(200ms)
 }
 
+pub fn flick_with_finger(tab: BrowserTab, town: Town, lane: Lane, shown: Viewport) {
+  touch(tab, [F32(0.1), 0.9].map(share => shown.to_window(town.pose(lane, share).at)))
+}
+
 // Moves the keyboard's pen as near to a place as its steps of six pixels allow.
 pub fn steer_pen(tab: BrowserTab, at: Vec2) {
   if tab.count(css(".pen")) == 0 { tab.press("shift+left") }
@@ -103,6 +107,12 @@ pub fn steer_pen(tab: BrowserTab, at: Vec2) {
       left.y -= sign(left.y) * 6
     }
   }
+}
+
+pub fn hold_with_pen(tab: BrowserTab, town: Town, lane: Lane) {
+  steer_pen(tab, town.pose(lane, 0.2).at)
+  tab.press("s")
+  steer_pen(tab, town.pose(lane, 0.8).at)
 }
 
 // The color of the line that a marked street has along its curb.

@@ -1,161 +1,16 @@
-// What the page's notices, cards and reports cover, and where their lines can break.
+// Where a stroke's words go, and that they and the card leave the mark in sight.
 import shading { vec2 }
 import test_tabs { BoundingBox, BrowserTab, css, wait }
-import ./game { Game }
-import ./looking {
-  average_detour, covers_a_button, covers_a_street, flick, hold, open_town, overlap, phone,
+import ../../rules/samples { forward }
+import ../../town/town { Town }
+import ../../viewport { Viewport }
+import ../helpers/first_town { after_street_9, against_arrow, isle_bridge_of, onto_isle, west_lane }
+import ../helpers/on_page {
+  covers_a_button, covers_a_street, flick, flick_with_finger, hold, open_town, overlap, phone,
   point_to, short_phone, tap, touch, window, words,
 }
-import ./plan/grievance { Grievance }
-import ./rules/samples { forward }
-import ./tests/helpers/first_town {
-  after_street_9, against_arrow, isle_bridge_of, onto_isle, west_lane,
-}
-import ./town/names
-import ./town/town { Town }
-import ./viewport { Viewport }
 
 with test_tabs
-
-test "on a phone, the first neighbor's notice covers neither the legend nor a button" {
-  set_time_limit(480s)
-  tab = open_town(shown: phone)
-  wait(20.7s)
-  notice = tab.bounding_box(css(".toast", showing: "is tired of creeping"))
-  expect not overlap(notice, tab.bounding_box(css(".legend"))) and not covers_a_button(tab, notice)
-}
-
-test "in a window of any shape, the notices cover neither the legend nor a button" {
-  set_time_limit(480s)
-  (tab, town) = (open_town(), Town(1))
-  flick(tab, town, onto_isle)
-  tab.press("a")
-  wait(200ms)
-  expect tab.count(css(".toast")) == 1 and tab.has_text(css(".toast"), "is tired of creeping")
-
-  var crowded = List<(Int, Int)>()
-  for width in [320, 390, 480, 568, 700, 701, 844, 901, 1280] {
-    for height in [320, 390, 501, 600, 844, 1200] {
-      tab.resize(width, height)
-      notices = tab.bounding_box(css(".toasts"))
-      if overlap(notices, tab.bounding_box(css(".legend"))) or covers_a_button(tab, notices) {
-        crowded.push((width, height))
-      }
-    }
-  }
-
-  expect crowded == []
-}
-
-// Whether the box is within three meters of the house's walls, or of either of its routes.
-fn covers_trip(box: BoundingBox, shown: Viewport, game: Game, house: Size) -> Bool {
-  (town, grievance) = (game.town, Grievance(game.town, game.council, house))
-  var places = town.houses[house].plot.key_points()
-  for leg in grievance.now + grievance.before {
-    length = F32(town.network.length_of(leg.lane))
-    for along in leg.from..=leg.to by 100 {
-      places.push(town.pose(leg.lane, F32(along) / length).at)
-    }
-  }
-
-  side = F64(shown.scale() * 6)
-  places.map(place => shown.to_window(place - 3)).any(corner => {
-    overlap(box, BoundingBox { x: F64(corner.x), y: F64(corner.y), width: side, height: side })
-  })
-}
-
-test "the card for 16 Bell Alley covers no part of either route" {
-  set_time_limit(480s)
-  tab = open_town()
-  twin = after_street_9()
-  flick(tab, twin.town, west_lane)
-  expect average_detour(tab) == "515 m"
-
-  tap(tab, twin.town.houses[500].plot.center)
-  expect tab.texts(css(".household h2")) == ["16 Bell Alley"]
-  expect tab.texts(css(".household p"))[0]
-    == "“To the pharmacy and back is 913 m. It used to be 221 m.”"
-  expect not covers_trip(tab.bounding_box(css(".household")), window, twin, 500)
-}
-
-test "at either size, the card for any house leaves its trip, its errand and the buttons in sight" {
-  set_time_limit(480s)
-  shown = each(window, phone)
-  tab = open_town(shown: shown)
-  twin = after_street_9()
-  flick(tab, twin.town, west_lane, shown: shown)
-
-  var hidden = List<Size>()
-  for house in 0..twin.town.houses.size by 53 {
-    tap(tab, twin.town.houses[house].plot.center, shown: shown)
-    expect tab.texts(css(".household h2")) == [names.address_of(twin.town, house)]
-    card = tab.bounding_box(css(".household"))
-    expect 0 <= card.x <= F64(shown.size.x) - card.width
-    expect 0 <= card.y <= F64(shown.size.y) - card.height
-    if covers_trip(card, shown, twin, house) or covers_a_button(tab, card) { hidden.push(house) }
-    label = tab.bounding_box(css(".errand span"))
-    expect 0 <= label.x <= F64(shown.size.x) - label.width and not overlap(card, label)
-    tab.click("Leave this house")
-  }
-
-  expect hidden == []
-}
-
-test "an open card finds a new place after a change of plan, Show all or a new size of window" {
-  set_time_limit(480s)
-  (tab, card) = (open_town(), css(".household"))
-  twin = after_street_9()
-  tap(tab, twin.town.houses[100].plot.center)
-  two_way = tab.bounding_box(card)
-  flick(tab, twin.town, west_lane)
-  expect covers_trip(two_way, window, twin, 100)
-  expect not covers_trip(tab.bounding_box(card), window, twin, 100)
-
-  tab.click("Zoom in")
-  for _ in 0..5 { tab.press("arrowleft") }
-  tab.press("t")
-  tab.press("ctrl+z")
-  expect covers_trip(tab.bounding_box(card), window, twin, 100)
-  tab.click("Show all")
-  expect not covers_trip(tab.bounding_box(card), window, twin, 100)
-
-  tab.resize(390, 844)
-  wait(200ms)
-  expect tab.bounding_box(card).x == 8 and not covers_trip(tab.bounding_box(card), phone, twin, 100)
-}
-
-test "the card for 16 Bell Alley keeps each figure on a line with its unit" {
-  set_time_limit(480s)
-  (tab, town) = (open_town(), Town(1))
-  flick(tab, town, west_lane)
-  tap(tab, town.houses[500].plot.center)
-  expect tab.has_text(css(".household"), "is 913\u{a0}m. It used to be 221\u{a0}m.")
-}
-
-// The words on the page that follow a figure, and could be parted from it by a line's end.
-fn loose_units(tab: BrowserTab) -> List<Text> {
-  words = tab.screen().split(' ').map(word => Text(word))
-  var loose = List<Text>()
-  for i in 1..words.size {
-    follows_figure = words[i - 1].bytes.last() is some('0'..='9')
-    if follows_figure and words[i].bytes.first() is some('a'..='z') { loose.push(words[i]) }
-  }
-
-  loose
-}
-
-test "no figure anywhere on the page can be parted from its unit" {
-  set_time_limit(480s)
-  (tab, town) = (open_town(), Town(1))
-  tap(tab, town.houses[500].plot.center)
-  expect tab.has_text(css(".household"), "as it always was")
-  two_way = loose_units(tab)
-
-  flick(tab, town, west_lane)
-  flick(tab, town, onto_isle)
-  expect tab.has_text(css(".household"), "It used to be") and tab.has_text(css(".toast"), "houses")
-  expect two_way + loose_units(tab) == []
-}
 
 fn is_report_in_the_way(tab: BrowserTab) -> Bool {
   report = tab.bounding_box(css(".report"))
@@ -240,32 +95,6 @@ test "a stroke can begin under the words and pass beneath their button, and they
     and (moved.x, moved.y) == (report.x, report.y)
 }
 
-// Whether the label is just above the house.
-fn labels(tab: BrowserTab, shown: Viewport, town: Town, house: Size) -> Bool {
-  (label, at) =
-    (tab.bounding_box(css(".errand span")), shown.to_window(town.houses[house].plot.center))
-  label.x < F64(at.x) < label.x + label.width and 0 < F64(at.y) - label.y - label.height < 20
-}
-
-test "an open card's errand is named on the map, wherever that's moved and whatever the plan" {
-  set_time_limit(480s)
-  (tab, town, label) = (open_town(), Town(1), css(".errand"))
-  pharmacy = town.errands.first_where(it => it.name == "pharmacy") else panic("there's one")
-  flick(tab, town, west_lane)
-  tap(tab, town.houses[500].plot.center)
-  expect tab.texts(label) == ["pharmacy"] and labels(tab, window, town, pharmacy.house)
-
-  var zoomed = window
-  zoomed.zoom_by(2.0)
-  tab.click("Zoom in")
-  expect labels(tab, zoomed, town, pharmacy.house)
-
-  tab.press("t")
-  expect tab.texts(label) == ["mill"] and tab.has_text(css(".household"), "To the mill")
-  tab.click("Leave this house")
-  expect tab.count(label) == 0
-}
-
 fn is_mark_in_sight(tab: BrowserTab, shown: Viewport) -> Bool {
   wait(200ms)
   (ring, label) = (tab.bounding_box(css(".worst-hit")), tab.bounding_box(css(".worst-hit span")))
@@ -324,7 +153,7 @@ test "an open card makes way for the house that a held stroke names" {
 test "on a short phone, the words for 6 Crooked Row keep off the mark on 1 Pilgrim Lane" {
   set_time_limit(480s)
   (tab, town) = (open_town(shown: short_phone, has_touch: true), Town(1))
-  touch(tab, [F32(0.1), 0.9].map(share => short_phone.to_window(town.pose(west_lane, share).at)))
+  flick_with_finger(tab, town, west_lane, short_phone)
   touch(tab, [short_phone.to_window(town.houses[230].plot.center)])
   tab.tap("Take their side")
   expect words(tab) == [

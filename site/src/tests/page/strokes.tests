@@ -1,16 +1,16 @@
 // Which strokes on the page are made, and which change nothing.
 import shading { vec2 }
 import test_tabs { BrowserTab, css }
-import ./game { Game }
-import ./looking {
-  average_detour, drag, flick, hold, look_after, open_quiet_town, open_town, phone, point_to,
-  steer_pen, tap, touch, window, words,
+import ../../game { Game }
+import ../../plan/effects { Effects }
+import ../../report { Report }
+import ../../rules/network { Lane }
+import ../../town/town { Town }
+import ../helpers/first_town { west_lane }
+import ../helpers/on_page {
+  average_detour, drag, flick, hold, hold_with_pen, look_after, open_quiet_town, open_town, phone,
+  point_to, tap, touch, window, words,
 }
-import ./plan/effects { Effects }
-import ./report { Report }
-import ./rules/network { Lane }
-import ./tests/helpers/first_town { west_lane }
-import ./town/town { Town }
 
 with test_tabs
 
@@ -90,12 +90,6 @@ test "a short flick counts, and so does a loop that ends where it began" {
   expect average_detour(tab) == "515 m" and words(tab) == words_after(ring)
 }
 
-fn hold_with_pen(tab: BrowserTab, town: Town) {
-  steer_pen(tab, town.pose(west_lane, 0.2).at)
-  tab.press("s")
-  steer_pen(tab, town.pose(west_lane, 0.8).at)
-}
-
 fn is_still_held(tab: BrowserTab) -> Bool {
   is_untouched(tab) and words(tab).first() == "Average detour would go from 0 m to 515 m."
 }
@@ -111,7 +105,7 @@ test "the mouse doesn't finish the pen's stroke by sliding off a card or a butto
   set_time_limit(480s)
   (tab, town) = (open_quiet_town(), Town(1))
   tap(tab, town.houses[500].plot.center)
-  hold_with_pen(tab, town)
+  hold_with_pen(tab, town, west_lane)
   slide_mouse_off(tab, css(".household h2"))
   expect is_still_held(tab)
   tab.press("s")
@@ -119,7 +113,7 @@ test "the mouse doesn't finish the pen's stroke by sliding off a card or a butto
 
   tab.click("Undo")
   tab.click("Leave this house")
-  hold_with_pen(tab, town)
+  hold_with_pen(tab, town, west_lane)
   slide_mouse_off(tab, "New town")
   expect is_still_held(tab)
 
@@ -150,7 +144,7 @@ test "whatever other hands do off the map, a stroke is held until its own hand f
   (tab, town, holder) = (open_quiet_town(), Town(1), each(Hand.pen, :mouse, :finger))
   tap(tab, town.houses[500].plot.center)
   match holder {
-    :pen => hold_with_pen(tab, town)
+    :pen => hold_with_pen(tab, town, west_lane)
     :mouse => hold(tab, town, west_lane)
     :finger => {
       tab.finger_down(css("canvas"), 374.0, 376.0)

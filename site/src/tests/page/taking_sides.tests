@@ -1,15 +1,15 @@
 // Taking a household's side, on the page.
 import shading { vec2 }
 import test_tabs { BrowserTab, css, wait }
-import ./looking {
-  average_detour, covers_a_button, covers_a_street, curb_color, flick, look_after, open_quiet_town,
-  open_town, overlap, phone, steer_pen, tap, touch, window, words,
+import ../../rules/network { Lane }
+import ../../town/names
+import ../../town/town { Town }
+import ../../viewport { Viewport }
+import ../helpers/first_town { after_street_9, against_arrow, west_lane }
+import ../helpers/on_page {
+  average_detour, covers_a_button, covers_a_street, curb_color, flick, flick_with_finger,
+  look_after, open_quiet_town, open_town, overlap, phone, steer_pen, tap, touch, window, words,
 }
-import ./rules/network { Lane }
-import ./tests/helpers/first_town { after_street_9, against_arrow, west_lane }
-import ./town/names
-import ./town/town { Town }
-import ./viewport { Viewport }
 
 with test_tabs
 
@@ -179,7 +179,7 @@ fn expect_card_usable(tab: BrowserTab, town: Town) {
 test "on a phone, a finger can take a side, and nothing is in the way" {
   set_time_limit(480s)
   (tab, town) = (open_town(shown: phone, has_touch: true), Town(1))
-  touch(tab, [F32(0.1), 0.9].map(share => phone.to_window(town.pose(west_lane, share).at)))
+  flick_with_finger(tab, town, west_lane, phone)
   touch(tab, [phone.to_window(town.houses[500].plot.center)])
   expect complaint(tab) == of_the_pharmacy
   expect_card_usable(tab, town)

@@ -1,0 +1,40 @@
+// The figures on the page, and where their lines can break.
+import test_tabs { BrowserTab, css }
+import ../../town/town { Town }
+import ../helpers/first_town { onto_isle, west_lane }
+import ../helpers/on_page { flick, open_town, tap }
+
+with test_tabs
+
+test "the card for 16 Bell Alley keeps each figure on a line with its unit" {
+  set_time_limit(480s)
+  (tab, town) = (open_town(), Town(1))
+  flick(tab, town, west_lane)
+  tap(tab, town.houses[500].plot.center)
+  expect tab.has_text(css(".household"), "is 913\u{a0}m. It used to be 221\u{a0}m.")
+}
+
+// The words on the page that follow a figure, and could be parted from it by a line's end.
+fn loose_units(tab: BrowserTab) -> List<Text> {
+  words = tab.screen().split(' ').map(word => Text(word))
+  var loose = List<Text>()
+  for i in 1..words.size {
+    follows_figure = words[i - 1].bytes.last() is some('0'..='9')
+    if follows_figure and words[i].bytes.first() is some('a'..='z') { loose.push(words[i]) }
+  }
+
+  loose
+}
+
+test "no figure anywhere on the page can be parted from its unit" {
+  set_time_limit(480s)
+  (tab, town) = (open_town(), Town(1))
+  tap(tab, town.houses[500].plot.center)
+  expect tab.has_text(css(".household"), "as it always was")
+  two_way = loose_units(tab)
+
+  flick(tab, town, west_lane)
+  flick(tab, town, onto_isle)
+  expect tab.has_text(css(".household"), "It used to be") and tab.has_text(css(".toast"), "houses")
+  expect two_way + loose_units(tab) == []
+}
