@@ -34,6 +34,8 @@ pub fn open_quiet_town() -> BrowserTab {
 
 pub fn brightness(color: TestColor) -> Int { color.r + color.g + color.b }
 
+pub fn is_water(color: TestColor) -> Bool { color.r < 45 and color.b > 70 }
+
 // The color that's drawn at a place in the world.
 pub fn color_at(tab: BrowserTab, at: Vec2) -> TestColor {
   pixel = window.to_window(at)

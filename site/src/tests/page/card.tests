@@ -1,4 +1,5 @@
 // Visiting a house: what its card says, where that goes, and what's shown on the map.
+import shading { vec2 }
 import test_tabs { BoundingBox, BrowserTab, css, wait }
 import ../../game { Game }
 import ../../plan/grievance { Grievance }
@@ -7,7 +8,8 @@ import ../../town/town { Town }
 import ../../viewport { Viewport }
 import ../helpers/first_town { after_street_9, west_lane }
 import ../helpers/on_page {
-  average_detour, covers_a_button, flick, open_town, overlap, phone, tap, window,
+  average_detour, brightness, color_at, covers_a_button, flick, look_after, open_town, overlap,
+  phone, tap, window,
 }
 
 with test_tabs
@@ -113,4 +115,46 @@ test "an open card's errand is named on the map, wherever that's moved and whate
   expect tab.texts(label) == ["mill"] and tab.has_text(css(".household"), "To the mill")
   tab.click("Leave this house")
   expect tab.count(label) == 0
+}
+
+test "a tapped house tells of its detour, and shows its trip" {
+  set_time_limit(480s)
+  (tab, town) = (open_town(), Town(1))
+  twin = after_street_9()
+  grievance = Grievance(town, twin.council, 500)
+  tap(tab, town.houses[500].plot.center)
+  expect tab.has_text(css(".household"), "as it always was")
+
+  flick(tab, town, west_lane)
+  look_after(tab, 3s)
+  expect tab.texts(css(".household h2")) == ["16 Bell Alley"]
+  expect tab.texts(css(".household p:not(.ways)")) == [
+    "“{grievance.complaint()}”",
+    "An average errand is {twin.council.plan.detours[500]} m longer.",
+  ]
+
+  expect brightness(color_at(tab, town.houses[500].plot.center)) > 700
+  on_the_way = grievance.now[2..12].map(leg => color_at(tab, town.pose(leg.lane, 0.25).beside(2.6)))
+  expect on_the_way.count(color => color.r > 220 and color.b < 170) >= 8
+
+  // The old way shows where the new one doesn't cover it.
+  given_up =
+    grievance.before.filter(was => grievance.now.all(leg => leg.lane.street != was.lane.street))
+  old_colors = given_up.map(leg => color_at(tab, town.pose(leg.lane, 0.25).at))
+  expect old_colors.count(color => color.b > 170 and color.b > color.r + 20) * 2 > given_up.size
+
+  tab.click("Leave this house")
+  expect tab.count(css(".household")) == 0
+}
+
+test "a tap on the front of a roof visits that house, and keeps the stroke on its street" {
+  set_time_limit(480s)
+  (tab, town) = (open_town(), Town(1))
+  house = town.houses.filter(it => it.door.street == west_lane.street)[1]
+  flick(tab, town, west_lane)
+  detour = average_detour(tab)
+  tap(tab, house.plot.to_world(vec2(0, 0.7 - house.plot.half.y)))
+  expect detour != "0 m" and average_detour(tab) == detour
+  expect tab.texts(css(".household h2"))
+    == ["{house.number} {names.street_name(town, west_lane.street)}"]
 }

@@ -1,8 +1,8 @@
 // The figures on the page, and where their lines can break.
-import test_tabs { BrowserTab, css }
+import test_tabs { BrowserTab, css, wait }
 import ../../town/town { Town }
-import ../helpers/first_town { onto_isle, west_lane }
-import ../helpers/on_page { flick, open_town, tap }
+import ../helpers/first_town { game_after, onto_isle, west_lane }
+import ../helpers/on_page { average_detour, flick, open_town, tap }
 
 with test_tabs
 
@@ -37,4 +37,21 @@ test "no figure anywhere on the page can be parted from its unit" {
   flick(tab, town, onto_isle)
   expect tab.has_text(css(".household"), "It used to be") and tab.has_text(css(".toast"), "houses")
   expect two_way + loose_units(tab) == []
+}
+
+test "the figures count trips, creeping cars, speed and the average detour" {
+  set_time_limit(480s)
+  tab = open_town()
+  wait(9.9s)
+  var twin = game_after(9.9)
+  [trips, creeping, speed, detour] = tab.texts(css(".figures dd")) else panic("there are four")
+  expect tab.texts(css(".figures dt"))
+    == ["Trips made", "Cars creeping", "Average speed", "Average detour"]
+  expect ((trips.to_int() else -99) - twin.traffic.trips).abs() <= 2 < twin.traffic.trips
+  expect ((creeping.to_int() else -99) - twin.traffic.creeping()).abs() <= 10
+  expect speed == "{twin.traffic.average_speed().to_fixed(0)} km/h" and detour == "0 m"
+
+  flick(tab, twin.town, west_lane)
+  twin.propose([west_lane], :you)
+  expect average_detour(tab) == "{twin.council.plan.detours.sum() / twin.town.houses.size} m"
 }

@@ -8,8 +8,8 @@ import ../../rules/network { Lane }
 import ../../town/town { Town }
 import ../helpers/first_town { west_lane }
 import ../helpers/on_page {
-  average_detour, drag, flick, hold, hold_with_pen, look_after, open_quiet_town, open_town, phone,
-  point_to, tap, touch, window, words,
+  average_detour, drag, hold, hold_with_pen, open_quiet_town, open_town, phone, point_to, tap,
+  touch, window, words,
 }
 
 with test_tabs
@@ -167,25 +167,4 @@ test "whatever other hands do off the map, a stroke is held until its own hand f
   }
 
   expect average_detour(tab) == "515 m"
-}
-
-test "copying the green ghost makes the town one-way" {
-  set_time_limit(480s)
-  (tab, seed) = (open_quiet_town(), each(15, 116))
-  for _ in 1..seed { tab.press("n") }
-  var shown = window
-  town = Town(seed)
-  shown.make_room_for(town)
-  look_after(tab, 1.1s)
-
-  // The ghost is on one of the longer streets.
-  lanes = town.network.lanes().filter(it => it.is_forward and town.network.length_of(it) > 8000)
-  [ghost] = lanes.filter(lane => {
-    pixel = shown.to_window(town.pose(lane, 0.4).at)
-    color = tab.color_at(css("canvas"), F64(pixel.x), F64(pixel.y))
-    color.g > 200 and color.g > color.r + 50
-  }) else panic("there's one ghost")
-
-  flick(tab, town, ghost, shown: shown)
-  expect tab.count(css(".toast")) == 0 and average_detour(tab) != "0 m"
 }

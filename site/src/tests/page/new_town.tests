@@ -1,0 +1,46 @@
+// Leaving for a new town: what's left behind, and what comes along.
+import test_tabs { css, wait }
+import ../../town/town { Town }
+import ../helpers/first_town { west_lane }
+import ../helpers/on_page { average_detour, color_at, flick, is_water, open_town }
+
+with test_tabs
+
+test "a new town has its own river and no scheme" {
+  set_time_limit(480s)
+  (tab, town, next) = (open_town(), Town(1), Town(2))
+  newly_wet = next.water.first_where(reach => {
+    at = reach.from
+    at.length() < 350
+      and next.street_near(at, 12) is none
+      and town.water.all(was => was.distance_to(at) > 3)
+  }) else panic("the rivers differ")
+
+  expect not is_water(color_at(tab, newly_wet.from))
+  flick(tab, town, west_lane)
+  tab.set_gpu_drawing(true)
+  tab.click("New town")
+  tab.click("Leave")
+  wait(400ms)
+  expect is_water(color_at(tab, newly_wet.from))
+  expect average_detour(tab) == "0 m" and tab.is_disabled("Undo")
+}
+
+test "New town asks before it throws your strokes away" {
+  set_time_limit(480s)
+  tab = open_town()
+  flick(tab, Town(1), west_lane)
+  detour = average_detour(tab)
+  tab.press("n")
+  expect detour != "0 m" and average_detour(tab) == detour
+  tab.click("Stay")
+  expect average_detour(tab) == detour
+
+  tab.click("New town")
+  tab.click("Leave")
+  expect average_detour(tab) == "0 m" and tab.is_disabled("Undo")
+
+  // There's nothing to lose in this one.
+  tab.press("n")
+  expect tab.count(css("dialog")) == 0
+}
