@@ -13,6 +13,13 @@ pub const phone = Viewport { size: vec2(390, 844) }
 // About what a phone leaves between its browser's bars.
 pub const short_phone = Viewport { size: vec2(390, 664) }
 
+// The usual window, as it shows a town that may be wider than the first.
+pub fn fitted_to(town: Town) -> Viewport {
+  var shown = window
+  shown.make_room_for(town)
+  shown
+}
+
 // The page draws only when a test looks, since a GPU in software is slow.
 pub fn open_town(shown: Viewport = window, has_touch: Bool = false) -> BrowserTab {
   tab = open_blank_tab()

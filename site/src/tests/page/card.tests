@@ -8,8 +8,8 @@ import ../../town/town { Town }
 import ../../viewport { Viewport }
 import ../helpers/first_town { after_street_9, west_lane }
 import ../helpers/on_page {
-  average_detour, brightness, color_at, covers_a_button, flick, look_after, open_town, overlap,
-  phone, tap, window,
+  average_detour, brightness, color_at, covers_a_button, flick, look_after, open_quiet_town,
+  open_town, overlap, phone, tap, window,
 }
 
 with test_tabs
@@ -157,4 +157,15 @@ test "a tap on the front of a roof visits that house, and keeps the stroke on it
   expect detour != "0 m" and average_detour(tab) == detour
   expect tab.texts(css(".household h2"))
     == ["{house.number} {names.street_name(town, west_lane.street)}"]
+}
+
+test "a second tap on the house closes its card, and so does a tap on a field" {
+  set_time_limit(480s)
+  (tab, house) = (open_quiet_town(), Town(1).houses[500].plot.center)
+  for closing in [house, window.to_world(vec2(480, 20))] {
+    tap(tab, house)
+    expect tab.texts(css(".household h2")) == ["16 Bell Alley"]
+    tap(tab, closing)
+    expect tab.count(css(".household")) == 0 and tab.is_disabled("Undo")
+  }
 }

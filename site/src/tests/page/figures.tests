@@ -1,8 +1,9 @@
 // The figures on the page, and where their lines can break.
 import test_tabs { BrowserTab, css, wait }
+import ../../rules/samples { forward }
 import ../../town/town { Town }
 import ../helpers/first_town { game_after, onto_isle, west_lane }
-import ../helpers/on_page { average_detour, flick, open_town, tap }
+import ../helpers/on_page { average_detour, flick, open_quiet_town, open_town, tap, words }
 
 with test_tabs
 
@@ -54,4 +55,14 @@ test "the figures count trips, creeping cars, speed and the average detour" {
   flick(tab, twin.town, west_lane)
   twin.propose([west_lane], :you)
   expect average_detour(tab) == "{twin.council.plan.detours.sum() / twin.town.houses.size} m"
+}
+
+test "the detour to beat is the best so far, even once that's been undone" {
+  set_time_limit(480s)
+  (tab, town) = (open_quiet_town(), Town(1))
+  for lane in [west_lane, forward(40)] { flick(tab, town, lane) }
+  expect words(tab)[0] == "Average detour went from 515 m to 502 m."
+  tab.click("Undo")
+  expect average_detour(tab) == "515 m"
+  expect tab.texts(css(".heading"))[0].contains("beat an average detour of 502 m.")
 }

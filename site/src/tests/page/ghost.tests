@@ -1,9 +1,10 @@
 // The green ghost, which shows how to stroke.
 import test_tabs { css }
+import ../../rules/samples { forward }
 import ../../town/town { Town }
 import ../helpers/first_town { west_lane }
 import ../helpers/on_page {
-  average_detour, color_at, flick, look_after, open_quiet_town, open_town, window,
+  average_detour, color_at, fitted_to, flick, look_after, open_quiet_town, open_town, words,
 }
 
 with test_tabs
@@ -27,9 +28,8 @@ test "copying the green ghost makes the town one-way" {
   set_time_limit(480s)
   (tab, seed) = (open_quiet_town(), each(15, 116))
   for _ in 1..seed { tab.press("n") }
-  var shown = window
   town = Town(seed)
-  shown.make_room_for(town)
+  shown = fitted_to(town)
   look_after(tab, 1.1s)
 
   // The ghost is on one of the longer streets.
@@ -42,4 +42,16 @@ test "copying the green ghost makes the town one-way" {
 
   flick(tab, town, ghost, shown: shown)
   expect tab.count(css(".toast")) == 0 and average_detour(tab) != "0 m"
+}
+
+test "in the first town, copying the ghost along street 52 gives README.md's example" {
+  set_time_limit(480s)
+  tab = open_quiet_town()
+  flick(tab, Town(1), forward(52))
+  expect words(tab) == [
+    "Average detour went from 0 m to 515 m.",
+    "168 other streets turned.",
+    "No house gained, and 1,268 lost.",
+    "1 Maiden Lane lost most, by 902 m.",
+  ]
 }

@@ -4,8 +4,8 @@ import test_tabs { css, wait }
 import ../../plan/council { Council }
 import ../../plan/petition
 import ../../town/town { Town }
-import ../helpers/first_town { west_lane }
-import ../helpers/on_page { average_detour, curb_color, flick, look_after, open_town }
+import ../helpers/first_town { onto_isle, west_lane }
+import ../helpers/on_page { average_detour, curb_color, flick, look_after, open_town, tap }
 
 with test_tabs
 
@@ -49,4 +49,29 @@ test "neighbors stroke every twenty seconds, until you undo or clear, and A star
   tab.press("a")
   wait(200ms)
   expect tab.count(css(".toast")) == 1
+}
+
+test "the neighbors wait while a card is open, and one speaks as soon as it's closed" {
+  set_time_limit(480s)
+  tab = open_town()
+  tap(tab, Town(1).houses[500].plot.center)
+  wait(30s)
+  expect average_detour(tab) == "0 m" and tab.count(css(".toast")) == 0
+
+  tab.click("Leave this house")
+  wait(200ms)
+  expect tab.texts(css(".toast"))[0].contains("6 Cinder Alley is tired of creeping to the castle.")
+  expect average_detour(tab) == "515 m"
+}
+
+test "even a refused stroke quiets the neighbors, and they stay quiet in a new town" {
+  set_time_limit(480s)
+  tab = open_town()
+  flick(tab, Town(1), onto_isle)
+  expect tab.has_text(css(".toast"), "Refused")
+  expect tab.attribute("Neighbors argue", "aria-pressed") == "false"
+
+  tab.press("n")
+  expect tab.count(css("dialog")) == 0
+  expect tab.attribute("Neighbors argue", "aria-pressed") == "false"
 }

@@ -2,7 +2,10 @@
 import test_tabs { css, wait }
 import ../../town/town { Town }
 import ../helpers/first_town { west_lane }
-import ../helpers/on_page { average_detour, color_at, flick, is_water, open_town }
+import ../helpers/on_page {
+  average_detour, color_at, fitted_to, flick, hold, is_water, open_quiet_town, open_town, tap,
+  words,
+}
 
 with test_tabs
 
@@ -43,4 +46,21 @@ test "New town asks before it throws your strokes away" {
   // There's nothing to lose in this one.
   tab.press("n")
   expect tab.count(css("dialog")) == 0
+}
+
+test "a card, a held stroke and its words are all left behind" {
+  set_time_limit(480s)
+  (tab, town, next) = (open_quiet_town(), Town(1), Town(2))
+  tap(tab, town.houses[500].plot.center)
+  hold(tab, town, west_lane)
+  expect tab.count(css(".household")) == 1 and words(tab).size == 5
+  tab.press("n")
+  expect tab.count(css("dialog")) == 0 and tab.count(css(".household")) == 0 and words(tab) == []
+  tab.pointer_up()
+  expect average_detour(tab) == "0 m" and tab.is_disabled("Undo")
+
+  wait(200ms)
+  flick(tab, next, west_lane, shown: fitted_to(next))
+  expect average_detour(tab) == "435 m"
+  expect tab.texts(css(".heading"))[0].contains("beat an average detour of 435 m.")
 }

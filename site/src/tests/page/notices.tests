@@ -6,8 +6,8 @@ import ../../town/town { Town }
 import ../../viewport { Viewport }
 import ../helpers/first_town { onto_isle, to_castle, to_hamlet, west_lane }
 import ../helpers/on_page {
-  average_detour, covers_a_button, covers_a_street, flick, flick_with_finger, open_town, overlap,
-  phone, short_phone, tap, touch, window,
+  average_detour, covers_a_button, covers_a_street, fitted_to, flick, flick_with_finger,
+  open_quiet_town, open_town, overlap, phone, short_phone, tap, touch, window,
 }
 
 with test_tabs
@@ -128,4 +128,14 @@ test "in a window of any shape, the notices cover neither the legend nor a butto
   }
 
   expect crowded == []
+}
+
+test "a refusal that would cut off no house tells of a corner" {
+  set_time_limit(480s)
+  (tab, town) = (open_quiet_town(), Town(3))
+  for _ in 0..2 { tab.press("n") }
+  wait(200ms)
+  flick(tab, town, forward(160), shown: fitted_to(town))
+  expect tab.has_text(css(".toast"), "Refused: that would leave a corner with no way out.")
+  expect average_detour(tab) == "0 m"
 }
