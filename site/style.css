@@ -36,7 +36,7 @@ canvas { position: fixed; z-index: -2; inset: 0; width: 100%; height: 100%; touc
 .legend :is(li, .turns, .gains, .loses)::before { content: ""; display: inline-block; width: 1.3rem; height: 0.55rem; margin-right: 0.5rem; border-block: 2px solid var(--ink); }
 .legend .yours { --ink: #4af0c0; }
 .legend .theirs { --ink: #63d4f8; }
-.legend .sole { --ink: #d8cf55; }
+.legend .only-link { --ink: #d8cf55; }
 .legend .turns { --ink: #f0f0f8; }
 .legend .gains { --ink: #2a9638; }
 .legend .loses { --ink: #c2b22a; }

@@ -10,7 +10,7 @@ import ./plan/wishes {
   Author, Wish, is_trapped_by, loosest_flows, only_pass_is_last, stands, traps_as_stroked,
 }
 import ./rules/network { Flow, Lane }
-import ./rules/scheme { sole_links_stay_two_way }
+import ./rules/scheme { only_links_stay_two_way }
 import ./town/town { Town }
 import ./traffic/routes { no_open_way_is_shorter }
 import ./traffic/traffic { Traffic, car_count, ticks_a_second }
@@ -172,7 +172,7 @@ pub fn Game.propose(edit self, lanes: [Lane], author: Author) -> ignorable Refus
   }
 
   // In a two-way town, the stroke that the ghost shows is never refused.
-  claim if earlier.is_empty() and ghost.example_lane(@town) returns some(lane) and lanes == [lane] {
+  claim if earlier.is_empty() and ghost.lane_in(@town) returns some(lane) and lanes == [lane] {
     result is none
   }
 
@@ -229,7 +229,7 @@ pub fn Game.take_side(edit self, grievance: Grievance) -> Refusal? {
         only_pass_is_last(leg.lane, demands)
         prove @council.plan.wishes.has(Wish { lane: leg.lane, author: :you })
       } else {
-        sole_links_stay_two_way(routes.scheme, leg.lane.street)
+        only_links_stay_two_way(routes.scheme, leg.lane.street)
       }
     }
 
@@ -245,7 +245,7 @@ pub fn Game.take_side(edit self, grievance: Grievance) -> Refusal? {
 }
 
 // Gives up the wish for a street. Returns false if there's none.
-pub fn Game.withdraw(edit self, street: Size) -> Bool {
+pub fn Game.let_go(edit self, street: Size) -> Bool {
   spec earlier = (old @council).plan.wishes
   claim @has_cars_of(old self)
   claim result == earlier.any(wish => wish.lane.street == street)
@@ -254,11 +254,11 @@ pub fn Game.withdraw(edit self, street: Size) -> Bool {
 
   wish = @council.plan.wishes.first_where(wish => wish.lane.street == street) else return false
   @begin_change(@council.plan, @town.pose(wish.lane, 0.5).at)
-  @council.withdraw(@town, street)
+  @council.let_go(@town, street)
   true
 }
 
-pub fn Game.withdraw_all(edit self) {
+pub fn Game.let_all_go(edit self) {
   claim @has_cars_of(old self)
   claim @council.plan.wishes.is_empty()
   claim if (old @council).plan.wishes.is_empty() {
@@ -269,7 +269,7 @@ pub fn Game.withdraw_all(edit self) {
 
   if @council.plan.wishes.is_empty() { return }
   @begin_change(@council.plan, Vec2.zero())
-  @council.withdraw_all(@town)
+  @council.let_all_go(@town)
 }
 
 pub fn Game.undo(edit self) {

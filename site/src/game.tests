@@ -9,7 +9,7 @@ test "town after town survives its neighbors, undoing and clearing, and keeps it
   for round in 0..4 {
     hear_neighbor(edit game, edit rng)
     if round == 1 { game.undo() }
-    if round == 2 { game.withdraw_all() }
+    if round == 2 { game.let_all_go() }
     for _ in 0..60 { game.tick() }
   }
 
@@ -51,8 +51,8 @@ test "no change of plan, and no refusal, moves a car" {
   match each("stroke", "refusal", "tap", "clear", "undo") {
     "stroke" => expect game.propose([west_lane.reversed()], :you) is none
     "refusal" => expect game.propose(lanes_into(game.town, west_lane), :you) is not none
-    "tap" => expect game.withdraw(west_lane.street)
-    "clear" => game.withdraw_all()
+    "tap" => expect game.let_go(west_lane.street)
+    "clear" => game.let_all_go()
     else => game.undo()
   }
 
@@ -147,11 +147,11 @@ test "strokes, taps, clearing and undoing agree with a plain model" (steps: Step
       }
       :tap(pick) => {
         street = street_of(town, pick)
-        expect game.withdraw(street) == (model[street] is not none)
+        expect game.let_go(street) == (model[street] is not none)
         if model[street].take() is not none { earlier.push(before) }
       }
       :clear => {
-        game.withdraw_all()
+        game.let_all_go()
         if model.any(wish => wish is not none) { earlier.push(before) }
         model.fill(none)
       }

@@ -78,7 +78,7 @@ pub view Legend() {
     <ul>
       <li class="yours">"Your stroke"</li>
       <li class="theirs">"A neighbor's stroke"</li>
-      <li class="sole">"The only link, so kept two-way"</li>
+      <li class="only-link">"The only link, so kept two-way"</li>
     </ul>
     <div class="roofs">
       if state.report is some(:held(_, :granted(_))) {

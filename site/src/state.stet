@@ -137,7 +137,7 @@ pub fn overlay() -> Marks {
   if @held is some(held) {
     signs.add_stroke(edit marks, held.stroke)
   } else if @game.council.best_detour is none {
-    signs.add_hint(edit marks, @game)
+    signs.add_ghost(edit marks, @game)
   }
 
   marks
@@ -189,15 +189,15 @@ fn weigh_stroke() {
 
 fn is_held_by(hand: Hand) -> Bool { @held?.hand == hand }
 
-// The stroke that this hand was holding, if any.
-fn let_go(hand: Hand) -> Stroke? {
+// Returns the stroke that this hand was holding, if any.
+fn end_stroke(hand: Hand) -> Stroke? {
   if is_held_by(hand) { @held.take()?.stroke } else { none }
 }
 
 // A pointer that was pressed on a card or a button may lift over the map too.
 pub fn lift(event: PointerEvent) {
   is_tap = @pointers.lift(event)
-  ended = let_go(:pointer(event.id)) else return
+  ended = end_stroke(:pointer(event.id)) else return
   if is_tap { tap(place_of(event)) } else { finish(ended) }
 }
 
@@ -246,7 +246,7 @@ pub fn move_pen(direction: Vec2) {
 // Begins a stroke at the pen, or finishes the one that's begun.
 pub fn stroke_with_pen() {
   at = shift_pen(Vec2.zero()) else return
-  if let_go(:pen) is some(ended) {
+  if end_stroke(:pen) is some(ended) {
     finish(ended)
   } else {
     @held = Held { stroke: Stroke(at), hand: :pen }
@@ -271,7 +271,7 @@ pub fn zoom_by(factor: F64) { @viewport.zoom_by(factor) }
 // A tap on a stroked street lets that go, and one on a house visits it. Any other ends the visit.
 fn tap(at: Vec2) {
   match target.find(@game.town, @game.council.plan.wishes, at) {
-    :stroked_street(street) => if @game.withdraw(street) { follow_plan() }
+    :stroked_street(street) => if @game.let_go(street) { follow_plan() }
     :house(house) if house != @visit?.house => call_on(house)
     else => call_on(none)
   }
@@ -295,7 +295,7 @@ pub fn undo() {
 }
 
 pub fn make_two_way() {
-  @game.withdraw_all()
+  @game.let_all_go()
   @do_neighbors_argue = false
   follow_plan()
 }

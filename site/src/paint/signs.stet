@@ -14,7 +14,7 @@ import ./marks { Arrow, Marks }
 import ./roofs { Roof }
 
 const planned = rgb(0.62, 0.74, 0.92)
-const sole_link = rgb(1.2, 1.05, 0.1)
+const only_link = rgb(1.2, 1.05, 0.1)
 const turning = rgb(2.2, 2.2, 2.6)
 const refused = rgb(2.6, 0.08, 0.06)
 const stranded = rgb(1.25, 1.05, 0.6)
@@ -35,7 +35,7 @@ pub fn add_scheme(edit marks: Marks, game: Game, covered: [Lane]) {
     if flow != :both {
       add_one_way(edit marks, game, Lane { street, is_forward: flow == :forward })
     } else if not plan.wishes.is_empty() {
-      add_sole_link(edit marks, game, street)
+      add_only_link(edit marks, game, street)
     }
   }
 
@@ -63,14 +63,14 @@ fn add_one_way(edit marks: Marks, game: Game, lane: Lane) {
   }
 }
 
-fn add_sole_link(edit marks: Marks, game: Game, street: Size) {
+fn add_only_link(edit marks: Marks, game: Game, street: Size) {
   lane = Lane { street, is_forward: true }
   middle = game.town.pose(lane, 0.5)
   growth = if game.change.before.wishes.is_empty() { game.progress_at(middle.at) } else { 1 }
-  add_curbs(edit marks, game.town, lane, sole_link * (growth * 0.55))
+  add_curbs(edit marks, game.town, lane, only_link * (growth * 0.55))
   for heading in [middle.heading, middle.heading * -1] {
     pose = Pose { at: middle.at + heading * 4.6, heading }
-    marks.arrows.push(Arrow { pose, size: 3.7 * growth, color: sole_link })
+    marks.arrows.push(Arrow { pose, size: 3.7 * growth, color: only_link })
   }
 }
 
@@ -130,9 +130,9 @@ pub fn add_refusal(edit marks: Marks, game: Game, refusal: Refusal, alarm: F32) 
   }
 }
 
-// Until somebody strokes a street, a ghost of a finger shows how.
-pub fn add_hint(edit marks: Marks, game: Game) {
-  lane = ghost.example_lane(game.town) else return
+// The ghost strokes its lane over and over.
+pub fn add_ghost(edit marks: Marks, game: Game) {
+  lane = ghost.lane_in(game.town) else return
   progress = fract(game.time() / 2.6) * 2
   (head, tail) = (smoothstep(0, 1, progress), smoothstep(0.7, 1.7, progress))
   color = ink(:you) * smoothstep(0, 0.15, progress) * smoothstep(1.8, 1.3, progress)

@@ -147,7 +147,7 @@ fn Council.second_thoughts(self, wished: [Flow], left_alone: [Int]) -> List<Int>
 }
 
 // Leaves a street to the planner again.
-pub fn Council.withdraw(edit self, town: Town, street: Size) {
+pub fn Council.let_go(edit self, town: Town, street: Size) {
   claim @plan.wishes == (old @plan).wishes.filter(wish => wish.lane.street != street)
   claim @plan.is_for(town) and @can_go_back_to(old @plan)
 
@@ -156,7 +156,7 @@ pub fn Council.withdraw(edit self, town: Town, street: Size) {
   @adopt(@plan_for(town, kept, left_alone) catch _ { panic("fewer wishes can't trap anyone") })
 }
 
-pub fn Council.withdraw_all(edit self, town: Town) {
+pub fn Council.let_all_go(edit self, town: Town) {
   claim @plan.wishes.is_empty()
   claim @plan.is_for(town) and @can_go_back_to(old @plan)
 

@@ -3,7 +3,7 @@ import ../tests/helpers/first_town { against_arrow, isle_bridge, onto_isle, west
 
 fn flows_of(council: Council) -> List<Flow> { council.plan.routes.scheme.flows }
 
-test "one stroke makes the town one-way, apart from its sole links, and undoing it goes back" {
+test "one stroke makes the town one-way, apart from its only links, and undoing it goes back" {
   town = Town(1)
   var council = Council(town)
   expect council.plan.average_detour() == 0 and not council.can_undo()
@@ -33,9 +33,9 @@ test "your wishes last until you change them, and a neighbor's only until the ne
   council.grant(town, [forward(3).reversed()], :you)
   expect council.plan.wishes.map(wish => wish.lane) == [forward(40), forward(3).reversed()]
 
-  council.withdraw(town, 40)
+  council.let_go(town, 40)
   expect council.plan.wishes.map(wish => wish.lane) == [forward(3).reversed()]
-  council.withdraw(town, 3)
+  council.let_go(town, 3)
   expect flows_of(council) == town.network.all_two_way()
 }
 
@@ -76,7 +76,7 @@ test "the best detour is the least of any one-way plan, even one that was undone
   }
 
   council.undo()
-  council.withdraw_all(town)
+  council.let_all_go(town)
   expect council.best_detour == averages.min() and averages.min() != averages.max()
 }
 
@@ -123,7 +123,7 @@ test "undo goes back through the last hundred changes, and no further" {
     if turn % 3 == 0 {
       council.grant(town, [Lane { street: 9, is_forward: turn % 2 == 0 }], :you)
     } else {
-      council.withdraw(town, if turn % 3 == 1 { 40 } else { 9 })
+      council.let_go(town, if turn % 3 == 1 { 40 } else { 9 })
     }
   }
 

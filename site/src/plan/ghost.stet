@@ -1,10 +1,10 @@
-// The stroke that's shown as an example, until somebody has made one.
+// The ghost is a stroke that's drawn to show how, until somebody has made one.
 import ../rules/network { Flow, Lane }
 import ../rules/traps { find_trap, has_no_trap }
 import ../town/town { Town }
 
 // It's along the longest street in the middle of the town that can be one-way.
-pub fn example_lane(town: Town) -> Lane? {
+pub fn lane_in(town: Town) -> Lane? {
   // The town can have that street one-way, with nobody trapped.
   claim if result is some(lane) {
     any flows: List<Flow> {

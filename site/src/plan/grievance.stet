@@ -1,7 +1,7 @@
 // What one household has to complain about: the errand that the plan has lengthened most.
 import ../rules/links { is_only_link }
 import ../rules/network { Address, Lane }
-import ../rules/scheme { is_sole_link }
+import ../rules/scheme { is_only_link_by_trial }
 import ../town/errands { Errand }
 import ../town/town { Town }
 import ../traffic/routes { Leg, Routes, leads }
@@ -58,7 +58,9 @@ pub fn Grievance.demands(self, town: Town) -> List<Lane> {
       == (@way_there.any(leg => leg.lane == lane) and not is_only_link(town.network, lane.street))
   }
 
-  @way_there.map(leg => leg.lane).filter(lane => not is_sole_link(town.network, lane.street))
+  @way_there
+    .map(leg => leg.lane)
+    .filter(lane => not is_only_link_by_trial(town.network, lane.street))
 }
 
 fn meters(legs: [Leg]) -> Int { legs.sum(leg => leg.to - leg.from) / 100 }

@@ -23,7 +23,7 @@ pub fn Planner.new(town: Town) -> Planner {
     for lane in avenue { rank[lane.street] = i }
   }
 
-  // What any complete scheme leaves two-way is a sole link, which no proposal may close.
+  // What any complete scheme leaves two-way is an only link, which no proposal may close.
   var sample = Scheme(town.network, two_way) catch _ { panic("a town is all one piece") }
   sample.complete(rank, (_, _) => true)
   choices = found.map(avenue => {

@@ -141,10 +141,10 @@ test "such an avenue is the planner's again once it's stroked, or the town has g
     "stroke" => council.grant(town, [against_arrow(council, 20)], :you)
     "let go" => {
       council.grant(town, [against_arrow(council, 20).reversed()], :you)
-      council.withdraw(town, 20)
+      council.let_go(town, 20)
     }
-    "clear" => council.withdraw_all(town)
-    else => for street in [9, 160] { council.withdraw(town, street) }
+    "clear" => council.let_all_go(town)
+    else => for street in [9, 160] { council.let_go(town, street) }
   }
 
   council.grant(town, [against_arrow(council, 3)], :you)

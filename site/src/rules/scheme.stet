@@ -33,34 +33,26 @@ pub spec fn Scheme.is_complete(self) -> Bool {
 }
 
 // The only link to a district is always two-way, since either direction would trap one side.
-pub proof fn only_links_stay_two_way(scheme: Scheme, street: Size, district: [Bool]) {
-  require street < scheme.flows.size and links.is_only_link_to(scheme.network, street, district)
-  claim scheme.flows[street] == :both
-
-  rest = district.map(is_inside => not is_inside)
-  prove not is_trap(scheme.network, scheme.flows, district)
-  prove not is_trap(scheme.network, scheme.flows, rest)
-}
-
-// The same, whichever district it's the link to.
-pub proof fn sole_links_stay_two_way(scheme: Scheme, street: Size) {
+pub proof fn only_links_stay_two_way(scheme: Scheme, street: Size) {
   require street < scheme.flows.size and is_only_link(scheme.network, street)
   claim scheme.flows[street] == :both
 
   prove every district: List<Bool> {
     if links.is_only_link_to(scheme.network, street, district) { scheme.flows[street] == :both }
   } by {
-    only_links_stay_two_way(scheme, street, district)
+    rest = district.map(is_inside => not is_inside)
+    prove not is_trap(scheme.network, scheme.flows, district)
+    prove not is_trap(scheme.network, scheme.flows, rest)
   }
 }
 
-// Whether the street is the only link to a district, in a town that's all one piece.
-pub fn is_sole_link(network: Network, street: Size) -> Bool {
+// Works out `is_only_link` by trying to make the street one-way, in a town that's all one piece.
+pub fn is_only_link_by_trial(network: Network, street: Size) -> Bool {
   claim result == is_only_link(network, street)
 
   var trial = Scheme(network, network.all_two_way()) catch _ { panic("a town is all one piece") }
   trial.orient(Lane { street, is_forward: true })
-  proof if is_only_link(network, street) { sole_links_stay_two_way(trial, street) }
+  proof if is_only_link(network, street) { only_links_stay_two_way(trial, street) }
   trial.flows[street] == :both
 }
 

@@ -35,7 +35,7 @@ test "any connected town can be completed" (
     _ = others.remove(street)
     without = Network.new(6, others) else panic("the junctions are the same")
     expect (flow == :both) == not is_connected(without, without.all_two_way())
-    expect is_sole_link(network, street) == (flow == :both)
+    expect is_only_link_by_trial(network, street) == (flow == :both)
     expect wishes[street] == :both or flow == wishes[street]
   }
 }

@@ -1,6 +1,6 @@
 import ../rules/scheme { Scheme }
 
-test "a town is all one piece, with loops to make one-way and a few sole links" {
+test "a town is all one piece, with loops to make one-way and a few only links" {
   network = Town(each(1..=30)).network
   var scheme = Scheme(network, network.all_two_way())
   scheme.complete(List.filled(network.streets.size, 0), (_, _) => true)

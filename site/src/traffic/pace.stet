@@ -60,9 +60,9 @@ pub fn Occupancy.is_meeting(self, network: Network, car: Car) -> Bool {
 }
 
 // How far it is to the next car in each file, as far ahead as a driver looks.
-pub data Gaps { middle: Int = sight, curb: Int = sight }
+pub data Gaps { middle: Int = look_ahead, curb: Int = look_ahead }
 
-const sight = car_spacing + cruise * following_ticks
+const look_ahead = car_spacing + cruise * following_ticks
 
 // The gaps ahead of the car with this number, if it will take this turn at the next junction. A car
 // that's alongside leaves no gap in its file, so that nobody swerves into it.

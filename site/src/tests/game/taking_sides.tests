@@ -103,7 +103,7 @@ test "a side is refused if it would trap a district together with your earlier s
 }
 
 // The streets that stay two-way in any plan.
-fn sole_links(seed: Int) -> List<Bool> {
+fn only_links(seed: Int) -> List<Bool> {
   var game = Game(seed)
   for lane in game.town.network.lanes() {
     if game.propose([lane], :you) is none { break }
@@ -114,12 +114,12 @@ fn sole_links(seed: Int) -> List<Bool> {
 
 // A plain model of taking a side. The old way, apart from any only link, joins your earlier
 // strokes. That's refused only if it cuts the town up, and otherwise gives back the two-way drive.
-fn take_side_and_check(edit game: Game, house: Size, is_sole_link: [Bool]) {
+fn take_side_and_check(edit game: Game, house: Size, is_only_link: [Bool]) {
   (card, before, town) = (card_of(game, house), copy game.council.plan, copy game.town)
   (home, door) = (town.houses[house].door, town.door_of(card.errand))
   way = game.council.two_way.legs(home, door).map(leg => leg.lane)
   var wanted = town.network.all_two_way()
-  for lane in yours(game) + way.filter(lane => not is_sole_link[lane.street]) {
+  for lane in yours(game) + way.filter(lane => not is_only_link[lane.street]) {
     wanted[lane.street] = lane.flow()
   }
 
@@ -139,9 +139,9 @@ fn take_side_and_check(edit game: Game, house: Size, is_sole_link: [Bool]) {
 test "from two-way or after street 9, houses all over the town get their old drives back" {
   set_time_limit(240s)
   var game = if each(false, true) { after_street_9() } else { Game(1) }
-  (start, is_sole_link) = (copy game.council.plan, sole_links(1))
+  (start, is_only_link) = (copy game.council.plan, only_links(1))
   for house in 0..game.town.houses.size by 7 {
-    take_side_and_check(edit game, house, is_sole_link)
+    take_side_and_check(edit game, house, is_only_link)
     expect game.council.plan != start
     game.undo()
   }
@@ -154,10 +154,10 @@ test "in any town, and after anything, a household's drive is as short as it was
 ) {
   set_time_limit(240s)
   var game = Game(seed), rng = random.new(seed)
-  is_sole_link = sole_links(seed)
+  is_only_link = only_links(seed)
   for step in steps + [Step.side(last)] {
     match step {
-      :side(pick) => take_side_and_check(edit game, house_for(game, pick), is_sole_link)
+      :side(pick) => take_side_and_check(edit game, house_for(game, pick), is_only_link)
       else => take_step(edit game, step, edit rng)
     }
   }

@@ -36,11 +36,9 @@ pub fn take_step(edit game: Game, step: Step, edit rng: Rng) {
     :neighbor => hear_neighbor(edit game, edit rng)
     :tap(pick) => {
       wishes = copy game.council.plan.wishes
-      if not wishes.is_empty() {
-        _ = game.withdraw(wishes[Int(pick) % wishes.size].lane.street)
-      }
+      if not wishes.is_empty() { _ = game.let_go(wishes[Int(pick) % wishes.size].lane.street) }
     }
-    :clear => game.withdraw_all()
+    :clear => game.let_all_go()
     :undo => game.undo()
   }
 }

@@ -35,7 +35,7 @@ fn words_for(game: Game, lanes: [Lane], visited: Size? = none) -> List<Text> {
 test "a stroke that's held for 30 seconds and dropped leaves everything as it would have been" {
   set_time_limit(480s)
   twin = game_after(31.2)
-  var sights = List<(List<Text>, List<Int>)>()
+  var outcomes = List<(List<Text>, List<Int>)>()
 
   // A test's first tab comes out a shade off from all its later ones, whatever is done in them.
   open_town().close()
@@ -54,11 +54,11 @@ test "a stroke that's held for 30 seconds and dropped leaves everything as it wo
     expect tab.is_disabled("Undo") and tab.is_disabled("All two-way")
     reds = twin.sprites[..40].map(car => Int(color_at(tab, car.at - car.heading * 2.2).r))
     expect reds.count(red => red > 170) > 20
-    sights.push((tab.texts(css(".heading p, .figures dd")), reds))
+    outcomes.push((tab.texts(css(".heading p, .figures dd")), reds))
     tab.close()
   }
 
-  expect sights[0] == sights[1]
+  expect outcomes[0] == outcomes[1]
 }
 
 test "a finished stroke gives the detour that was forecast, and its words stay until Undo" {

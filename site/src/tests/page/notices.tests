@@ -1,7 +1,7 @@
 // How many notices show, and what they cover.
 import test_tabs { BoundingBox, BrowserTab, css, wait }
 import ../../rules/samples { forward }
-import ../../rules/scheme { is_sole_link }
+import ../../rules/scheme { is_only_link_by_trial }
 import ../../town/town { Town }
 import ../../viewport { Viewport }
 import ../helpers/first_town { onto_isle, to_castle, to_hamlet, west_lane }
@@ -39,7 +39,7 @@ test "on a phone, a notice leaves 8 Eel Lane's button in sight, and lets it be t
 // Strokes one of the only links to a district, wherever the map is in the open.
 fn get_refused(tab: BrowserTab, town: Town, shown: Viewport) {
   covers = tab.bounding_boxes(css(".household, .toasts, button"))
-  links = town.network.lanes().filter(lane => is_sole_link(town.network, lane.street))
+  links = town.network.lanes().filter(lane => is_only_link_by_trial(town.network, lane.street))
   lane = links.first_where(link => {
     at = shown.to_window(town.pose(link, 0.2).at)
     finger = BoundingBox { x: F64(at.x) - 1.0, y: F64(at.y) - 1.0, width: 2.0, height: 2.0 }

@@ -59,7 +59,7 @@ test "a car leaves a golden trail behind it" {
   expect colors.count(color => color.r > 95 and color.r > color.b + 15) >= 10
 }
 
-test "a stroked street turns green until it's tapped, and sole links turn yellow" {
+test "a stroked street turns green until it's tapped, and only links turn yellow" {
   set_time_limit(480s)
   (tab, town) = (open_town(), Town(1))
   flick(tab, town, west_lane)
