@@ -5,7 +5,8 @@ import ../rules/scheme { Scheme, Trapped }
 import ../rules/traps { has_no_trap, is_trap }
 import ../town/town { Town }
 import ../traffic/routes { Routes }
-import ./planner { Earlier, Planner }
+import ./left_alone { LeftAlone }
+import ./planner { Planner }
 import ./wishes {
   Author, Wish, after_stroke, are_distinct, flows_for, is_honored, is_last_pass, is_trapped_by,
   stands, without,
@@ -14,13 +15,12 @@ import ./wishes {
 const undo_steps = 100
 
 // A house's detour is how many more meters its owner drives than when the town was two-way, to an
-// errand and back, on average over all the errands. `left_alone` has the numbers of the avenues
-// that the planner is to keep as they are.
+// errand and back, on average over all the errands.
 pub type Plan {
   pub readonly wishes: List<Wish>,
   pub readonly routes: Routes,
   pub readonly detours: List<Int>,
-  left_alone: List<Int> = [],
+  left_alone: LeftAlone = LeftAlone(),
 }
   claim @wishes.is_empty() or @routes.scheme.is_complete()
   claim if @wishes.is_empty() {
@@ -119,31 +119,15 @@ pub fn Council.plan_after(self, town: Town, lanes: [Lane], author: Author) -> Pl
     }
   }
 
-  left_alone = @still_left_alone(lanes.map(lane => lane.street))
+  streets = lanes.map(lane => lane.street)
   if not wishes.is_empty() and wishes.all(wish => flows[wish.lane.street] == wish.lane.flow()) {
-    freed = @second_thoughts(flows_for(town.network, wishes), left_alone)
-    return Plan { ..@plan, wishes, left_alone: left_alone + freed }
+    wished = flows_for(town.network, wishes)
+    left_alone =
+      @plan.left_alone.after_following_arrows(@planner, streets, flows, @plan.wishes, wished)
+    return Plan { ..@plan, wishes, left_alone }
   }
 
-  @plan_for(town, wishes, left_alone)
-}
-
-// An avenue is the planner's again once any of its streets is stroked or let go.
-fn Council.still_left_alone(self, touched: [Size]) -> List<Int> {
-  @plan.left_alone.filter(avenue => touched.all(street => @planner.avenue_of(street) != avenue))
-}
-
-// A stroke that follows the arrows turns nothing, so an avenue that it frees, as by ending a
-// neighbor's stroke, may be worth turning. That mustn't be taken for the doing of a later stroke.
-fn Council.second_thoughts(self, wished: [Flow], left_alone: [Int]) -> List<Int> {
-  (flows, ended) = (@plan.routes.scheme.flows, @plan.wishes.filter(it => it.author == :neighbor))
-  var found = List<Int>()
-  for avenue in @plan.left_alone + ended.map(wish => @planner.avenue_of(wish.lane.street)) {
-    if left_alone.has(avenue) or found.has(avenue) { continue }
-    if @planner.is_worth_turning(avenue, flows, wished) { found.push(avenue) }
-  }
-
-  found
+  @plan_for(town, wishes, streets)
 }
 
 // Leaves a street to the planner again.
@@ -152,8 +136,7 @@ pub fn Council.let_go(edit self, town: Town, street: Size) {
   claim @plan.is_for(town) and @can_go_back_to(old @plan)
 
   kept = without(@plan.wishes, street)
-  left_alone = if kept.is_empty() { [] } else { @still_left_alone([street]) }
-  @adopt(@plan_for(town, kept, left_alone) catch _ { panic("fewer wishes can't trap anyone") })
+  @adopt(@plan_for(town, kept, [street]) catch _ { panic("fewer wishes can't trap anyone") })
 }
 
 pub fn Council.let_all_go(edit self, town: Town) {
@@ -191,8 +174,9 @@ fn Council.adopt(edit self, take plan: Plan) {
   @history.record(replace(edit @plan, plan))
 }
 
-// The town stays two-way until somebody wishes otherwise.
-fn Council.plan_for(self, town: Town, wishes: [Wish], left_alone: [Int]) -> Plan {
+// The town stays two-way until somebody wishes otherwise. The `touched` streets have just been
+// stroked or let go.
+fn Council.plan_for(self, town: Town, wishes: [Wish], touched: [Size]) -> Plan {
   proved require are_distinct(wishes)
   claim succeeds == has_no_trap(town.network, flows_for(town.network, wishes))
   claim if succeeds { result.wishes == wishes and result.is_for(town) }
@@ -204,9 +188,12 @@ fn Council.plan_for(self, town: Town, wishes: [Wish], left_alone: [Int]) -> Plan
     }
   }
 
-  var scheme = Scheme(town.network, flows_for(town.network, wishes))
+  var scheme = Scheme(town.network, flows_for(town.network, wishes)), left_alone = LeftAlone()
   if not wishes.is_empty() {
-    @planner.complete(edit scheme, Earlier { flows: @plan.routes.scheme.flows, left_alone })
+    earlier = @plan.routes.scheme.flows
+    left_alone = @plan.left_alone.after_touching(@planner, touched)
+    left_alone.hold_still(@planner, earlier, edit scheme)
+    @planner.complete(edit scheme, earlier)
   }
 
   routes = Routes(scheme)

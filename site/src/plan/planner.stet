@@ -6,26 +6,27 @@ import ../town/town { Town }
 import ./avenues
 import ./mileage { Mileage }
 
-// `ways` has each avenue in both directions, and `rank` has the number of each street's avenue.
-// `opening` is how the planner would have the town if nobody else had a say.
-pub type Planner { ways: List<List<Lane>>, rank: List<Int>, mileage: Mileage, opening: List<Flow> }
-
-// The plan that's being replaced, and the numbers of the avenues that are to stay as it had them.
-pub data Earlier { flows: List<Flow>, left_alone: List<Int> = [] }
-
-fn Earlier.is_two_way(self) -> Bool { @flows.all(flow => flow == :both) }
+// `ways` has each avenue in both directions, and `avenue_of` has the number of each street's
+// avenue, from the longest on. `opening` is how the planner would have the town if nobody else had
+// a say.
+pub type Planner {
+  ways: List<List<Lane>>,
+  pub readonly avenue_of: List<Int>,
+  mileage: Mileage,
+  opening: List<Flow>,
+}
 
 pub fn Planner.new(town: Town) -> Planner {
   two_way = town.network.all_two_way()
   found = avenues.find(town)
-  var rank = List.filled(town.roads.size, 0)
+  var avenue_of = List.filled(town.roads.size, 0)
   for i, avenue in found {
-    for lane in avenue { rank[lane.street] = i }
+    for lane in avenue { avenue_of[lane.street] = i }
   }
 
   // What any complete scheme leaves two-way is an only link, which no proposal may close.
   var sample = Scheme(town.network, two_way) catch _ { panic("a town is all one piece") }
-  sample.complete(rank, (_, _) => true)
+  sample.complete(avenue_of, (_, _) => true)
   choices = found.map(avenue => {
     way = avenue.filter(lane => sample.flows[lane.street] != :both)
     [copy way, way.map(lane => lane.reversed())]
@@ -40,28 +41,35 @@ pub fn Planner.new(town: Town) -> Planner {
     if lawful.min_by(choice => choice.0) is some((_, way)) { draft = along(way, draft) }
   }
 
-  var planner = Planner { ways: choices.flat_map(ways => copy ways), rank, mileage, opening: draft }
+  var planner = Planner {
+    ways: choices.flat_map(ways => copy ways),
+    avenue_of,
+    mileage,
+    opening: draft,
+  }
+
   var scheme = Scheme(town.network, two_way) catch _ { panic("a town is all one piece") }
-  planner.complete(edit scheme, Earlier { flows: two_way })
+  planner.complete(edit scheme, two_way)
   planner.opening = copy scheme.flows
   planner
 }
 
-// Starts from the `earlier` flows, so that a stroke only turns the avenues that it's worth turning.
-pub fn Planner.complete(self, edit scheme: Scheme, earlier: Earlier) {
+// Chooses for the streets that are still two-way. It starts from the `earlier` flows, so that a
+// stroke only turns the avenues that it's worth turning.
+pub fn Planner.complete(self, edit scheme: Scheme, earlier: [Flow]) {
   claim scheme.network == old scheme.network
   claim every i, flow in old scheme.flows { flow == :both or scheme.flows[i] == flow }
   claim scheme.is_complete()
 
   wishes = copy scheme.flows
   var draft = copy scheme
-  if earlier.is_two_way() {
+  if earlier.all(flow => flow == :both) {
     @settle(edit draft, @opening_for(wishes))
   } else {
-    @settle(edit draft, earlier.flows, first: earlier.left_alone)
+    @settle(edit draft, earlier)
   }
 
-  @settle(edit scheme, @improved(draft.flows, wishes, earlier.left_alone))
+  @settle(edit scheme, @improved(draft.flows, wishes))
 }
 
 // Reversing every street leaves each round trip as long, so the wishes decide which way it all
@@ -80,9 +88,8 @@ fn agreement(one: [Flow], other: [Flow]) -> Int {
   List.filled_by(one.size, i => one[i] == other[i]).count(it => it)
 }
 
-// Gives the scheme's two-way streets the proposal's directions, as far as that traps nobody. The
-// `first` avenues get theirs before any other.
-fn Planner.settle(self, edit scheme: Scheme, proposal: [Flow], first: [Int] = []) {
+// Gives the scheme's two-way streets the proposal's directions, as far as that traps nobody.
+fn Planner.settle(self, edit scheme: Scheme, proposal: [Flow]) {
   claim scheme.network == old scheme.network
   claim every i, flow in old scheme.flows { flow == :both or scheme.flows[i] == flow }
   claim scheme.is_complete()
@@ -95,16 +102,13 @@ fn Planner.settle(self, edit scheme: Scheme, proposal: [Flow], first: [Int] = []
   })
 
   scheme = Scheme(scheme.network, whole) catch _ { copy scheme }
-  rank = @rank.map(avenue => if first.has(avenue) { -1 } else { avenue })
-  scheme.complete(rank, (_, street) => proposal[street] == :forward)
+  scheme.complete(@avenue_of, (_, street) => proposal[street] == :forward)
 }
 
 // Turns one avenue after another, until a whole round finds none that's worth turning. A wish only
 // rules ways out, so wishing for what's already there never leaves anything new to find.
-fn Planner.improved(self, draft: [Flow], wishes: [Flow], left_alone: [Int]) -> List<Flow> {
-  ways = @ways.filter(
-    way => way.all(lane => lane.is_open(wishes) and not left_alone.has(@rank[lane.street]))
-  )
+fn Planner.improved(self, draft: [Flow], wishes: [Flow]) -> List<Flow> {
+  ways = @ways.filter(way => way.all(lane => lane.is_open(wishes)))
   var flows: List<Flow> = copy draft
   var least = @mileage.under(flows) else panic("a scheme has no traps")
   var tries = 0, last_gain = 0
@@ -121,13 +125,11 @@ fn Planner.improved(self, draft: [Flow], wishes: [Flow], left_alone: [Int]) -> L
   flows
 }
 
-pub fn Planner.avenue_of(self, street: Size) -> Int { @rank[street] }
-
 // Whether the avenue could go some other way that the wishes allow, and shorten the trips.
 pub fn Planner.is_worth_turning(self, avenue: Int, flows: [Flow], wishes: [Flow]) -> Bool {
   kept = @mileage.under(flows) else panic("a scheme has no traps")
   @ways.any(way => {
-    way.all(lane => @rank[lane.street] == avenue and lane.is_open(wishes))
+    way.all(lane => @avenue_of[lane.street] == avenue and lane.is_open(wishes))
       and @mileage.under(along(way, flows)) is some(turned)
       and turned < kept
   })

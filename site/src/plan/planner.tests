@@ -16,7 +16,7 @@ test "the planner's detours are at least a quarter shorter than a careless schem
   town = Town(each(1, 2, 3))
   two_way = Scheme(town.network, town.network.all_two_way())
   var planned = copy two_way, careless = copy two_way
-  Planner(town).complete(edit planned, Earlier { flows: two_way.flows })
+  Planner(town).complete(edit planned, two_way.flows)
   careless.complete(List.filled(town.roads.size, 0), (_, street) => street % 2 == 0)
 
   usual = total_distance(town, two_way)
@@ -56,11 +56,11 @@ test "street 9 gives a short detour, which most strokes against an arrow don't b
   expect tried == one_way_count and better * 2 < tried
 }
 
-// The planner is told of no avenue to leave alone, so that it holds nothing back.
+// No avenue is held still here, so the planner turns all that it would like to.
 fn is_settled(town: Town, council: Council) -> Bool {
   flows = council.plan.routes.scheme.flows
   var again = Scheme(town.network, flows_for(town.network, council.plan.wishes))
-  Planner(town).complete(edit again, Earlier { flows })
+  Planner(town).complete(edit again, flows)
   again.flows == flows
 }
 

@@ -74,6 +74,11 @@ pub fn Scheme.complete(edit self, rank: [Int], prefers_forward: pure fn([Flow], 
   }
 }
 
+// Does the same for just one street, with this lane as the way that it's asked to go.
+pub fn Scheme.prefer(edit self, lane: Lane) {
+  if @flows[lane.street] == :both { @orient(lane) }
+}
+
 // Tries the preferred direction, and then the other. If both would trap, the street stays two-way.
 fn Scheme.orient(edit self, preferred: Lane) {
   spec street = preferred.street
