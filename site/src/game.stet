@@ -7,13 +7,17 @@ import ./plan/ghost
 import ./plan/grievance { Grievance }
 import ./plan/refusal { Refusal, suffers }
 import ./plan/wishes {
-  Author, Wish, is_trapped_by, loosest_flows, only_pass_is_last, stands, traps_as_stroked,
+  Author, Wish, is_last_pass, is_trapped_by, loosest_flows, only_pass_is_last, stands,
+  traps_as_stroked,
 }
+import ./rules/links { is_only_link }
 import ./rules/network { Flow, Lane }
 import ./rules/scheme { only_links_stay_two_way }
 import ./town/town { Town }
 import ./traffic/routes { no_open_way_is_shorter }
 import ./traffic/traffic { Traffic, car_count, ticks_a_second }
+
+part game/promises, game/proofs
 
 // A new plan holds everywhere at once, but it's shown spreading at this many meters a second.
 const ripple_speed: F32 = 620
@@ -38,18 +42,6 @@ pub type Game {
 }
   // No car ever vanishes, and each has a sprite.
   claim @traffic.fleet.cars.size == @sprites.size == min(car_count, @town.houses.size)
-
-// A change of plan leaves each car and driver just as they were, and where they were shown.
-spec fn Game.has_cars_of(self, before: Game) -> Bool {
-  identical(@town, before.town)
-    and identical(@traffic, before.traffic)
-    and identical(@sprites, before.sprites)
-}
-
-// The picture ripples out from the plan that was just left, and one Undo would bring that back.
-spec fn Game.has_left_plan_of(self, before: Game) -> Bool {
-  identical(@change.before, before.council.plan) and @council.can_go_back_to(before.council.plan)
-}
 
 pub fn Game.new(seed: Int) -> Game {
   town = Town(seed)
@@ -99,82 +91,13 @@ fn Game.refusal_of(self, lanes: [Lane], author: Author) -> Refusal {
 
 // Asks the council for these directions, and returns its refusal if there's one.
 pub fn Game.propose(edit self, lanes: [Lane], author: Author) -> ignorable Refusal? {
-  spec earlier = (old @council).plan.wishes
   claim @has_cars_of(old self)
-  claim if result is none and not lanes.is_empty() {
-    @refusal is none and every wish: Wish {
-      @council.plan.wishes.has(wish) == stands(wish, earlier, lanes, author)
-    }
-  }
-
-  claim if result is none and not lanes.is_empty() {
-    @has_left_plan_of(old self)
-  } else {
-    identical(@council, old @council)
-  }
-
-  // Only a stroke that was bound to trap a district is refused.
-  claim if result is some(refusal) {
-    @refusal == result
-      and refusal.lanes == lanes
-      and any trap: List<Bool> { is_trapped_by(@town.network, trap, earlier, lanes, author) }
-  }
-
-  // Each street that lights up is one that it was bound to cut off.
-  claim if result is some(refusal) {
-    every i, street in @town.network.streets {
-      if refusal.plights[i] is some(plight) {
-        any trap: List<Bool> {
-          is_trapped_by(@town.network, trap, earlier, lanes, author)
-            and suffers(street, plight, trap)
-        }
-      }
-    }
-  }
-
-  // No district that it was bound to cut off stays dark.
-  claim if result is some(refusal) {
-    every trap: List<Bool> {
-      if is_trapped_by(@town.network, trap, earlier, lanes, author) {
-        refusal.shows(@town.network, trap)
-      }
-    }
-  }
-
-  // What stays dark is a largest part of the town that would still hang together.
-  claim if result is some(refusal) {
-    any flows: List<Flow> {
-      traps_as_stroked(@town.network, flows, earlier, lanes, author)
-        and refusal.spares_a_largest_part(@town.network, flows)
-    }
-  }
-
-  // Each count in its notice is of just the houses with that plight.
-  claim if result is some(refusal) {
-    if refusal.explanation(@town) returns notice { refusal.is_told_by(@town, "Refused", notice) }
-  }
-
-  // Finishing a stroke gives exactly what its forecast showed.
-  claim if author == :you and not lanes.is_empty() and (old self).forecast(lanes) returns foreseen {
-    match foreseen {
-      :refused(refusal) => result == refusal
-      :granted(effects) =>
-        result is none and effects.follow_from((old @council).plan, @council.plan, lanes)
-    }
-  }
-
-  // A stroke that follows the arrows is granted, and changes no direction and no detour.
-  spec in_force = (old @council).plan
-  claim if in_force.has_arrows_along(lanes) {
-    result is none
-      and identical(@council.plan.routes, in_force.routes)
-      and @council.plan.detours == in_force.detours
-  }
-
-  // In a two-way town, the stroke that the ghost shows is never refused.
-  claim if earlier.is_empty() and ghost.lane_in(@town) returns some(lane) and lanes == [lane] {
-    result is none
-  }
+  claim @grants_all_or_nothing(old self, lanes, author, result)
+  claim @refuses_only_traps(old self, lanes, author, result)
+  claim @shows_who_is_cut_off(old self, lanes, author, result)
+  claim @does_as_forecast(old self, lanes, author, result)
+  claim @keeps_followed_arrows(old self, lanes, result)
+  claim @grants_the_ghosts_stroke(old self, lanes, result)
 
   last = try lanes.last()
   before = copy @council.plan
@@ -189,56 +112,18 @@ pub fn Game.propose(edit self, lanes: [Lane], author: Author) -> ignorable Refus
 
 // Asks for a household's old way to its errand, as a stroke of your own.
 pub fn Game.take_side(edit self, grievance: Grievance) -> Refusal? {
-  spec earlier = (old @council).plan.wishes
-  spec way = grievance.way_there
   require @council.plan.is_for(@town)
   claim @has_cars_of(old self)
-
-  // It's a stroke like any other, so it's only refused if it was bound to trap a district.
+  claim if result is none and grievance.has_a_way(@town) { @has_old_way_of(grievance) }
   claim if grievance.demands(@town) returns lanes and not lanes.is_empty() {
-    if result is none {
-      @has_left_plan_of(old self) and every wish: Wish {
-        @council.plan.wishes.has(wish) == stands(wish, earlier, lanes, :you)
-      }
-    } else {
-      identical(@council, old @council)
-        and any trap: List<Bool> { is_trapped_by(@town.network, trap, earlier, lanes, :you) }
-    }
-  }
-
-  // All of the old way is then open, and the household's drive is no longer than that.
-  claim if result is none and grievance.has_a_way(@town) {
-    (home, door) = (@town.houses[grievance.house].door, @town.door_of(grievance.errand))
-    (every leg in way { leg.lane.is_open(@council.plan.routes.scheme.flows) })
-      and if @council.plan.routes.set_off(home, door) returns (_, drive) {
-        drive <= way.sum(leg => leg.to - leg.from)
-      }
+    @grants_all_or_nothing(old self, lanes, :you, result)
+      and @refuses_only_traps(old self, lanes, :you, result)
   }
 
   demands = grievance.demands(@town)
   verdict = @propose(demands, :you)
   proof if verdict is none and grievance.has_a_way(@town) {
-    routes = @council.plan.routes
-    prove routes.scheme.network == @town.network
-    prove every leg in way { leg.lane.is_open(routes.scheme.flows) } by {
-      if demands.has(leg.lane) {
-        prove every lane in demands {
-          demands.has(lane) and (lane.street != leg.lane.street or lane == leg.lane)
-        }
-
-        only_pass_is_last(leg.lane, demands)
-        prove @council.plan.wishes.has(Wish { lane: leg.lane, author: :you })
-      } else {
-        only_links_stay_two_way(routes.scheme, leg.lane.street)
-      }
-    }
-
-    no_open_way_is_shorter(
-      routes,
-      way,
-      @town.houses[grievance.house].door,
-      @town.door_of(grievance.errand),
-    )
+    demands_open_the_old_way(self, grievance, demands)
   }
 
   verdict
