@@ -7,6 +7,7 @@ import widgets/toasts
 import ./controls { Pen, PenKeys, Toolbar }
 import ./game { Game }
 import ./paint/painter { Painter }
+import ./paint/scene
 import ./panel {
   Dashboard, ErrandLabel, Heading, Household, Legend, Notice, StrokeReport, WorstHit,
 }
@@ -72,7 +73,9 @@ task play {
 
     graphics.resize_to_display(canvas)
     state.fit_window()
-    painter.draw(canvas, state.viewport.camera(), state.game, state.roofs(), state.overlay())
+    roofs = scene.roofs_for(state.game, state.report)
+    overlay = scene.overlay_for(state.game, state.visit, state.report, state.stroke)
+    painter.draw(canvas, state.viewport.camera(), state.game, roofs, overlay)
   }
 }
 

@@ -50,7 +50,7 @@ fn obey(order: Order) {
     :undo => state.undo()
     :two_way => state.make_two_way()
     :new_town => leave_town()
-    :neighbors => state.let_neighbors_argue(not state.do_neighbors_argue)
+    :neighbors => state.toggle_neighbors()
     :take_side => state.take_side()
     :pen_left => state.move_pen(vec2(-1, 0))
     :pen_right => state.move_pen(vec2(1, 0))

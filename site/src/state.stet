@@ -1,17 +1,11 @@
 // What the page knows, and what the pointer and the keyboard's pen do to it.
-import random
 import shading { Vec2, vec2 }
 import extra/gestures
 import widgets/toasts
 import ./game { Game }
-import ./paint/marks { Marks }
-import ./paint/roofs { Roof }
-import ./paint/signs
-import ./paint/tints
-import ./paint/tour
+import ./neighbors { Activity, Neighbors }
 import ./plan/effects { Effects }
 import ./plan/grievance { Grievance }
-import ./plan/petition
 import ./plan/refusal { Refusal }
 import ./report { Report }
 import ./rules/network { Lane }
@@ -19,9 +13,6 @@ import ./stroke { Stroke }
 import ./target
 import ./units { unbroken }
 import ./viewport { Viewport }
-
-// The seconds from one neighbor's stroke to the next.
-const patience: F32 = 20
 
 // How far a key moves the pen, in pixels.
 const pen_step: F32 = 6
@@ -35,10 +26,8 @@ pub var viewport = Viewport {}
 // What the household that's being visited has to say. It follows each change of plan.
 pub var visit: Grievance? = none
 
-// The neighbors keep the town changing for someone who only watches, until that person joins in.
-pub var do_neighbors_argue = true
-var quiet_since: F32 = 0
-var rng = random.new(1)
+var neighbors = Neighbors()
+pub live do_neighbors_argue = @neighbors.do_argue
 
 // Whether you've made a stroke or taken a side in this town, even one that only Undo could bring
 // back.
@@ -52,6 +41,7 @@ data Held { stroke: Stroke, hand: Hand, unread: List<Vec2> = [] }
 
 var pointers = gestures.Pointers()
 var held: Held? = none
+pub live stroke = @held?.stroke
 pub live is_stroking = @held is not none
 
 // It's a forecast just while a stroke is held and covers a street.
@@ -67,13 +57,26 @@ pub var pen: Vec2? = none
 pub fn tick() {
   before = @game.time()
   @game.tick()
-
-  // Nobody runs out of patience while you hold a stroke, or they'd speak the moment it was dropped.
-  if @is_stroking { @quiet_since += @game.time() - before }
-  is_busy = @is_stroking or @visit is not none
-  if @do_neighbors_argue and not is_busy and @game.time() >= @quiet_since + patience {
-    hear_neighbor()
+  you: Activity = if @is_stroking {
+    :stroking
+  } else if @visit is none {
+    :watching
+  } else {
+    :visiting
   }
+
+  asked = @neighbors.tick(@game, @game.time() - before, you) else return
+  match @game.propose(asked.lanes, :neighbor) {
+    none => {
+      notify(asked.plea, :info)
+      follow_plan()
+    }
+    some(refusal) => notify("{asked.plea} {refusal.explanation(@game.town)}", :error)
+  }
+}
+
+pub fn toggle_neighbors() {
+  if @neighbors.do_argue { @neighbors.quiet() } else { @neighbors.stir_up(@game) }
 }
 
 // A notice replaces the last one. A toast only goes with its caller if it has a button, so it's
@@ -85,62 +88,12 @@ pub action notify(text: Text, kind: toasts.Kind) {
   _ = await toasts.show_with_button(unbroken(text), "OK", kind: kind, duration: 5s)
 }
 
-fn hear_neighbor() {
-  @quiet_since = @game.time()
-  asked = petition.raise(@game.town, @game.council, edit @rng) else return
-  match @game.propose(asked.lanes, :neighbor) {
-    none => {
-      notify(asked.plea, :info)
-      follow_plan()
-    }
-    some(refusal) => notify("{asked.plea} {refusal.explanation(@game.town)}", :error)
-  }
-}
-
-// The first neighbor speaks up at once.
-pub fn let_neighbors_argue(is_allowed: Bool) {
-  (@do_neighbors_argue, @quiet_since) = (is_allowed, @game.time() - patience)
-}
-
 pub fn fit_town() { @viewport.make_room_for(@game.town) }
 
 pub fn fit_window() {
   (width, height) = Window.size()
   size = vec2(F32(max(width, 1)), F32(max(height, 1)))
   if size != @viewport.size { @viewport.resize(size) }
-}
-
-pub fn roofs() -> List<Roof> {
-  some(:held(_, :granted(effects))) = @report else return tints.roofs_of(@game)
-  tints.forecast_roofs(@game.town, effects)
-}
-
-// A forecast takes the place of any refusal that's still fading.
-pub fn overlay() -> Marks {
-  var marks = Marks {}
-  covered: List<Lane> = match @report {
-    some(:held(lanes, :granted(effects))) => lanes + effects.turned
-    some(:held(lanes, :refused(_))) => lanes
-    else => @game.refusal?.lanes else []
-  }
-
-  signs.add_scheme(edit marks, @game, covered)
-  if @visit is some(grievance) { tour.add(edit marks, @game, grievance) }
-  match @report {
-    some(:held(lanes, :granted(effects))) => signs.add_forecast(edit marks, @game, lanes, effects)
-    some(:held(_, :refused(refusal))) => signs.add_refusal(edit marks, @game, refusal, 1)
-    else => if @game.refusal is some(refusal) {
-      signs.add_refusal(edit marks, @game, refusal, @game.alarm())
-    }
-  }
-
-  if @held is some(held) {
-    signs.add_stroke(edit marks, held.stroke)
-  } else if @game.council.best_detour is none {
-    signs.add_ghost(edit marks, @game)
-  }
-
-  marks
 }
 
 fn place_of(event: PointerEvent) -> Vec2 { @viewport.to_world(vec2(F32(event.x), F32(event.y))) }
@@ -214,7 +167,7 @@ pub fn take_side() {
 
 // Tells what came of asking for these lanes as your own.
 fn follow_verdict(lanes: [Lane], verdict: Refusal?) {
-  @do_neighbors_argue = false
+  @neighbors.quiet()
   if verdict is some(refusal) {
     notify(refusal.explanation(@game.town), :error)
     @report = none
@@ -290,17 +243,18 @@ fn follow_plan() {
 
 pub fn undo() {
   @game.undo()
-  @do_neighbors_argue = false
+  @neighbors.quiet()
   follow_plan()
 }
 
 pub fn make_two_way() {
   @game.let_all_go()
-  @do_neighbors_argue = false
+  @neighbors.quiet()
   follow_plan()
 }
 
 pub fn found_town() {
   @game = Game(@seed + 1)
-  (@visit, @held, @report, @quiet_since, @has_your_work) = (none, none, none, 0, false)
+  @neighbors = @neighbors.in_new_town()
+  (@visit, @held, @report, @has_your_work) = (none, none, none, false)
 }

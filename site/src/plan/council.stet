@@ -146,6 +146,9 @@ pub fn Council.let_all_go(edit self, town: Town) {
   @adopt(@plan_for(town, [], []) catch _ { panic("a town is all one piece") })
 }
 
+// It stays true after that stroke is undone, since the best detour does too.
+pub fn Council.has_granted_a_stroke(self) -> Bool { @best_detour is not none }
+
 pub fn Council.can_undo(self) -> Bool { @history.can_undo() }
 
 pub fn Council.undo(edit self) {
