@@ -11,11 +11,14 @@ import ./paint/scene
 import ./panel {
   Dashboard, ErrandLabel, Heading, Household, Legend, Notice, StrokeReport, WorstHit,
 }
-import ./state
+import ./state/hands
+import ./state/map
+import ./state/notices
+import ./state/round
 import ./traffic/traffic { Traffic, ticks_a_second }
 
 // No handler gets around the game's rules by starting it afresh, unless it's for a new town.
-claim never uses Game.new except [state.first_game, state.found_town]
+claim never uses Game.new except [round.first_game, round.found_town]
 
 // Whatever is added to the game, its cars are only ever placed at the start, and moved by a tick.
 claim never uses Traffic.new except [Game.new]
@@ -24,15 +27,15 @@ claim never uses Traffic.tick except [Game.tick]
 // A stroke only reaches the game as the pointer or the pen lifts, as you take a household's side,
 // or from a neighbor at a tick.
 claim never uses Game.propose except [
-  state.lift,
-  state.stroke_with_pen,
-  state.take_side,
-  state.tick,
+  hands.lift,
+  hands.stroke_with_pen,
+  round.take_side,
+  round.tick,
 ]
 
 // Every notice is shown by the one action, which takes the last one away.
 claim never uses toasts.show
-claim never uses toasts.show_with_button except [state.notify]
+claim never uses toasts.show_with_button except [notices.show]
 
 const tick_seconds = 1.0 / F64(ticks_a_second)
 const longest_frame = 0.21
@@ -55,10 +58,10 @@ task find_gpu {
 
 task play {
   run while @has_gpu == true and @screen is some(canvas)
-  restart on state.seed
+  restart on round.seed
 
-  state.fit_town()
-  var painter = Painter(state.game)
+  map.fit_town(round.game.town)
+  var painter = Painter(round.game)
   var last_frame = await Window.next_frame(), unspent = tick_seconds / 4.0
   loop {
     now = await Window.next_frame()
@@ -67,15 +70,15 @@ task play {
     unspent = min(unspent + (now - last_frame) / 1000.0, longest_frame)
     last_frame = now
     while unspent >= tick_seconds {
-      state.tick()
+      round.tick()
       unspent -= tick_seconds
     }
 
     graphics.resize_to_display(canvas)
-    state.fit_window()
-    roofs = scene.roofs_for(state.game, state.report)
-    overlay = scene.overlay_for(state.game, state.visit, state.report, state.stroke)
-    painter.draw(canvas, state.viewport.camera(), state.game, roofs, overlay)
+    map.fit_window()
+    roofs = scene.roofs_for(round.game, round.report)
+    overlay = scene.overlay_for(round.game, round.visit, round.report, round.stroke)
+    painter.draw(canvas, map.viewport.camera(), round.game, roofs, overlay)
   }
 }
 
@@ -85,13 +88,13 @@ view Page() {
       role="img"
       aria-label="An old town at night, seen from above."
       on.mount={@screen = element}
-      on.pointerdown={state.press(event)}
-      on.pointermove={state.move(event)}
-      on.pointerup={state.lift(event)}
-      on.pointercancel={state.cancel(event)}
+      on.pointerdown={hands.press(event)}
+      on.pointermove={hands.move(event)}
+      on.pointerup={hands.lift(event)}
+      on.pointercancel={hands.cancel(event)}
       // A tap would otherwise go on to click whatever button its card has put under the finger.
       on.touchend.prevent={}
-      on.wheel.prevent={state.move_map(gestures.wheel(event, always_zooms: true))}
+      on.wheel.prevent={map.follow(gestures.wheel(event, always_zooms: true))}
       on.contextmenu.prevent={}
     ></canvas>
     // Where there's too little room, each of these is drawn over those before it.

@@ -7,7 +7,9 @@ import extra/zoomable/buttons
 import widgets/dialog
 import widgets/shortcuts { Command }
 import widgets/tooltips
-import ./state
+import ./state/hands
+import ./state/map
+import ./state/round
 import ./viewport { closest_zoom }
 
 // Each order has to say whether it's given again and again while its key is held.
@@ -47,18 +49,18 @@ pub var toolbar: HTMLElement? = none
 
 fn obey(order: Order) {
   match order {
-    :undo => state.undo()
-    :two_way => state.make_two_way()
+    :undo => round.undo()
+    :two_way => round.make_two_way()
     :new_town => leave_town()
-    :neighbors => state.toggle_neighbors()
-    :take_side => state.take_side()
-    :pen_left => state.move_pen(vec2(-1, 0))
-    :pen_right => state.move_pen(vec2(1, 0))
-    :pen_up => state.move_pen(vec2(0, -1))
-    :pen_down => state.move_pen(vec2(0, 1))
-    :stroke => state.stroke_with_pen()
-    :tap => state.tap_with_pen()
-    :drop_stroke => state.drop_stroke()
+    :neighbors => round.toggle_neighbors()
+    :take_side => round.take_side()
+    :pen_left => hands.move_pen(vec2(-1, 0))
+    :pen_right => hands.move_pen(vec2(1, 0))
+    :pen_up => hands.move_pen(vec2(0, -1))
+    :pen_down => hands.move_pen(vec2(0, 1))
+    :stroke => hands.stroke_with_pen()
+    :tap => hands.tap_with_pen()
+    :drop_stroke => round.drop_stroke()
   }
 }
 
@@ -66,7 +68,7 @@ fn obey(order: Order) {
 pub action leave_town() {
   skip if running
 
-  is_sure = not state.has_your_work
+  is_sure = not round.has_your_work
     or await dialog.confirm(
       "Leave for a new town?",
       detail: "Your strokes here will be lost.",
@@ -74,7 +76,7 @@ pub action leave_town() {
       decline: "Stay",
       is_destructive: true,
     )
-  if is_sure { state.found_town() }
+  if is_sure { round.found_town() }
 }
 
 pub fn hear_key(event: KeyEvent) {
@@ -84,15 +86,15 @@ pub fn hear_key(event: KeyEvent) {
   }
 
   // A button has no use of its own for the map's keys, so they work wherever the focus is.
-  (key, window) = (KeyEvent { ..event, target_is_self: true }, state.viewport.size)
-  if gestures.key(key, F64(window.x), F64(window.y)) is some(motion) { state.move_map(motion) }
+  (key, window) = (KeyEvent { ..event, target_is_self: true }, map.viewport.size)
+  if gestures.key(key, F64(window.x), F64(window.y)) is some(motion) { map.follow(motion) }
 }
 
 pub view Pen() {
-  if state.pen is some(at) {
+  if hands.pen is some(at) {
     <div
       class="pen"
-      class.down={state.is_stroking}
+      class.down={round.is_stroking}
       style.left="{at.x}px"
       style.top="{at.y}px"
     ></div>
@@ -110,15 +112,15 @@ pub view PenKeys() {
 }
 
 pub view Toolbar() {
-  council = state.game.council
-  zoom = state.viewport.zoom
+  council = round.game.council
+  zoom = map.viewport.zoom
 
   <div class="toolbar" role="group" aria-label="Scheme" on.mount={@toolbar = element}>
     <button
       aria-label="Neighbors argue"
       data-tip="Let the neighbors make strokes"
       data-tip-keys="A"
-      aria-pressed={state.do_neighbors_argue}
+      aria-pressed={round.do_neighbors_argue}
       on.click={obey(:neighbors)}
     >
       <Icon name={icons.messages_square}/><span>"Neighbors argue"</span>
@@ -150,6 +152,6 @@ pub view Toolbar() {
   <buttons.Buttons
     can_zoom_in={zoom < closest_zoom}
     can_zoom_out={zoom > 1}
-    on.zoom={state.zoom_by(value)}
+    on.zoom={map.zoom_by(value)}
   />
 }

@@ -10,7 +10,9 @@ import ./paint/tour
 import ./placing { Box, Sights, is_well_placed, place_card }
 import ./plan/effects { least_change }
 import ./plan/grievance { Grievance }
-import ./state
+import ./state/map
+import ./state/notices
+import ./state/round
 import ./town/names
 import ./town/town { half_width }
 import ./units { unbroken }
@@ -18,7 +20,7 @@ import ./viewport { Viewport }
 
 data Figures { trips: Int = 0, speed: F64 = 0.0, creeping: Int = 0 }
 
-live is_two_way = state.game.council.plan.wishes.is_empty()
+live is_two_way = round.game.council.plan.wishes.is_empty()
 
 // The heading, the figures and the legend.
 var panels: List<HTMLElement> = []
@@ -36,7 +38,7 @@ pub view Heading() {
         <strong>"Stroke along a street"</strong>
         " to make it one-way, and the rest will follow."
       } else {
-        best = state.game.council.best_detour else 0
+        best = round.game.council.best_detour else 0
         "Stroke more streets, and try to beat an average detour of "
         <strong>{unbroken("{best.with_commas()} m")}</strong>
         ". Tap a stroke to let it go, or a house to hear from its owner."
@@ -51,7 +53,7 @@ pub view Dashboard() {
 
   task refresh {
     loop {
-      traffic = state.game.traffic
+      traffic = round.game.traffic
       @figures = Figures {
         trips: traffic.trips,
         speed: traffic.average_speed(),
@@ -68,7 +70,7 @@ pub view Dashboard() {
     <div><dt>"Average speed"</dt><dd>{unbroken("{@figures.speed.to_fixed(0)} km/h")}</dd></div>
     <div>
       <dt>"Average detour"</dt>
-      <dd>{unbroken("{state.game.council.plan.average_detour().with_commas()} m")}</dd>
+      <dd>{unbroken("{round.game.council.plan.average_detour().with_commas()} m")}</dd>
     </div>
   </dl>
 }
@@ -81,7 +83,7 @@ pub view Legend() {
       <li class="only-link">"The only link, so kept two-way"</li>
     </ul>
     <div class="roofs">
-      if state.report is some(:held(_, :granted(_))) {
+      if round.report is some(:held(_, :granted(_))) {
         <p class="turns">"A street that would turn"</p>
         <p class="gains">{unbroken("A house that gains {least_change} m or more")}</p>
         <p class="loses">{unbroken("A house that loses {least_change} m or more")}</p>
@@ -104,16 +106,16 @@ fn box_of(element: HTMLElement) -> Box {
 // The zoom buttons are between the toolbar and the window's corner.
 fn buttons_beside(toolbar: HTMLElement) -> Box {
   corner = box_of(toolbar).top_left
-  Box { top_left: corner, size: state.viewport.size - corner }
+  Box { top_left: corner, size: map.viewport.size - corner }
 }
 
 fn worst_hit_boxes() -> List<Box> { boxes_of([".worst-hit", ".worst-hit span"]) }
 
 fn place_for(card: HTMLElement, toolbar: HTMLElement, grievance: Grievance) -> Vec2 {
-  shown = state.viewport
+  shown = map.viewport
   sights = Sights {
     barred: [[buttons_beside(toolbar)]],
-    points: tour.places(state.game.town, grievance).map(at => shown.to_window(at))
+    points: tour.places(round.game.town, grievance).map(at => shown.to_window(at))
       + boxes_of([".errand span"]).flat_map(label => label.corners()),
     clearance: tour.reach * shown.scale(),
     marks: worst_hit_boxes(),
@@ -124,14 +126,14 @@ fn place_for(card: HTMLElement, toolbar: HTMLElement, grievance: Grievance) -> V
 }
 
 fn window_place_of(house: Size) -> Vec2 {
-  state.viewport.to_window(state.game.town.houses[house].plot.center)
+  map.viewport.to_window(round.game.town.houses[house].plot.center)
 }
 
 // The nearer a label is to a side of the window, the more it leans away from that side.
-fn lean_at(at: Vec2) -> F32 { (at.x / state.viewport.size.x).clamp(0, 1) * -100 }
+fn lean_at(at: Vec2) -> F32 { (at.x / map.viewport.size.x).clamp(0, 1) * -100 }
 
 pub view ErrandLabel() {
-  grievance = state.visit else return
+  grievance = round.visit else return
   at = window_place_of(grievance.errand.house)
 
   <div class="errand" style.left="{at.x}px" style.top="{at.y}px">
@@ -145,10 +147,10 @@ const errand_label_height: F32 = 34
 // The ring goes round the whole house, and is large enough to find however small that's drawn. Its
 // label is on the side away from the errand's.
 pub view WorstHit() {
-  house = state.worst_hit else return
+  house = round.worst_hit else return
   at = window_place_of(house)
-  radius = max(state.game.town.houses[house].plot.half.length() * state.viewport.scale() + 3, 10)
-  is_over_errand = state.visit is some(visit)
+  radius = max(round.game.town.houses[house].plot.half.length() * map.viewport.scale() + 3, 10)
+  is_over_errand = round.visit is some(visit)
     and at.y - radius < window_place_of(visit.errand.house).y - errand_label_height
 
   <div class="worst-hit" style.left="{at.x}px" style.top="{at.y}px" style.width="{radius * 2}px">
@@ -160,14 +162,14 @@ pub view Household() {
   var card: HTMLElement? = none
 
   fn move_card() {
-    if state.visit is some(visit) and @card is some(card) and controls.toolbar is some(toolbar) {
+    if round.visit is some(visit) and @card is some(card) and controls.toolbar is some(toolbar) {
       @card_place = place_for(card, toolbar, visit)
     }
   }
 
   // The card stays still while the map is moved, until the whole town shows again.
   task find_place {
-    restart on state.visit, @is_two_way, state.viewport.size, state.viewport.zoom == 1
+    restart on round.visit, @is_two_way, map.viewport.size, map.viewport.zoom == 1
 
     await next_draw()
     move_card()
@@ -175,7 +177,7 @@ pub view Household() {
 
   // It only moves for a newly marked house if it's in the way.
   task make_way {
-    restart on state.worst_hit
+    restart on round.worst_hit
 
     await next_draw()
     if @card is some(card) and worst_hit_boxes().any(mark => mark.overlap(box_of(card)) > 0) {
@@ -183,8 +185,8 @@ pub view Household() {
     }
   }
 
-  grievance = state.visit else return
-  detour = state.game.council.plan.detours[grievance.house]
+  grievance = round.visit else return
+  detour = round.game.council.plan.detours[grievance.house]
 
   <section
     class="household"
@@ -193,8 +195,8 @@ pub view Household() {
     style.top="{@card_place.y}px"
     on.mount={@card = element}
   >
-    <h2>{names.address_of(state.game.town, grievance.house)}</h2>
-    <button class="ghost icon small" aria-label="Leave this house" on.click={state.call_on(none)}>
+    <h2>{names.address_of(round.game.town, grievance.house)}</h2>
+    <button class="ghost icon small" aria-label="Leave this house" on.click={round.call_on(none)}>
       <Icon name={icons.x}/>
     </button>
     <p>"“{unbroken(grievance.complaint())}”"</p>
@@ -206,8 +208,8 @@ pub view Household() {
       class="take-side small"
       data-tip="Make the old way there one-way"
       data-tip-keys="W"
-      aria-disabled={state.is_stroking}
-      on.click={state.take_side()}
+      aria-disabled={round.is_stroking}
+      on.click={round.take_side()}
     >
       "Take their side"
     </button>
@@ -234,7 +236,7 @@ fn layout_for(size: Vec2, barred: [List<Str>]) -> Layout? {
       + barred.map(group => boxes_of(group))
       + [worst_hit_boxes(), boxes_of([".errand span"])],
     panels: boxes_of([".heading", ".figures", ".pen-keys"]),
-    whole_town: if state.viewport.zoom == 1 { state.viewport } else { none },
+    whole_town: if map.viewport.zoom == 1 { map.viewport } else { none },
   }
 }
 
@@ -244,8 +246,8 @@ fn report_layout() -> Layout? {
 
 // It's `place` for as long as that will do, so that what's there is easy to keep reading.
 fn next_place(place: Vec2?, layout: Layout) -> Vec2 {
-  shown = state.viewport
-  streets = if layout.whole_town is none { [] } else { state.game.town.street_points() }
+  shown = map.viewport
+  streets = if layout.whole_town is none { [] } else { round.game.town.street_points() }
   sights = Sights {
     barred: layout.barred,
     points: streets.map(at => shown.to_window(at)),
@@ -265,7 +267,7 @@ fn next_place(place: Vec2?, layout: Layout) -> Vec2 {
 pub view StrokeReport() {
   // Cards and marks come and go by themselves, so this looks at the page on each frame.
   task find_place {
-    run while state.report is not none
+    run while round.report is not none
 
     await next_draw()
     var settled: Layout? = none
@@ -279,20 +281,20 @@ pub view StrokeReport() {
   }
 
   <div role="status" aria-label="Your stroke">
-    if state.report is some(report) {
+    if round.report is some(report) {
       corner = @report_place else Vec2.zero()
       <section class="report" style.left="{corner.x}px" style.top="{corner.y}px">
         if report is not :held(_, _) {
           <button
             class="ghost icon small"
             aria-label="Close the report"
-            on.click={state.close_report()}
+            on.click={round.close_report()}
           >
             <Icon name={icons.x}/>
           </button>
         }
 
-        for i, sentence in report.sentences(state.game.town, state.visit?.house) key i {
+        for i, sentence in report.sentences(round.game.town, round.visit?.house) key i {
           <p>{unbroken(sentence)}</p>
         }
       </section>
@@ -311,10 +313,10 @@ pub view Notice() {
 
   // It gets out of a button's way at once, and otherwise looks at the page on each frame.
   task find_place {
-    run while state.notify.running
-    restart on state.notice_count,
-      state.visit,
-      state.report is none,
+    run while notices.show.running
+    restart on notices.count,
+      round.visit,
+      round.report is none,
       controls.leave_town.running,
       @card_place,
       @report_place

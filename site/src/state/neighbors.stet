@@ -1,8 +1,8 @@
 // When the neighbors speak up. They keep the town changing for someone who only watches, until that
 // person joins in.
 import random { Rng }
-import ./game { Game }
-import ./plan/petition { Petition }
+import ../game { Game }
+import ../plan/petition { Petition }
 
 // The seconds from one neighbor's stroke to the next.
 const patience: F32 = 20
