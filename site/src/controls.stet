@@ -1,5 +1,4 @@
 // The buttons, and the keys that do the same things.
-import browser
 import icons { Icon }
 import shading { vec2 }
 import extra/gestures
@@ -44,8 +43,6 @@ const commands = [
 ]
 
 var listener = shortcuts.Listener()
-
-pub var toolbar: HTMLElement? = none
 
 fn obey(order: Order) {
   match order {
@@ -112,10 +109,9 @@ pub view PenKeys() {
 }
 
 pub view Toolbar() {
-  council = round.game.council
   zoom = map.viewport.zoom
 
-  <div class="toolbar" role="group" aria-label="Scheme" on.mount={@toolbar = element}>
+  <div class="toolbar" role="group" aria-label="Scheme">
     <button
       aria-label="Neighbors argue"
       data-tip="Let the neighbors make strokes"
@@ -129,7 +125,7 @@ pub view Toolbar() {
       aria-label="Undo"
       data-tip="Undo"
       data-tip-keys="Ctrl+Z"
-      disabled={not council.can_undo()}
+      disabled={not round.game.council.can_undo()}
       on.click={obey(:undo)}
     >
       <Icon name={icons.undo_2}/><span>"Undo"</span>
@@ -138,7 +134,7 @@ pub view Toolbar() {
       aria-label="All two-way"
       data-tip="All two-way"
       data-tip-keys="T"
-      disabled={council.plan.wishes.is_empty()}
+      disabled={round.is_two_way}
       on.click={obey(:two_way)}
     >
       <Icon name={icons.arrow_left_right}/><span>"All two-way"</span>

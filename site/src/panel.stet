@@ -1,39 +1,22 @@
 // The words and figures around the picture.
-import browser
 import icons { Icon }
-import page
-import shading { Vec2, vec2 }
+import shading { Vec2 }
 import widgets/toasts
-import ./controls
 import ./paint/tints { longest_detour }
-import ./paint/tour
-import ./placing { Box, Sights, is_well_placed, place_card }
+import ./places
 import ./plan/effects { least_change }
-import ./plan/grievance { Grievance }
 import ./state/map
-import ./state/notices
 import ./state/round
 import ./town/names
-import ./town/town { half_width }
 import ./units { unbroken }
-import ./viewport { Viewport }
 
 data Figures { trips: Int = 0, speed: F64 = 0.0, creeping: Int = 0 }
 
-live is_two_way = round.game.council.plan.wishes.is_empty()
-
-// The heading, the figures and the legend.
-var panels: List<HTMLElement> = []
-
-// The card chooses its place first, then a stroke's words, and then a notice.
-var card_place = Vec2.zero()
-var report_place: Vec2? = none
-
 pub view Heading() {
-  <header class="heading" on.mount={@panels.push(element)}>
+  <header class="heading">
     <h1>"An Old Town Goes One Way"</h1>
     <p>
-      if @is_two_way {
+      if round.is_two_way {
         "The lanes are too narrow to pass in. "
         <strong>"Stroke along a street"</strong>
         " to make it one-way, and the rest will follow."
@@ -64,7 +47,7 @@ pub view Dashboard() {
     }
   }
 
-  <dl class="figures" on.mount={@panels.push(element)}>
+  <dl class="figures">
     <div><dt>"Trips made"</dt><dd>{@figures.trips.with_commas()}</dd></div>
     <div><dt>"Cars creeping"</dt><dd>{@figures.creeping}</dd></div>
     <div><dt>"Average speed"</dt><dd>{unbroken("{@figures.speed.to_fixed(0)} km/h")}</dd></div>
@@ -76,7 +59,7 @@ pub view Dashboard() {
 }
 
 pub view Legend() {
-  <aside class="legend" aria-label="Legend" on.mount={@panels.push(element)}>
+  <aside class="legend" aria-label="Legend">
     <ul>
       <li class="yours">"Your stroke"</li>
       <li class="theirs">"A neighbor's stroke"</li>
@@ -96,33 +79,6 @@ pub view Legend() {
       }
     </div>
   </aside>
-}
-
-fn box_of(element: HTMLElement) -> Box {
-  rect = element.get_bounding_client_rect()
-  Box { top_left: vec2(F32(rect.x), F32(rect.y)), size: vec2(F32(rect.width), F32(rect.height)) }
-}
-
-// The zoom buttons are between the toolbar and the window's corner.
-fn buttons_beside(toolbar: HTMLElement) -> Box {
-  corner = box_of(toolbar).top_left
-  Box { top_left: corner, size: map.viewport.size - corner }
-}
-
-fn worst_hit_boxes() -> List<Box> { boxes_of([".worst-hit", ".worst-hit span"]) }
-
-fn place_for(card: HTMLElement, toolbar: HTMLElement, grievance: Grievance) -> Vec2 {
-  shown = map.viewport
-  sights = Sights {
-    barred: [[buttons_beside(toolbar)]],
-    points: tour.places(round.game.town, grievance).map(at => shown.to_window(at))
-      + boxes_of([".errand span"]).flat_map(label => label.corners()),
-    clearance: tour.reach * shown.scale(),
-    marks: worst_hit_boxes(),
-    panels: @panels.map(panel => box_of(panel)),
-  }
-
-  place_card(box_of(card).size, shown.size, sights)
 }
 
 fn window_place_of(house: Size) -> Vec2 {
@@ -159,41 +115,14 @@ pub view WorstHit() {
 }
 
 pub view Household() {
-  var card: HTMLElement? = none
-
-  fn move_card() {
-    if round.visit is some(visit) and @card is some(card) and controls.toolbar is some(toolbar) {
-      @card_place = place_for(card, toolbar, visit)
-    }
-  }
-
-  // The card stays still while the map is moved, until the whole town shows again.
-  task find_place {
-    restart on round.visit, @is_two_way, map.viewport.size, map.viewport.zoom == 1
-
-    await next_draw()
-    move_card()
-  }
-
-  // It only moves for a newly marked house if it's in the way.
-  task make_way {
-    restart on round.worst_hit
-
-    await next_draw()
-    if @card is some(card) and worst_hit_boxes().any(mark => mark.overlap(box_of(card)) > 0) {
-      move_card()
-    }
-  }
-
   grievance = round.visit else return
   detour = round.game.council.plan.detours[grievance.house]
 
   <section
     class="household"
     aria-live="polite"
-    style.left="{@card_place.x}px"
-    style.top="{@card_place.y}px"
-    on.mount={@card = element}
+    style.left="{places.card_place.x}px"
+    style.top="{places.card_place.y}px"
   >
     <h2>{names.address_of(round.game.town, grievance.house)}</h2>
     <button class="ghost icon small" aria-label="Leave this house" on.click={round.call_on(none)}>
@@ -216,73 +145,11 @@ pub view Household() {
   </section>
 }
 
-// The boxes of whichever of these are showing.
-fn boxes_of(selectors: [Str]) -> List<Box> {
-  selectors.filter_map(selector => page.rect(selector)).map(rect => Box {
-    top_left: vec2(F32(rect.x), F32(rect.y)),
-    size: vec2(F32(rect.width), F32(rect.height)),
-  })
-}
-
-// All that the place of a report or a notice depends on. Streets can only be kept clear while the
-// whole town shows.
-data Layout { size: Vec2, barred: List<List<Box>>, panels: List<Box>, whole_town: Viewport? }
-
-// Besides the buttons, it keeps off these groups of elements, with the most important first.
-fn layout_for(size: Vec2, barred: [List<Str>]) -> Layout? {
-  Layout {
-    size,
-    barred: [[buttons_beside(try controls.toolbar)]]
-      + barred.map(group => boxes_of(group))
-      + [worst_hit_boxes(), boxes_of([".errand span"])],
-    panels: boxes_of([".heading", ".figures", ".pen-keys"]),
-    whole_town: if map.viewport.zoom == 1 { map.viewport } else { none },
-  }
-}
-
-fn report_layout() -> Layout? {
-  layout_for((try boxes_of([".report"]).first()).size, [[".household"], [".legend"]])
-}
-
-// It's `place` for as long as that will do, so that what's there is easy to keep reading.
-fn next_place(place: Vec2?, layout: Layout) -> Vec2 {
-  shown = map.viewport
-  streets = if layout.whole_town is none { [] } else { round.game.town.street_points() }
-  sights = Sights {
-    barred: layout.barred,
-    points: streets.map(at => shown.to_window(at)),
-    clearance: (half_width + 2) * shown.scale(),
-    panels: layout.panels,
-  }
-
-  if place is some(top_left)
-      and is_well_placed(Box { top_left, size: layout.size }, shown.size, sights) {
-    return top_left
-  }
-
-  place_card(layout.size, shown.size, sights)
-}
-
 // The status is always there, so that a screen reader hears its first words too.
 pub view StrokeReport() {
-  // Cards and marks come and go by themselves, so this looks at the page on each frame.
-  task find_place {
-    run while round.report is not none
-
-    await next_draw()
-    var settled: Layout? = none
-    loop {
-      if report_layout() is some(layout) and layout != settled {
-        (@report_place, settled) = (next_place(@report_place, layout), layout)
-      }
-
-      _ = await Window.next_frame()
-    }
-  }
-
   <div role="status" aria-label="Your stroke">
     if round.report is some(report) {
-      corner = @report_place else Vec2.zero()
+      corner = places.report_place else Vec2.zero()
       <section class="report" style.left="{corner.x}px" style.top="{corner.y}px">
         if report is not :held(_, _) {
           <button
@@ -302,38 +169,6 @@ pub view StrokeReport() {
   </div>
 }
 
-fn notice_layout(notice: Box) -> Layout? {
-  never_covered: List<Str> = [".household", ".report button", ".confirm-buttons"]
-  layout_for(notice.size, [never_covered, ["dialog"], [".report"], [".legend"]])
-}
-
-// A notice is shifted from its usual place, in style.css, if it would cover anything there.
 pub view Notice() {
-  var shift = Vec2.zero()
-
-  // It gets out of a button's way at once, and otherwise looks at the page on each frame.
-  task find_place {
-    run while notices.show.running
-    restart on notices.count,
-      round.visit,
-      round.report is none,
-      controls.leave_town.running,
-      @card_place,
-      @report_place
-
-    await next_draw()
-    var settled: Layout? = none
-    loop {
-      if boxes_of([".toasts"]) is [box]
-          and notice_layout(box) is some(layout)
-          and layout != settled {
-        usual = box.top_left - @shift
-        (@shift, settled) = (next_place(usual, layout) - usual, layout)
-      }
-
-      _ = await Window.next_frame()
-    }
-  }
-
-  <toasts.ToastList style.translate="{@shift.x}px {@shift.y}px"/>
+  <toasts.ToastList style.translate="{places.notice_shift.x}px {places.notice_shift.y}px"/>
 }

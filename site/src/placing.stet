@@ -1,7 +1,7 @@
-// Where a card goes, for a household or a stroke. Everything here is in the window's pixels.
+// Finds the place where a popup covers least. Everything here is in the window's pixels.
 import shading { Vec2, vec2 }
 
-// The card keeps this far from the window's edges.
+// The popup keeps this far from the window's edges.
 const edge: F32 = 8
 
 // How many steps are tried across the window, and as many down it.
@@ -21,45 +21,42 @@ pub fn Box.overlap(self, other: Box) -> F32 {
   span.x * span.y
 }
 
-// What a card shouldn't cover, with the most important first, and `barred` has its groups in that
-// order too. Each of the map's `points` needs `clearance` all round it.
-pub data Sights {
-  barred: List<List<Box>>,
+// What a popup shouldn't cover, with the most important first. `first` and `last` have their groups
+// of boxes in that order too. Each of the map's `points` needs `clearance` all round it.
+pub data Obstacles {
+  first: List<List<Box>>,
   points: List<Vec2>,
   clearance: F32,
-  marks: List<Box> = [],
-  panels: List<Box>,
+  last: List<List<Box>>,
 }
 
-// How far down the window each point is that a card might hide, as it's slid up and down.
+// How far down the window each point is that a popup might hide, as it's slid up and down.
 fn heights_in_column(points: [Vec2], left: F32, width: F32, clearance: F32) -> List<F32> {
   points.filter(at => -clearance < at.x - left < width + clearance).map(at => at.y)
 }
 
-// How much of each kind of sight a card would cover, in order. `heights` are those of its column,
+// How much of each obstacle a popup would cover, in order. `heights` are those of its column,
 // sorted.
-fn Sights.covered_by(self, card: Box, heights: [F32]) -> List<F32> {
-  (low, high) = (card.top_left.y - @clearance, card.bottom_right().y + @clearance)
-  @barred.map(group => group.sum(box => card.overlap(box))) + [
-    F32(heights.partition_point(y => y < high) - heights.partition_point(y => y <= low)),
-    @marks.sum(mark => card.overlap(mark)),
-    @panels.sum(panel => card.overlap(panel)),
-  ]
+fn Obstacles.covered_by(self, popup: Box, heights: [F32]) -> List<F32> {
+  (low, high) = (popup.top_left.y - @clearance, popup.bottom_right().y + @clearance)
+  var covered = @first.map(group => group.sum(box => popup.overlap(box)))
+  covered.push(F32(heights.partition_point(y => y < high) - heights.partition_point(y => y <= low)))
+  for group in @last { covered.push(group.sum(box => popup.overlap(box))) }
+  covered
 }
 
 fn is_nothing(covered: [F32]) -> Bool { covered.all(amount => amount == 0) }
 
-// The card is inside the window, and covers nothing.
-pub fn is_well_placed(card: Box, window: Vec2, sights: Sights) -> Bool {
-  room = window - card.bottom_right()
-  heights = heights_in_column(sights.points, card.top_left.x, card.size.x, sights.clearance)
-  min(room.x, room.y) >= 0 and is_nothing(sights.covered_by(card, heights.sorted()))
+// The popup is inside the window, and covers nothing.
+pub fn is_well_placed(popup: Box, window: Vec2, obstacles: Obstacles) -> Bool {
+  room = window - popup.bottom_right()
+  heights = heights_in_column(obstacles.points, popup.top_left.x, popup.size.x, obstacles.clearance)
+  min(room.x, room.y) >= 0 and is_nothing(obstacles.covered_by(popup, heights.sorted()))
 }
 
-// The top left corner for a card of this size. It keeps off what's barred, then hides as few of the
-// points as it can, and then as little of the marks and of the panels. Other things being equal, it
-// stays at a side.
-pub fn place_card(size: Vec2, window: Vec2, sights: Sights) -> Vec2 {
+// The top left corner for a popup of this size. It covers as little as it can of each obstacle in
+// turn. Other things being equal, it stays at a side.
+pub fn best_place(size: Vec2, window: Vec2, obstacles: Obstacles) -> Vec2 {
   room = (window - size - edge * 2).max(Vec2.zero())
   var lefts = List<F32>(), tops = List<F32>()
   for turn in 0..=steps {
@@ -68,21 +65,22 @@ pub fn place_card(size: Vec2, window: Vec2, sights: Sights) -> Vec2 {
     tops.push(edge + room.y * F32(turn) / F32(steps))
   }
 
-  // The steps could miss a gap that only just holds the card, so it's tried beside each box too.
-  for box in sights.barred.flat_map(group => copy group) {
+  // The steps could miss a gap that only just holds the popup, so it's tried beside each of the
+  // first boxes too.
+  for box in obstacles.first.flat_map(group => copy group) {
     for beside in [box.top_left - size - 1, box.bottom_right() + 1] {
       if 0 <= beside.x - edge <= room.x { lefts.push(beside.x) }
       if 0 <= beside.y - edge <= room.y { tops.push(beside.y) }
     }
   }
 
-  from_top = sights.points.sorted_by(at => at.y)
+  from_top = obstacles.points.sorted_by(at => at.y)
   var choices = List<(List<F32>, Vec2)>()
   for left in lefts {
-    heights = heights_in_column(from_top, left, size.x, sights.clearance)
+    heights = heights_in_column(from_top, left, size.x, obstacles.clearance)
     for top in tops {
       top_left = vec2(left, top)
-      covered = sights.covered_by(Box { top_left, size }, heights)
+      covered = obstacles.covered_by(Box { top_left, size }, heights)
       if is_nothing(covered) { return top_left }
       choices.push((covered, top_left))
     }

@@ -43,6 +43,7 @@ pub fn found_town() {
 }
 
 pub live seed = @game.town.seed
+pub live is_two_way = @game.council.plan.wishes.is_empty()
 pub live do_neighbors_argue = @neighbors.do_argue
 pub live stroke = @doings.held?.stroke
 pub live is_stroking = @doings.held is not none
