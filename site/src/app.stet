@@ -4,18 +4,18 @@ import gpu
 import graphics
 import extra/gestures
 import widgets/toasts
-import ./controls { Pen, PenKeys, Toolbar }
 import ./game { Game }
 import ./paint/painter { Painter }
 import ./paint/scene
-import ./panel {
-  Dashboard, ErrandLabel, Heading, Household, Legend, Notice, StrokeReport, WorstHit,
-}
 import ./state/hands
 import ./state/map
 import ./state/notices
 import ./state/round
 import ./traffic/traffic { Traffic, ticks_a_second }
+import ./views/controls { Pen, PenKeys, Toolbar }
+import ./views/labels { ErrandLabel, WorstHit }
+import ./views/panels { Dashboard, Heading, Legend }
+import ./views/popups { HouseholdCard, Notice, StrokeReport }
 
 // No handler gets around the game's rules by starting it afresh, unless it's for a new town.
 claim never uses Game.new except [round.first_game, round.found_town]
@@ -105,7 +105,7 @@ view Page() {
     <ErrandLabel/>
     <WorstHit/>
     <StrokeReport/>
-    <Household/>
+    <HouseholdCard/>
     <Pen/>
     <Toolbar/>
     <Notice/>

@@ -6,10 +6,10 @@ import extra/zoomable/buttons
 import widgets/dialog
 import widgets/shortcuts { Command }
 import widgets/tooltips
-import ./state/hands
-import ./state/map
-import ./state/round
-import ./viewport { closest_zoom }
+import ../state/hands
+import ../state/map
+import ../state/round
+import ../viewport { closest_zoom }
 
 // Each order has to say whether it's given again and again while its key is held.
 table Order   | repeats: Bool {

@@ -3,14 +3,14 @@
 // whole trip or the whole town.
 import page
 import shading { Vec2, vec2 }
+import ../paint/tour
+import ../state/map
+import ../state/notices
+import ../state/round
+import ../town/town { half_width }
+import ../viewport { Viewport }
 import ./controls
-import ./paint/tour
 import ./placing { Box, Obstacles, best_place, is_well_placed }
-import ./state/map
-import ./state/notices
-import ./state/round
-import ./town/town { half_width }
-import ./viewport { Viewport }
 
 table Popup | part: Part {
   card      | :card
