@@ -19,12 +19,7 @@ proof fn demands_open_the_old_way(game: Game, grievance: Grievance, demands: [La
 
   prove every leg in way { leg.lane.is_open(plan.routes.scheme.flows) } by {
     if demands.has(leg.lane) {
-      prove every lane in demands {
-        demands.has(lane) and (lane.street != leg.lane.street or lane == leg.lane)
-      }
-
       only_pass_is_last(leg.lane, demands)
-      prove plan.wishes.has(Wish { lane: leg.lane, author: :you })
     } else {
       only_links_stay_two_way(plan.routes.scheme, leg.lane.street)
     }
